@@ -1,0 +1,20 @@
+// What a puzzle tells the player, and what it takes to answer it.
+import ./lattice { Lattice, Oxygen }
+import ./sheet { Lean, Sheet }
+
+// An outlined group of molecules, and the sum of their leans.
+pub data Patch { oxygens: List<Oxygen>, lean: Lean }
+
+// The hydrogens on `pinned` can't be moved.
+pub data Clues { pinned: Sheet, patches: List<Patch> = [] }
+
+pub fn Clues.lattice(self) -> Lattice { @pinned.lattice }
+
+pub fn Patch.is_met_by(self, sheet: Sheet) -> Bool {
+  @oxygens.all(oxygen => sheet.lattice.has(oxygen)) and sheet.total_lean(@oxygens) == @lean
+}
+
+// This is the whole definition of an answer.
+pub fn Clues.are_met_by(self, sheet: Sheet) -> Bool {
+  sheet.includes(@pinned) and sheet.is_ice() and @patches.all(patch => patch.is_met_by(sheet))
+}

@@ -1,0 +1,97 @@
+// Where the hydrogens are.
+import ./lattice { End, Lattice, Oxygen, Seat, Side }
+
+// A sum of steps to the right and down. A lean to the left or up is negative.
+pub data Lean { right: Int = 0, down: Int = 0 }
+
+// Each bond has one entry, for its one hydrogen. That's none while it waits in the middle.
+pub type Sheet { pub readonly lattice: Lattice, pub readonly ends: List<End?> }
+  claim @ends.size == @lattice.bond_count()
+
+pub fn Sheet.new(lattice: Lattice) -> Sheet {
+  Sheet { lattice, ends: List.filled(lattice.bond_count(), none) }
+}
+
+// Whether a hydrogen sits in this seat.
+pub fn Sheet.has(self, seat: Seat) -> Bool {
+  @lattice.has_bond(seat.bond) and @ends[seat.bond] == some(seat.end)
+}
+
+// Whether this bond's hydrogen has yet to be placed.
+pub fn Sheet.is_open(self, bond: Int) -> Bool { @lattice.has_bond(bond) and @ends[bond] is none }
+
+pub fn Sheet.is_full(self) -> Bool { @ends.all(end => end is not none) }
+
+pub fn Sheet.open_count(self) -> Int { @ends.count(end => end is none) }
+
+pub fn Sheet.seat_on(self, bond: Int) -> Seat? { @ends[bond].map(end => Seat { bond, end }) }
+
+pub fn Sheet.put(edit self, seat: Seat) { @ends[seat.bond] = seat.end }
+
+pub fn Sheet.open(edit self, bond: Int) { @ends[bond] = none }
+
+// Whether every hydrogen that's placed on `part` is in the same seat here.
+pub fn Sheet.includes(self, part: Sheet) -> Bool {
+  claim result
+    == (@lattice == part.lattice
+      and every bond in 0..@ends.size { part.ends[bond] is none or part.ends[bond] == @ends[bond] })
+
+  if @lattice != part.lattice { return false }
+  for bond, end in part.ends {
+    if end is not none and end != @ends[bond] { return false }
+  }
+
+  true
+}
+
+// This is 1 if the oxygen holds the hydrogen on that side, and otherwise 0.
+pub fn Sheet.held_on(self, oxygen: Oxygen, side: Side) -> Int {
+  require @lattice.has(oxygen)
+
+  if @has(@lattice.seat(oxygen, side)) { 1 } else { 0 }
+}
+
+// How many hydrogens are close to an oxygen.
+pub fn Sheet.held(self, oxygen: Oxygen) -> Int {
+  require @lattice.has(oxygen)
+
+  @held_on(oxygen, :up)
+    + @held_on(oxygen, :right)
+    + @held_on(oxygen, :down)
+    + @held_on(oxygen, :left)
+}
+
+// A molecule leans one step toward each of its hydrogens, so a straight one doesn't lean at all.
+pub fn Sheet.lean(self, oxygen: Oxygen) -> Lean {
+  require @lattice.has(oxygen)
+
+  Lean {
+    right: @held_on(oxygen, :right) - @held_on(oxygen, :left),
+    down: @held_on(oxygen, :down) - @held_on(oxygen, :up),
+  }
+}
+
+pub fn Sheet.total_lean(self, oxygens: [Oxygen]) -> Lean {
+  require oxygens.all(oxygen => @lattice.has(oxygen))
+
+  Lean {
+    right: oxygens.sum(oxygen => @lean(oxygen).right),
+    down: oxygens.sum(oxygen => @lean(oxygen).down),
+  }
+}
+
+// The ice rule: every hydrogen is placed, and every oxygen holds exactly two.
+pub fn Sheet.is_ice(self) -> Bool {
+  claim result
+    == (@is_full() and every oxygen: Oxygen {
+      if @lattice.has(oxygen) { @held(oxygen) == 2 }
+    })
+
+  for row in 0..@lattice.width {
+    for column in 0..@lattice.width {
+      if @held(Oxygen { column, row }) != 2 { return false }
+    }
+  }
+
+  @is_full()
+}
