@@ -1,8 +1,12 @@
 // Where the hydrogens are.
-import ./lattice { End, Lattice, Oxygen, Seat, Side }
+import ./lattice { Axis, End, Lattice, Oxygen, Seat, Side }
 
 // A sum of steps to the right and down. A lean to the left or up is negative.
 pub data Lean { right: Int = 0, down: Int = 0 }
+
+pub fn Lean.along(self, axis: Axis) -> Int {
+  if axis == :across { @right } else { @down }
+}
 
 // Each bond has one entry, for its one hydrogen. That's none while it waits in the middle.
 pub type Sheet { pub readonly lattice: Lattice, pub readonly ends: List<End?> }
