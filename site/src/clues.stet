@@ -10,6 +10,11 @@ pub data Clues { pinned: Sheet, patches: List<Patch> = [] }
 
 pub fn Clues.lattice(self) -> Lattice { @pinned.lattice }
 
+// The position of the patch that an oxygen is in.
+pub fn Clues.patch_at(self, oxygen: Oxygen) -> Int? {
+  @patches.find_where(patch => patch.oxygens.has(oxygen))
+}
+
 pub fn Patch.is_met_by(self, sheet: Sheet) -> Bool {
   @oxygens.all(oxygen => sheet.lattice.has(oxygen)) and sheet.total_lean(@oxygens) == @lean
 }

@@ -28,6 +28,10 @@ pub fn Sheet.is_full(self) -> Bool { @ends.all(end => end is not none) }
 
 pub fn Sheet.open_count(self) -> Int { @ends.count(end => end is none) }
 
+pub fn Sheet.open_bonds(self) -> List<Int> {
+  List.filled_by(@ends.size, bond => bond).filter(bond => @is_open(bond))
+}
+
 pub fn Sheet.seat_on(self, bond: Int) -> Seat? { @ends[bond].map(end => Seat { bond, end }) }
 
 pub fn Sheet.put(edit self, seat: Seat) { @ends[seat.bond] = seat.end }
