@@ -3,32 +3,64 @@ import random { Rng }
 import ./lattice { Lattice, Oxygen, Seat, Side }
 import ./sheet { Sheet }
 
-// How often a molecule that could be bent or straight is bent. Only bent ones lean.
-const bent_chance = 0.65
+// How many times each square of bonds gets its chance to turn round.
+const stirs = 40
 
-// Grows ice in reading order. Whatever an oxygen finds above it and to its left, its other two
-// bonds can bring it to two, so this never has to go back.
+// The rim is only stirred at first. A rim that's far from even would force most of the sheet.
+const rim_stirs = 2
+
+// Starts from the ice in which every molecule is straight, and stirs it by reversing small loops.
 pub fn grow_ice(lattice: Lattice, edit rng: Rng) -> Sheet {
-  var ice = Sheet(lattice)
-  for oxygen in lattice.oxygens() {
-    if oxygen.row == 0 { ice.put(either(lattice.seat(oxygen, :up), rng.chance(0.5))) }
-    if oxygen.column == 0 {
-      ice.put(either(lattice.seat(oxygen, :left), rng.chance(0.5)))
+  var ice = straight_ice(lattice, rng.below(2))
+  for stir in 0..stirs {
+    inset = if stir < rim_stirs { 0 } else { 1 }
+    for row in inset..=lattice.width - inset {
+      for column in inset..=lattice.width - inset {
+        if rng.chance(0.5) {
+          reverse_if_loop(edit ice, square_above_left(lattice, Oxygen { column, row }))
+        }
+      }
     }
-
-    holds_up = ice.has(lattice.seat(oxygen, :up))
-    holds_left = ice.has(lattice.seat(oxygen, :left))
-    holds_right = if holds_up == holds_left {
-      not holds_up
-    } else {
-      holds_up == rng.chance(bent_chance)
-    }
-
-    ice.put(either(lattice.seat(oxygen, :right), holds_right))
-    ice.put(either(lattice.seat(oxygen, :down), ice.held(oxygen) < 2))
   }
 
   ice
+}
+
+// The molecules lie across and upright by turns, like the squares of a chessboard.
+fn straight_ice(lattice: Lattice, parity: Int) -> Sheet {
+  var ice = Sheet(lattice)
+  for oxygen in lattice.oxygens() {
+    lies_across = (oxygen.column + oxygen.row) % 2 == parity
+    for side in Side.all {
+      ice.put(either(lattice.seat(oxygen, side), (side.dy == 0) == lies_across))
+    }
+  }
+
+  ice
+}
+
+// The seats that would be taken if the square above and to the left of an oxygen ran clockwise. A
+// square on the rim has fewer than four bonds.
+fn square_above_left(lattice: Lattice, corner: Oxygen) -> List<Seat> {
+  var seats = List<Seat>(), here = corner
+  for side in [Side.left, Side.up, Side.right, Side.down] {
+    next = here.neighbor(side)
+    if lattice.has(here) {
+      seats.push(lattice.seat(here, side))
+    } else if lattice.has(next) {
+      seats.push(lattice.seat(next, side.opposite()).opposite())
+    }
+
+    here = next
+  }
+
+  seats
+}
+
+fn reverse_if_loop(edit ice: Sheet, clockwise: [Seat]) {
+  taken = clockwise.count(seat => ice.has(seat))
+  if taken != 0 and taken != clockwise.size { return }
+  for seat in clockwise { ice.put(either(seat, taken == 0)) }
 }
 
 fn either(seat: Seat, is_taken: Bool) -> Seat {

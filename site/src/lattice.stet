@@ -26,6 +26,8 @@ pub fn End.other(self) -> End {
   if self == :first { :second } else { :first }
 }
 
+pub fn Side.opposite(self) -> Side { Side.all[(Int(self) + 2) % 4] }
+
 // The seat at the other end of the same bond.
 pub fn Seat.opposite(self) -> Seat { Seat { bond: @bond, end: @end.other() } }
 

@@ -1,0 +1,54 @@
+import ./lattice { Side }
+
+// Counts a puzzle's answers by trying each of the six molecules at each oxygen in turn. It shares
+// none of the solver's reasoning.
+fn count_answers(clues: Clues, sheet: Sheet, remaining: [Oxygen]) -> Int {
+  oxygen = remaining.first() else return 1
+  var total = 0
+  for first in 0..4 {
+    for second in first + 1..4 {
+      next = with_molecule(sheet, oxygen, [Side.all[first], Side.all[second]]) else continue
+      finished = clues.patches.filter(patch => patch.oxygens.last() == oxygen)
+      if finished.all(patch => next.total_lean(patch.oxygens) == patch.lean) {
+        total += count_answers(clues, next, remaining[1..])
+      }
+    }
+  }
+
+  total
+}
+
+fn with_molecule(sheet: Sheet, oxygen: Oxygen, held: [Side]) -> Sheet? {
+  var next = sheet
+  for side in Side.all {
+    near = sheet.lattice.seat(oxygen, side)
+    seat = if held.has(side) { near } else { near.opposite() }
+    if sheet.has(seat.opposite()) { return none }
+    next.put(seat)
+  }
+
+  next
+}
+
+test "a plain search finds one answer, and finds more without the patches" {
+  clues = generate(SheetName { level: each(Level.frost, Level.pond), number: each(1..=5) }).clues
+  oxygens = clues.lattice().oxygens()
+  expect count_answers(clues, clues.pinned, oxygens) == 1
+  expect count_answers(Clues { pinned: clues.pinned }, clues.pinned, oxygens) > 1
+}
+
+test "a sheet has a pinned rim and separate patches, and suits its level" {
+  level = each(Level.frost, Level.pond, Level.floe, Level.glacier)
+  puzzle = generate(SheetName { level, number: each(1, 2, 999) })
+  clues = puzzle.clues
+  outlined = clues.patches.flat_map(patch => patch.oxygens)
+  expect Set.of(outlined).size == outlined.size
+  expect clues.pinned.includes(rim_of(puzzle.answer))
+  expect Draft { level, ice: puzzle.answer, clues }.suits_level()
+}
+
+test "a name always gives the same puzzle, and another name gives another" {
+  first = SheetName { level: :frost, number: 1 }
+  expect generate(first) == generate(first)
+  expect generate(first) != generate(SheetName { ..first, number: 2 })
+}
