@@ -1,0 +1,87 @@
+// Where things are in the picture. Oxygens are `spacing` units apart, and the picture ends at the
+// oxygens of the surrounding ice.
+import ./clues { Clues, Patch }
+import ./lattice { Lattice, Oxygen, Seat }
+import ./sheet { Lean }
+
+pub const spacing = 100.0
+
+// How far a hydrogen slides from the middle of its bond to a seat.
+const slide_length = 21.0
+
+// How far a badge is drawn toward its own patch from the middle of its square.
+const badge_nudge = 0.14
+
+pub data Point { x: F64 = 0.0, y: F64 = 0.0 }
+pub Point is vector
+
+pub fn Point.length(self) -> F64 { (@x * @x + @y * @y).sqrt() }
+
+pub fn Point.with_length(self, length: F64) -> Point { self * (length / @length()) }
+
+// The same length, a quarter turn clockwise.
+pub fn Point.turned(self) -> Point { Point { x: -@y, y: @x } }
+
+pub fn Point.toward(self, other: Point, share: F64) -> Point { self + (other - self) * share }
+
+pub fn direction(lean: Lean) -> Point { Point { x: F64(lean.right), y: F64(lean.down) } }
+
+pub fn picture_width(lattice: Lattice) -> F64 { F64(lattice.width + 1) * spacing }
+
+pub fn center(oxygen: Oxygen) -> Point {
+  Point { x: F64(oxygen.column + 1), y: F64(oxygen.row + 1) } * spacing
+}
+
+pub fn bond_ends(lattice: Lattice, bond: Int) -> (Point, Point) {
+  (
+    center(lattice.owner(Seat { bond, end: :first })),
+    center(lattice.owner(Seat { bond, end: :second })),
+  )
+}
+
+// A slide runs from -1 at a bond's first seat to 1 at its second.
+pub fn slide_of(seat: Seat) -> F64 {
+  if seat.end == :first { -1.0 } else { 1.0 }
+}
+
+pub fn hydrogen_point(lattice: Lattice, bond: Int, slide: F64) -> Point {
+  (first, second) = bond_ends(lattice, bond)
+  first.toward(second, 0.5 + slide * slide_length / spacing)
+}
+
+pub fn seat_point(lattice: Lattice, seat: Seat) -> Point {
+  hydrogen_point(lattice, seat.bond, slide_of(seat))
+}
+
+// A square between bonds is named by the oxygen at its lower right. These are its four oxygens.
+fn corners(square: Oxygen) -> List<Oxygen> {
+  [square, square.neighbor(:left), square.neighbor(:up), square.neighbor(:up).neighbor(:left)]
+}
+
+// Each patch's badge gets a square of its own, as deep in that patch and as far from the others as
+// it can be.
+pub fn badge_points(clues: Clues) -> List<Point> {
+  var used = List<Oxygen>(), points = List<Point>()
+  for patch in clues.patches {
+    squares = patch.oxygens.flat_map(oxygen => corners(oxygen.neighbor(:right).neighbor(:down)))
+    square = squares.max_by(option => (not used.has(option), fitness(option, patch, clues)))
+      else panic("a patch has oxygens")
+    used.push(square)
+    own = corners(square).filter(oxygen => patch.oxygens.has(oxygen))
+    points.push(middle(corners(square)).toward(middle(own), badge_nudge))
+  }
+
+  points
+}
+
+fn fitness(square: Oxygen, patch: Patch, clues: Clues) -> Int {
+  corners(square).sum(oxygen => {
+    if patch.oxygens.has(oxygen) { 3 } else if clues.patch_at(oxygen) is none { 0 } else { -2 }
+  })
+}
+
+pub fn middle(oxygens: [Oxygen]) -> Point {
+  var total = Point {}
+  for oxygen in oxygens { total = total + center(oxygen) }
+  total / F64(oxygens.size)
+}
