@@ -37,4 +37,15 @@ main > header { grid-area: header }
   width: 100%;
   aspect-ratio: 1;
   border-radius: inherit;
+  touch-action: none;
+  cursor: pointer;
 }
+
+.panel {
+  grid-area: panel;
+  display: flex;
+  flex-direction: column;
+  gap: 1rem;
+}
+
+.toolbar { display: flex; gap: 0.5rem }

@@ -1,14 +1,29 @@
 // A Sheet of Square Ice: a puzzle about where the hydrogens sit.
+import icons { Icon }
 import ./board { Board }
-import ./game { Game }
-import ./generator { generate }
-import ./level { SheetName }
-
-var game = Game(generate(SheetName { level: :glacier, number: 1 }))
+import ./session
 
 view Page() {
   <main class="dark">
     <header><h1>"A Sheet of Square Ice"</h1></header>
-    <div class="stage"><Board game={@game}/></div>
+    <div class="stage"><Board/></div>
+    <div class="panel">
+      <p id="progress">"{session.game.marks.open_count()} to place"</p>
+      <Toolbar/>
+    </div>
   </main>
+}
+
+view Toolbar() {
+  <div class="toolbar">
+    <button disabled={not session.history.can_undo()} on.click={session.go_back()}>
+      <Icon name={icons.undo_2}/>"Undo"
+    </button>
+    <button disabled={not session.history.can_redo()} on.click={session.go_forward()}>
+      <Icon name={icons.redo_2}/>"Redo"
+    </button>
+    <button disabled={session.game.is_untouched()} on.click={session.make(:start_over)}>
+      <Icon name={icons.droplets}/>"Melt"
+    </button>
+  </div>
 }

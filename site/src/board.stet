@@ -1,33 +1,101 @@
-// The canvas that shows the sheet.
+// The canvas that shows the sheet, and the pointer on it.
 import browser
-import ./colors { tints }
 import ./game { Game }
-import ./layout { badge_points, picture_width, slide_of }
-import ./paint_atoms { paint_atoms }
-import ./paint_patches { paint_badge, paint_patch }
+import ./gesture { Stroke, Target, target_at }
+import ./layout { Point, badge_points, picture_width }
+import ./paint { paint }
+import ./scene { Scene }
+import ./session
 
-fn paint(canvas: HTMLCanvasElement, game: Game) {
-  pen = canvas.get_context("2d") else return
-  clues = game.puzzle.clues
-  scale = F64(canvas.width) / picture_width(clues.lattice())
-  pen.set_transform(scale, 0, 0, scale, 0, 0)
-  (patch_tints, badges) = (tints(clues), badge_points(clues))
-  for index, patch in clues.patches { paint_patch(pen, patch, patch_tints[index], 2.0) }
-  slides =
-    List.filled_by(game.marks.ends.size, bond => game.marks.seat_on(bond).map(slide_of) else 0.0)
-  paint_atoms(pen, game, slides, game.broken_rules())
-  for index, patch in clues.patches {
-    paint_badge(pen, patch.lean, badges[index], patch_tints[index].line)
+// How far a press has to move, in the screen's pixels, to become a drag.
+const drag_pixels = 10.0
+
+var stroke: Stroke? = none
+var hovered: Target? = none
+var pixels = 0
+
+live lattice = session.game.marks.lattice
+live badges = badge_points(session.game.puzzle.clues)
+live scene = Scene { game: game_with_stroke(), hovered: @hovered }
+
+// A drag shows as it goes, but it isn't a move until it ends.
+fn game_with_stroke() -> Game {
+  var game = session.game
+  if @stroke is some(stroke) { game.place_all(stroke.swept) }
+  game
+}
+
+fn units_per_pixel(event: PointerEvent) -> F64 { picture_width(@lattice) / event.width }
+
+fn point_of(event: PointerEvent) -> Point {
+  Point { x: event.x, y: event.y } * units_per_pixel(event)
+}
+
+fn press(event: PointerEvent) {
+  if event.button != 0 or @stroke is not none or session.game.is_frozen() { return }
+  @stroke = Stroke(event.id, point_of(event), drag_pixels * units_per_pixel(event))
+}
+
+fn move(event: PointerEvent) {
+  (point, lattice_now) = (point_of(event), @lattice)
+  if edit @stroke is some(stroke) and stroke.pointer == event.id {
+    stroke.move_to(lattice_now, point)
+  }
+
+  is_hovering = not event.touch and (@stroke?.is_tap else true)
+  @hovered = if is_hovering { target_at(@lattice, @badges, point) } else { none }
+}
+
+fn release(event: PointerEvent) {
+  ended = copy @stroke else return
+  if ended.pointer != event.id { return }
+  @stroke = none
+  if not ended.is_tap { return session.make(:sweep(ended.swept)) }
+  match target_at(@lattice, @badges, ended.start) {
+    some(:seat(seat)) => session.make(:toggle(seat))
+    some(:oxygen(oxygen)) => session.make(:finish(oxygen))
+    else => {}
   }
 }
 
-pub view Board(game: Game) {
+fn measure(canvas: HTMLCanvasElement) {
+  @pixels = (F64(canvas.client_width) * window.device_pixel_ratio).to_int_clamped(1, 2400)
+}
+
+// Paints each frame while anything moves, and otherwise sleeps until the scene changes.
+fn animate(canvas: HTMLCanvasElement) {
+  pen = canvas.get_context("2d") else return
+  measure(canvas)
+  ResizeObserver(_ => measure(canvas)).observe(canvas)
+  var motion = @scene.at_rest(), last_frame = 0.0
+  loop {
+    now = await Window.next_frame()
+    (drawn, drawn_pixels) = (copy @scene, @pixels)
+    goal = drawn.at_rest()
+
+    // The first frame after a sleep counts as a short one.
+    motion.advance(goal, min(now - last_frame, 34.0) / 1000.0)
+    last_frame = now
+    if canvas.width != drawn_pixels {
+      canvas.width = drawn_pixels
+      canvas.height = drawn_pixels
+    }
+
+    paint(pen, drawn_pixels, drawn, motion)
+    if motion == goal { await until @scene != drawn or @pixels != drawn_pixels }
+  }
+}
+
+pub view Board() {
   <canvas
     id="sheet"
-    width="1400"
-    height="1400"
     role="img"
     aria-label="The sheet"
-    on.mount={paint(element, game)}
+    on.mount={await animate(element)}
+    on.pointerdown={press(event)}
+    on.pointermove={move(event)}
+    on.pointerup={release(event)}
+    on.pointercancel={@stroke = none}
+    on.pointerleave={@hovered = none}
   ></canvas>
 }

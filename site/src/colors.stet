@@ -5,13 +5,14 @@ import ./lattice { Oxygen }
 pub const water = "#0b1c30"
 pub const ink = "#08172a"
 pub const bond = "#3a5878"
-pub const stick = "#5b8db8"
+pub const stick = "#8fb8dc"
 pub const surrounding_ice = "#1d3955"
 pub const waiting_oxygen = "#35618c"
 pub const settled_oxygen = "#62c4f5"
 pub const waiting_hydrogen = "#7f9dbb"
 pub const pinned_hydrogen = "#8fb0cf"
 pub const hydrogen = "#ffffff"
+pub const hover = "#ffffff66"
 pub const alarm = "#ff5d62"
 pub const hint = "#ffe066"
 

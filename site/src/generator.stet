@@ -108,6 +108,11 @@ fn Draft.is_solved_with(self, skill: Skill) -> Bool {
 fn Draft.suits_level(self) -> Bool {
   if @clues.patches.size < @level.width / 2 + 1 { return false }
   if not @is_solved_with(@level.skill()) { return false }
-  easier = @level.easier_skill() else return true
+  easier = @level.easier_skill() else return @has_easy_opening()
   not @is_solved_with(easier)
+}
+
+// A beginner should find a few moves to make before having to think about a patch.
+fn Draft.has_easy_opening(self) -> Bool {
+  solve(Clues { pinned: @clues.pinned }, @clues.pinned, @ice, Skill {}).steps.size >= 4
 }

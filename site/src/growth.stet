@@ -7,7 +7,7 @@ import ./sheet { Sheet }
 const stirs = 40
 
 // The rim is only stirred at first. A rim that's far from even would force most of the sheet.
-const rim_stirs = 2
+const rim_stirs = 3
 
 // Starts from the ice in which every molecule is straight, and stirs it by reversing small loops.
 pub fn grow_ice(lattice: Lattice, edit rng: Rng) -> Sheet {

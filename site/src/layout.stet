@@ -5,6 +5,7 @@ import ./lattice { Lattice, Oxygen, Seat }
 import ./sheet { Lean }
 
 pub const spacing = 100.0
+pub const badge_radius = 25.0
 
 // How far a hydrogen slides from the middle of its bond to a seat.
 const slide_length = 21.0

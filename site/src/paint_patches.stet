@@ -3,15 +3,15 @@ import browser
 import ./clues { Patch }
 import ./colors { Tint }
 import ./lattice { Oxygen }
-import ./layout { Point, center, direction, spacing }
+import ./layout { Point, badge_radius, center, direction, spacing }
 import ./pen { Pen, arrow, disc, label, polygon }
 import ./sheet { Lean }
 
-const badge_radius = 25.0
+const outline_reach = 43.0
 
-pub fn paint_patch(pen: Pen, patch: Patch, tint: Tint, line_width: F64) {
-  fill_region(pen, patch.oxygens, 43.0, tint.line)
-  fill_region(pen, patch.oxygens, 43.0 - line_width, tint.wash)
+pub fn paint_patch(pen: Pen, patch: Patch, tint: Tint, is_broken: Bool = false) {
+  fill_region(pen, patch.oxygens, outline_reach, if is_broken { colors.alarm } else { tint.line })
+  fill_region(pen, patch.oxygens, outline_reach - (if is_broken { 4.0 } else { 2.0 }), tint.wash)
 }
 
 // Fills a rounded square round each oxygen, and the gaps between those that are neighbors.

@@ -1,0 +1,92 @@
+// These play Frost 1, whose answer is below. Each arrow points to where a hydrogen sits.
+//
+//       ^   v   ^   ^
+//     > O < O > O < O <
+//       v   ^   v   ^
+//     < O > O > O > O <
+//       ^   ^   v   v
+//     > O > O < O > O >
+//       ^   v   ^   v
+//     > O > O > O < O <
+//       ^   v   v   v
+import test_tabs
+import ./colors
+import ./player { canvas, start_playing }
+
+with test_tabs
+
+test "a click puts a hydrogen at the nearer end, and a second click lifts it" {
+  player = start_playing()
+  player.click(0.4, 1.0)
+  expect player.sees_hydrogen(0.29, 1.0) and player.text("#progress") == "23 to place"
+  player.click(0.6, 1.0)
+  expect player.sees_hydrogen(0.71, 1.0) and not player.sees_hydrogen(0.29, 1.0)
+  player.click(0.7, 1.0)
+  expect not player.sees_hydrogen(0.71, 1.0) and player.text("#progress") == "24 to place"
+}
+
+test "a pinned hydrogen stays where it is, and trying to move it isn't a step to undo" {
+  player = start_playing()
+  player.click(-0.3, 1.0)
+  expect player.color(-0.71, 1.0) == colors.pinned_hydrogen and player.tab.is_disabled("Undo")
+}
+
+test "a click on an oxygen that has two sends the others away" {
+  player = start_playing()
+  player.click(0.0, 3.0)
+  expect player.sees_hydrogen(0.71, 3.0) and player.sees_hydrogen(0.0, 2.29)
+}
+
+test "an oxygen lights up with two hydrogens, and turns red with three" {
+  player = start_playing()
+  expect player.color(0.13, 2.0) == colors.waiting_oxygen
+  player.click(0.0, 2.3)
+  expect player.color(0.13, 2.0) == colors.settled_oxygen
+  player.click(0.3, 2.0)
+  expect player.color(0.13, 2.0) == colors.alarm
+}
+
+test "a patch's outline turns red once its lean is out of reach" {
+  player = start_playing()
+  expect player.color(2.5, -0.42) == colors.Tint.violet.line
+  player.click(2.7, 0.0)
+  expect player.color(2.5, -0.42) == colors.alarm
+}
+
+test "a drag is one step to undo and redo" {
+  player = start_playing()
+  player.point(0.0, 1.0)
+  player.tab.pointer_down()
+  player.point(3.0, 1.0)
+  expect player.sees_hydrogen(1.71, 1.0)
+  player.tab.pointer_up()
+  expect player.text("#progress") == "21 to place"
+  player.tab.click("Undo")
+  expect player.text("#progress") == "24 to place" and player.tab.is_disabled("Undo")
+  player.tab.click("Redo")
+  expect [0.71, 1.71, 2.71].all(column => player.sees_hydrogen(column, 1.0))
+}
+
+test "an interrupted drag leaves nothing behind, and a second finger is ignored" {
+  player = start_playing()
+  tab = player.tab
+  tab.finger_down(canvas(), player.pixels(0.0), player.pixels(1.0))
+  tab.finger_move(canvas(), player.pixels(1.0), player.pixels(1.0))
+  tab.finger_down(canvas(), player.pixels(0.3), player.pixels(2.0), finger: 2)
+  tab.finger_up(finger: 2)
+  expect player.sees_hydrogen(0.71, 1.0) and not player.sees_hydrogen(0.29, 2.0)
+  tab.cancel_touch()
+  expect not player.sees_hydrogen(0.71, 1.0) and tab.is_disabled("Undo")
+  player.click(0.3, 2.0)
+  expect player.text("#progress") == "23 to place"
+}
+
+test "melting clears the sheet, and can be undone" {
+  player = start_playing()
+  expect player.tab.is_disabled("Melt")
+  player.click(0.0, 3.0)
+  player.tab.click("Melt")
+  expect player.text("#progress") == "24 to place"
+  player.tab.click("Undo")
+  expect player.text("#progress") == "22 to place"
+}

@@ -1,0 +1,49 @@
+// Draws a scene, from the back to the front.
+import browser
+import ./colors { tints }
+import ./layout { badge_points, center, picture_width, seat_point }
+import ./paint_atoms { hydrogen_radius, oxygen_radius, paint_atoms }
+import ./paint_patches { paint_badge, paint_patch }
+import ./pen { Pen, disc, ring }
+import ./rule { Rule }
+import ./scene { Motion, Scene }
+
+pub fn paint(pen: Pen, pixels: Int, scene: Scene, motion: Motion) {
+  width = picture_width(scene.game.marks.lattice)
+  scale = F64(pixels) / width
+  pen.set_transform(scale, 0, 0, scale, 0, 0)
+  pen.fill_style = colors.water
+  pen.fill_rect(0, 0, width, width)
+  paint_puzzle(pen, scene, motion)
+}
+
+fn paint_puzzle(pen: Pen, scene: Scene, motion: Motion) {
+  clues = scene.game.puzzle.clues
+  (patch_tints, badges, broken) = (tints(clues), badge_points(clues), scene.game.broken_rules())
+  for index, patch in clues.patches {
+    paint_patch(pen, patch, patch_tints[index], is_broken: misses_lean(index, broken))
+  }
+
+  paint_atoms(pen, scene.game, motion.slides, broken)
+  for index, patch in clues.patches {
+    color = if misses_lean(index, broken) { colors.alarm } else { patch_tints[index].line }
+    paint_badge(pen, patch.lean, badges[index], color)
+  }
+
+  paint_hover(pen, scene)
+}
+
+fn misses_lean(patch: Int, broken: [Rule]) -> Bool {
+  broken.has(:lean(patch, :across)) or broken.has(:lean(patch, :upright))
+}
+
+// Shows what a click would act on.
+fn paint_hover(pen: Pen, scene: Scene) {
+  match scene.hovered {
+    some(:seat(seat)) if scene.game.is_movable(seat.bond) => {
+      disc(pen, seat_point(scene.game.marks.lattice, seat), hydrogen_radius + 2.0, colors.hover)
+    }
+    some(:oxygen(oxygen)) => ring(pen, center(oxygen), oxygen_radius + 1.5, colors.hover, 3.0)
+    else => {}
+  }
+}

@@ -1,0 +1,41 @@
+// Lets a page test play. Places are given as a column and a row, so (0.5, 0) is the middle of the
+// bond between the first two oxygens. These helpers don't use the page's own layout code.
+import test_tabs { BrowserTab, TestColor, css, open_tab, wait }
+
+pub data Player { tab: BrowserTab, width: Int = 4 }
+
+pub fn canvas() -> Text { css("#sheet") }
+
+pub fn start_playing() -> Player {
+  tab = open_tab("/")
+  tab.resize(1360, 860)
+  wait(100ms)
+  Player { tab }
+}
+
+pub fn Player.pixels(self, place: F64) -> F64 {
+  (place + 1.0) / F64(@width + 1) * @tab.bounding_box(canvas()).width
+}
+
+pub fn Player.point(self, column: F64, row: F64) {
+  @tab.point_at(canvas(), @pixels(column), @pixels(row))
+}
+
+pub fn Player.click(self, column: F64, row: F64) {
+  @point(column, row)
+  @tab.pointer_down()
+  @tab.pointer_up()
+}
+
+// The canvas's color at a place, as CSS writes it, once the hydrogens have stopped sliding.
+pub fn Player.color(self, column: F64, row: F64) -> Text {
+  wait(300ms)
+  TestColor { r, g, b, .. } = @tab.color_at(canvas(), @pixels(column), @pixels(row))
+  "#{r.hex(2)}{g.hex(2)}{b.hex(2)}"
+}
+
+pub fn Player.sees_hydrogen(self, column: F64, row: F64) -> Bool {
+  @color(column, row) == "#ffffff"
+}
+
+pub fn Player.text(self, selector: Str) -> Text { @tab.texts(css(selector)).join(" | ") }
