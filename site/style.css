@@ -5,6 +5,9 @@
 :root {
   --water: #0b1c30;
   --edge: #1f3b58;
+  --hint: #ffe066;
+  --supposed: #ff9f43;
+  --font-size: 15px;
 }
 
 body {
@@ -48,4 +51,24 @@ main > header { grid-area: header }
   gap: 1rem;
 }
 
-.toolbar { display: flex; gap: 0.5rem }
+button:not(.primary, .ghost, .plain) { background: #15304d; border-color: var(--edge) }
+button:not(.primary, .plain):enabled:hover { background: #1e4167 }
+
+.toolbar { display: flex; gap: 0.4rem }
+.toolbar button { flex: 1; padding-inline: 0; min-height: 2.5rem }
+
+.panel section {
+  display: grid;
+  gap: 0.6rem;
+  padding: 1rem 1.1rem;
+  border: 1px solid var(--edge);
+  border-radius: 0.9rem;
+  background: var(--water);
+  color: #c3d6e8;
+}
+
+.panel section header { display: flex; align-items: center; justify-content: space-between }
+.panel h2 { font-size: 1.02rem; color: #fff }
+.panel section.hinting { border-color: var(--hint) }
+.hinting h2 { color: var(--hint) }
+.hinting li::marker { color: var(--supposed); font-weight: 700 }

@@ -1,6 +1,7 @@
 // A Sheet of Square Ice: a puzzle about where the hydrogens sit.
 import icons { Icon }
 import ./board { Board }
+import ./coach { Coach }
 import ./session
 
 view Page() {
@@ -10,12 +11,17 @@ view Page() {
     <div class="panel">
       <p id="progress">"{session.game.marks.open_count()} to place"</p>
       <Toolbar/>
+      <Coach/>
     </div>
   </main>
 }
 
 view Toolbar() {
   <div class="toolbar">
+    <button class="primary" disabled={session.game.is_frozen()} on.click={session.take_hint()}>
+      <Icon name={icons.lightbulb}/>
+      if session.advice is none { "Hint" } else { "Do it" }
+    </button>
     <button disabled={not session.history.can_undo()} on.click={session.go_back()}>
       <Icon name={icons.undo_2}/>"Undo"
     </button>

@@ -16,7 +16,7 @@ var pixels = 0
 
 live lattice = session.game.marks.lattice
 live badges = badge_points(session.game.puzzle.clues)
-live scene = Scene { game: game_with_stroke(), hovered: @hovered }
+live scene = Scene { game: game_with_stroke(), hovered: @hovered, hint: session.advice?.hint }
 
 // A drag shows as it goes, but it isn't a move until it ends.
 fn game_with_stroke() -> Game {

@@ -15,6 +15,7 @@ pub const hydrogen = "#ffffff"
 pub const hover = "#ffffff66"
 pub const alarm = "#ff5d62"
 pub const hint = "#ffe066"
+pub const supposed = "#ff9f43"
 
 pub table Tint | line: Literal | wash: Literal {
   mint         | "#6fe3b4"     | "#133a42"

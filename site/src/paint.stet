@@ -3,6 +3,7 @@ import browser
 import ./colors { tints }
 import ./layout { badge_points, center, picture_width, seat_point }
 import ./paint_atoms { hydrogen_radius, oxygen_radius, paint_atoms }
+import ./paint_hint { paint_hint }
 import ./paint_patches { paint_badge, paint_patch }
 import ./pen { Pen, disc, ring }
 import ./rule { Rule }
@@ -30,6 +31,7 @@ fn paint_puzzle(pen: Pen, scene: Scene, motion: Motion) {
     paint_badge(pen, patch.lean, badges[index], color)
   }
 
+  if scene.hint is some(hint) { paint_hint(pen, hint, clues) }
   paint_hover(pen, scene)
 }
 

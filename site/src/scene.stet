@@ -1,13 +1,14 @@
 // Everything that the picture is drawn from, and the part of it that's still moving.
 import ./game { Game }
 import ./gesture { Target }
+import ./hint { Hint }
 import ./layout { slide_of }
 import ./sheet { Sheet }
 
 // A hydrogen covers about two thirds of its remaining way in this time.
 const slide_seconds = 0.045
 
-pub data Scene { game: Game, hovered: Target? = none }
+pub data Scene { game: Game, hovered: Target? = none, hint: Hint? = none }
 
 // Each slide is where a bond's hydrogen is drawn, from -1 at its first seat to 1 at its second.
 pub data Motion { slides: List<F64> }

@@ -1,0 +1,38 @@
+// The card beside the sheet, which says what to do next.
+import icons { Icon }
+import ./advice { Advice }
+import ./session
+
+pub view Coach() {
+  <section id="coach" aria-live="polite" class.hinting={session.advice is not none}>
+    if session.advice is some(advice) { <HintCard advice={advice}/> } else { <Rules/> }
+  </section>
+}
+
+view HintCard(advice: Advice) {
+  live words = advice.explanation
+
+  <header>
+    <h2>{@words.title}</h2>
+    <button class="ghost icon small" aria-label="Hide the hint" on.click={session.dismiss_hint()}>
+      <Icon name={icons.x}/>
+    </button>
+  </header>
+  <p>{@words.text}</p>
+  if not @words.links.is_empty() {
+    <ol>
+      for index, link in @words.links key index { <li>{link}</li> }
+    </ol>
+  }
+  if not @words.ending.is_empty() { <p>{@words.ending}</p> }
+}
+
+view Rules() {
+  <h2>"Give every oxygen two hydrogens"</h2>
+  <p>
+    "Each bond has one. Click the end where it should sit, or drag it there. The diamonds are frozen in already."
+  </p>
+  <p>
+    "A molecule leans one step toward each of its hydrogens, and a badge gives the total for its patch."
+  </p>
+}

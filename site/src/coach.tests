@@ -1,0 +1,42 @@
+// These play Frost 1, which is drawn in board.tests.
+import test_tabs
+import ./colors
+import ./player { start_playing }
+
+with test_tabs
+
+test "a hint numbers a chain of oxygens and rings their hydrogens, and a second press places them" {
+  player = start_playing()
+  player.tab.click("Hint")
+  expect player.text("#coach p")
+    == "Oxygen 1 already holds two hydrogens, so it turns the rest away. That leaves oxygen 2 no "
+      + "choice."
+  expect player.color(0.13, 3.0) == colors.hint and player.color(0.71, 3.095) == colors.hint
+  expect player.text("#progress") == "24 to place"
+  player.tab.click("Do it")
+  expect player.sees_hydrogen(0.71, 3.0) and player.sees_hydrogen(0.0, 2.29)
+  expect player.tab.is_visible("Hint") and player.color(0.13, 3.0) == colors.settled_oxygen
+}
+
+test "a hint stays while it's followed by hand, and goes at any other move" {
+  player = start_playing()
+  player.tab.click("Hint")
+  player.click(0.7, 3.0)
+  expect player.text("#coach h2") == "Follow a forced chain"
+  player.click(3.0, 0.3)
+  expect player.text("#coach h2") != "Follow a forced chain"
+  player.tab.click("Hint")
+  player.tab.click("Hide the hint")
+  expect player.tab.is_visible("Hint")
+}
+
+test "a hint points out a mistake that breaks no rule yet, and lifts only that" {
+  player = start_playing()
+  player.click(0.7, 3.0)
+  player.click(1.3, 1.0)
+  player.tab.click("Hint")
+  expect player.text("#coach p") == "The ringed hydrogen is at the wrong end of its bond."
+  expect player.color(1.29, 1.14) == colors.alarm
+  player.tab.click("Do it")
+  expect player.sees_hydrogen(0.71, 3.0) and not player.sees_hydrogen(1.29, 1.0)
+}

@@ -1,0 +1,140 @@
+// Puts leans and hints into words.
+import ./clues { Clues }
+import ./colors { tints }
+import ./hint { Hint }
+import ./lattice { Axis, Oxygen }
+import ./rule { Rule }
+import ./sheet { Lean, Sheet }
+import ./step { Link, Step }
+
+// `links` has a line for each numbered hydrogen, and `ending` comes after them.
+pub data Explanation { title: Text, text: Text, links: List<Text> = [], ending: Text = "" }
+
+pub fn lean_along(steps: Int, axis: Axis) -> Text {
+  if steps == 0 { return "0" }
+  (ahead, behind) = if axis == :across { ("right", "left") } else { ("down", "up") }
+  "{steps.abs()} {if steps > 0 { ahead } else { behind }}"
+}
+
+pub fn lean_in_words(lean: Lean) -> Text {
+  parts =
+    Axis.all.filter(axis => lean.along(axis) != 0).map(axis => lean_along(lean.along(axis), axis))
+  if parts.is_empty() { "no lean" } else { parts.join(", ") }
+}
+
+pub fn patch_name(clues: Clues, patch: Int) -> Text { "{tints(clues)[patch].name} patch" }
+
+pub fn explain(hint: Hint, clues: Clues, marks: Sheet) -> Explanation {
+  match hint {
+    :mistakes(seats) => explain_mistakes(seats.size)
+    :steps(steps) => match steps[0].reason {
+      :rule(:oxygen(first)) => explain_run(first, run_oxygens(steps).size, marks)
+      :rule(:lean(patch, axis)) => explain_lean(patch, axis, clues, marks)
+      :rule(:boundary(inside)) => explain_boundary(inside, clues, marks)
+      :chain(links, broken) => explain_chain(links, broken, clues)
+    }
+  }
+}
+
+// The oxygens that a run of steps passes through, in order.
+pub fn run_oxygens(steps: [Step]) -> List<Oxygen> {
+  var oxygens = List<Oxygen>()
+  for step in steps {
+    if step.reason is :rule(:oxygen(oxygen)) and not oxygens.has(oxygen) { oxygens.push(oxygen) }
+  }
+
+  oxygens
+}
+
+fn explain_mistakes(count: Int) -> Explanation {
+  text = if count == 1 {
+    "The ringed hydrogen is at the wrong end of its bond."
+  } else {
+    "The {count} ringed hydrogens are at the wrong ends of their bonds."
+  }
+
+  Explanation { title: "Something has slipped", text }
+}
+
+fn explain_run(first: Oxygen, length: Int, marks: Sheet) -> Explanation {
+  reason = if marks.held(first) == 2 {
+    "already holds two hydrogens, so it turns the rest away."
+  } else {
+    "has lost two hydrogens to its neighbors, so it takes what's left."
+  }
+
+  if length == 1 {
+    return Explanation { title: "Count to two", text: "Oxygen 1 {reason}" }
+  }
+
+  onward = if length == 2 { "" } else { ", and so on as far as oxygen {length}" }
+  Explanation {
+    title: "Follow a forced chain",
+    text: "Oxygen 1 {reason} That leaves oxygen 2 no choice{onward}.",
+  }
+}
+
+fn explain_lean(patch: Int, axis: Axis, clues: Clues, marks: Sheet) -> Explanation {
+  tally = Rule.lean(patch, axis).tally(clues)
+  wanted = clues.patches[patch].lean.along(axis)
+  least = wanted + tally.taken(marks) - tally.wanted
+  most = wanted + tally.possible(marks) - tally.wanted
+  ending = if wanted == least or wanted == most {
+    "There's nothing to spare, so every open bond has to help."
+  } else {
+    "There's one step to spare, but a bond inside a patch swings two molecules at once."
+  }
+
+  Explanation {
+    title: "Add up the lean",
+    text: "Counting only {way(axis)}, the {patch_name(clues, patch)} has to total "
+      + "{lean_along(wanted, axis)}. What's placed allows from {lean_along(least, axis)} to "
+      + "{lean_along(most, axis)}.",
+    ending,
+  }
+}
+
+fn way(axis: Axis) -> Str {
+  if axis == :across { "left and right" } else { "up and down" }
+}
+
+fn explain_boundary(inside: [Oxygen], clues: Clues, marks: Sheet) -> Explanation {
+  tally = Rule.boundary(inside).tally(clues)
+  (crossing, half, needed) = (tally.seats.size, tally.wanted, 2 * inside.size)
+  (full, rest) = if tally.taken(marks) == half {
+    ("inside", "outside")
+  } else {
+    ("outside", "inside")
+  }
+
+  Explanation {
+    title: "Count across the boundary",
+    text: "The {inside.size} oxygens in the dashed line need {needed} hydrogens, and the bonds "
+      + "between them hold {needed - half}. So of the {crossing} bonds that cross the line, {half} "
+      + "have their hydrogen inside and {crossing - half} outside.",
+    ending: "There are already {half} {full}, so the rest go {rest}.",
+  }
+}
+
+fn explain_chain(links: [Link], broken: Rule, clues: Clues) -> Explanation {
+  trouble = match broken {
+    :lean(patch, _) => "the {patch_name(clues, patch)} would miss its lean"
+    else => "the crossed oxygen couldn't have exactly two"
+  }
+
+  Explanation {
+    title: "Follow a forced chain",
+    text: "Suppose that a hydrogen sat at the question mark. These would follow:",
+    links: links.map(link => explain_link(link, clues)),
+    ending: "Then {trouble}. So it sits at the other end, in the ring.",
+  }
+}
+
+fn explain_link(link: Link, clues: Clues) -> Text {
+  match link.rule {
+    :lean(patch, _) => "The {patch_name(clues, patch)} needs it for its lean."
+    :oxygen(oxygen) if clues.lattice().owner(link.seat) == oxygen =>
+      "Its oxygen has no other choice."
+    else => "The oxygen at the other end is full."
+  }
+}

@@ -1,0 +1,65 @@
+import ./clues { Patch }
+import ./drawn { at, sheet_from }
+
+fn corner() -> Sheet {
+  sheet_from("""
+    + v   v
+    > O . O >
+      .   .
+    . O . O .
+      .   .
+    """)
+}
+
+fn explain_rule(rule: Rule, clues: Clues) -> Explanation {
+  step = Step { seat: clues.lattice().seat(at(0, 0), :right), reason: :rule(rule) }
+  explain(:steps([step]), clues, clues.pinned)
+}
+
+expect lean_in_words(Lean { right: -2, down: 0 }) == "2 left"
+expect lean_in_words(Lean { right: 1, down: -3 }) == "1 right, 3 up"
+expect lean_in_words(Lean {}) == "no lean"
+
+test "a run of oxygens says why the first has no choice, and how far it goes" {
+  expect explain_run(at(0, 0), 1, corner()).text
+    == "Oxygen 1 already holds two hydrogens, so it turns the rest away."
+  expect explain_run(at(1, 0), 3, pinned_away()).text
+    == "Oxygen 1 has lost two hydrogens to its neighbors, so it takes what's left. That leaves "
+      + "oxygen 2 no choice, and so on as far as oxygen 3."
+}
+
+fn pinned_away() -> Sheet {
+  var marks = corner()
+  marks.put(marks.lattice.seat(at(1, 0), :up).opposite())
+  marks
+}
+
+test "a boundary hint gives the counts" {
+  words = explain_rule(:boundary([at(0, 0), at(1, 0)]), Clues { pinned: corner() })
+  expect words.text
+    == "The 2 oxygens in the dashed line need 4 hydrogens, and the bonds between them hold 1. So of "
+      + "the 6 bonds that cross the line, 3 have their hydrogen inside and 3 outside."
+  expect words.ending == "There are already 3 inside, so the rest go outside."
+}
+
+test "a lean hint gives the range that's still possible" {
+  patch = Patch { oxygens: [at(0, 1), at(1, 1)], lean: Lean { right: -1, down: -1 } }
+  words = explain_rule(:lean(0, :across), Clues { pinned: corner(), patches: [patch] })
+  expect words.text
+    == "Counting only left and right, the mint patch has to total 1 left. What's placed allows from "
+      + "2 left to 2 right."
+  expect words.ending.starts_with("There's one step to spare")
+}
+
+test "a chain hint says why each hydrogen is forced" {
+  clues = Clues { pinned: corner(), patches: [Patch { oxygens: [at(1, 1)], lean: Lean {} }] }
+  seat = clues.lattice().seat(at(1, 1), :up)
+  rules: List<Rule> = [:oxygen(at(1, 1)), :oxygen(at(1, 0)), :lean(0, :upright)]
+  words = explain_chain(rules.map(rule => Link { seat, rule }), :lean(0, :across), clues)
+  expect words.links == [
+    "Its oxygen has no other choice.",
+    "The oxygen at the other end is full.",
+    "The mint patch needs it for its lean.",
+  ]
+  expect words.ending.starts_with("Then the mint patch would miss its lean.")
+}
