@@ -3,7 +3,7 @@ import browser
 import ./game { Game }
 import ./gesture { Stroke, Target, target_at }
 import ./layout { Point, badge_points, picture_width }
-import ./paint { paint }
+import ./paint { Painter }
 import ./scene { Scene }
 import ./session
 
@@ -16,7 +16,13 @@ var pixels = 0
 
 live lattice = session.game.marks.lattice
 live badges = badge_points(session.game.puzzle.clues)
-live scene = Scene { game: game_with_stroke(), hovered: @hovered, hint: session.advice?.hint }
+
+live scene = Scene {
+  game: game_with_stroke(),
+  hovered: @hovered,
+  hint: session.advice?.hint,
+  is_frosted: session.is_frosted,
+}
 
 // A drag shows as it goes, but it isn't a move until it ends.
 fn game_with_stroke() -> Game {
@@ -42,7 +48,7 @@ fn move(event: PointerEvent) {
     stroke.move_to(lattice_now, point)
   }
 
-  is_hovering = not event.touch and (@stroke?.is_tap else true)
+  is_hovering = not event.touch and not session.game.is_frozen() and (@stroke?.is_tap else true)
   @hovered = if is_hovering { target_at(@lattice, @badges, point) } else { none }
 }
 
@@ -50,6 +56,7 @@ fn release(event: PointerEvent) {
   ended = copy @stroke else return
   if ended.pointer != event.id { return }
   @stroke = none
+  @hovered = none
   if not ended.is_tap { return session.make(:sweep(ended.swept)) }
   match target_at(@lattice, @badges, ended.start) {
     some(:seat(seat)) => session.make(:toggle(seat))
@@ -64,10 +71,9 @@ fn measure(canvas: HTMLCanvasElement) {
 
 // Paints each frame while anything moves, and otherwise sleeps until the scene changes.
 fn animate(canvas: HTMLCanvasElement) {
-  pen = canvas.get_context("2d") else return
   measure(canvas)
   ResizeObserver(_ => measure(canvas)).observe(canvas)
-  var motion = @scene.at_rest(), last_frame = 0.0
+  var painter = Painter(canvas), motion = @scene.at_rest(), last_frame = 0.0
   loop {
     now = await Window.next_frame()
     (drawn, drawn_pixels) = (copy @scene, @pixels)
@@ -75,13 +81,9 @@ fn animate(canvas: HTMLCanvasElement) {
 
     // The first frame after a sleep counts as a short one.
     motion.advance(goal, min(now - last_frame, 34.0) / 1000.0)
+    if Window.matches_media("(prefers-reduced-motion: reduce)") { motion = copy goal }
     last_frame = now
-    if canvas.width != drawn_pixels {
-      canvas.width = drawn_pixels
-      canvas.height = drawn_pixels
-    }
-
-    paint(pen, drawn_pixels, drawn, motion)
+    painter.paint(drawn_pixels, drawn, motion)
     if motion == goal { await until @scene != drawn or @pixels != drawn_pixels }
   }
 }

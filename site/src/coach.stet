@@ -5,7 +5,13 @@ import ./session
 
 pub view Coach() {
   <section id="coach" aria-live="polite" class.hinting={session.advice is not none}>
-    if session.advice is some(advice) { <HintCard advice={advice}/> } else { <Rules/> }
+    if session.game.is_frozen() {
+      <FrozenCard/>
+    } else if session.advice is some(advice) {
+      <HintCard advice={advice}/>
+    } else {
+      <Rules/>
+    }
   </section>
 }
 
@@ -25,6 +31,19 @@ view HintCard(advice: Advice) {
     </ol>
   }
   if not @words.ending.is_empty() { <p>{@words.ending}</p> }
+}
+
+view FrozenCard() {
+  <h2>"Frozen solid"</h2>
+  <p>
+    "This is your sheet, mirrored four ways. Each fern points the way that a molecule leans, and "
+    "each star is a straight one."
+  </p>
+  <div class="toolbar">
+    <button on.click={session.toggle_frost()}>
+      if session.is_frosted { "Show the molecules" } else { "Show the pattern" }
+    </button>
+  </div>
 }
 
 view Rules() {

@@ -1,5 +1,5 @@
 // These play Frost 1, which is drawn in board.tests.
-import test_tabs
+import test_tabs { wait }
 import ./colors
 import ./player { start_playing }
 
@@ -28,6 +28,33 @@ test "a hint stays while it's followed by hand, and goes at any other move" {
   player.tab.click("Hint")
   player.tab.click("Hide the hint")
   expect player.tab.is_visible("Hint")
+}
+
+test "a finished sheet freezes, takes no more moves, and thaws when one is undone" {
+  player = start_playing()
+  player.tab.set_frame_rate(20)
+  player.follow_hints()
+  expect player.text("#coach h2") == "Frozen solid" and player.sees_hydrogen(2.71, 1.0)
+  wait(4s)
+
+  // The pattern covers the sheet, and is the same from left to right and from top to bottom.
+  color = player.color(-0.55, -0.42)
+  expect color != colors.water and color != player.color(0.7, 0.83)
+  expect color == player.color(3.55, -0.42) and color == player.color(-0.55, 3.42)
+
+  player.tab.click("Show the molecules")
+  wait(1s)
+  player.click(2.3, 1.0)
+  expect player.sees_hydrogen(2.71, 1.0) and player.color(-0.55, -0.42) == colors.water
+  player.tab.click("Undo")
+  expect player.text("#coach h2") != "Frozen solid" and player.tab.is_enabled("Hint")
+}
+
+test "with reduced motion, the pattern appears at once" {
+  player = start_playing()
+  player.tab.set_reduced_motion(true)
+  player.follow_hints()
+  expect player.color(-0.55, -0.42) != colors.water
 }
 
 test "a hint points out a mistake that breaks no rule yet, and lifts only that" {

@@ -3,19 +3,37 @@ import browser
 import ./colors { tints }
 import ./layout { badge_points, center, picture_width, seat_point }
 import ./paint_atoms { hydrogen_radius, oxygen_radius, paint_atoms }
+import ./paint_frost { frost_tile, paint_frost }
 import ./paint_hint { paint_hint }
 import ./paint_patches { paint_badge, paint_patch }
 import ./pen { Pen, disc, ring }
 import ./rule { Rule }
 import ./scene { Motion, Scene }
 
-pub fn paint(pen: Pen, pixels: Int, scene: Scene, motion: Motion) {
+// Draws on one canvas, and keeps the frost's tile from one frame to the next.
+pub type Painter { canvas: HTMLCanvasElement, tile: HTMLCanvasElement? = none }
+
+pub fn Painter.new(canvas: HTMLCanvasElement) -> Painter { Painter { canvas } }
+
+pub fn Painter.paint(edit self, pixels: Int, scene: Scene, motion: Motion) {
+  pen = @canvas.get_context("2d") else return
+  if @canvas.width != pixels {
+    @canvas.width = pixels
+    @canvas.height = pixels
+    @tile = none
+  }
+
   width = picture_width(scene.game.marks.lattice)
   scale = F64(pixels) / width
   pen.set_transform(scale, 0, 0, scale, 0, 0)
   pen.fill_style = colors.water
   pen.fill_rect(0, 0, width, width)
   paint_puzzle(pen, scene, motion)
+  if motion.frost > 0.0 {
+    tile = @tile else frost_tile(scene.game.puzzle.answer, pixels)
+    paint_frost(pen, tile, width, motion.frost)
+    @tile = tile
+  }
 }
 
 fn paint_puzzle(pen: Pen, scene: Scene, motion: Motion) {

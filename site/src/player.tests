@@ -38,4 +38,11 @@ pub fn Player.sees_hydrogen(self, column: F64, row: F64) -> Bool {
   @color(column, row) == "#ffffff"
 }
 
+pub fn Player.follow_hints(self) {
+  while @tab.is_visible("Hint") and @tab.is_enabled("Hint") {
+    @tab.click("Hint")
+    @tab.click("Do it")
+  }
+}
+
 pub fn Player.text(self, selector: Str) -> Text { @tab.texts(css(selector)).join(" | ") }

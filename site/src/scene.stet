@@ -8,19 +8,26 @@ import ./sheet { Sheet }
 // A hydrogen covers about two thirds of its remaining way in this time.
 const slide_seconds = 0.045
 
-pub data Scene { game: Game, hovered: Target? = none, hint: Hint? = none }
+const freezing_seconds = 3.6
+const thawing_seconds = 0.8
 
-// Each slide is where a bond's hydrogen is drawn, from -1 at its first seat to 1 at its second.
-pub data Motion { slides: List<F64> }
+pub data Scene { game: Game, hovered: Target? = none, hint: Hint? = none, is_frosted: Bool = false }
+
+// Each slide is where a bond's hydrogen is drawn, from -1 at its first seat to 1 at its second. The
+// frost runs from 0 on a bare sheet to 1 when the pattern is complete.
+pub data Motion { slides: List<F64>, frost: F64 }
 
 // How things stand once they've stopped moving.
-pub fn Scene.at_rest(self) -> Motion { Motion { slides: slides_of(@game.marks) } }
+pub fn Scene.at_rest(self) -> Motion {
+  Motion { slides: slides_of(@game.marks), frost: if @is_frosted { 1.0 } else { 0.0 } }
+}
 
 fn slides_of(marks: Sheet) -> List<F64> {
   List.filled_by(marks.ends.size, bond => marks.seat_on(bond).map(slide_of) else 0.0)
 }
 
 pub fn Motion.advance(edit self, goal: Motion, seconds: F64) {
+  @frost = goal.frost.clamp(@frost - seconds / thawing_seconds, @frost + seconds / freezing_seconds)
   share = 1.0 - (-seconds / slide_seconds).exp()
   for bond, end in goal.slides {
     gap = end - @slides[bond]

@@ -11,6 +11,11 @@ pub var game = Game(generate(SheetName { level: :frost, number: 1 }))
 pub var history = undo.History<Game>.new()
 pub var advice: Advice? = none
 
+// The player can look under the frost of a finished sheet.
+var shows_molecules = false
+
+pub live is_frosted = @game.is_frozen() and not @shows_molecules
+
 pub type Move = toggle(Seat) | sweep(List<Seat>) | finish(Oxygen) | follow(Hint) | start_over
 
 // Makes a move as one step for Undo. A frozen sheet can only be started over.
@@ -42,6 +47,9 @@ pub fn take_hint() {
 
 pub fn dismiss_hint() { @advice = none }
 
+pub fn toggle_frost() { @shows_molecules = not @shows_molecules }
+
 fn after_change() {
+  @shows_molecules = false
   if @advice is some(advice) and not advice.still_applies(@game.marks) { dismiss_hint() }
 }
