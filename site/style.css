@@ -35,6 +35,8 @@ main > header { grid-area: header }
   box-shadow: 0 0 0 1px var(--edge), 0 1.5rem 4rem #0008;
 }
 
+.stage[aria-busy="true"] { opacity: 0.5 }
+
 #sheet {
   display: block;
   width: 100%;
@@ -53,6 +55,17 @@ main > header { grid-area: header }
 
 button:not(.primary, .ghost, .plain) { background: #15304d; border-color: var(--edge) }
 button:not(.primary, .plain):enabled:hover { background: #1e4167 }
+
+.panel nav { display: grid; gap: 0.6rem }
+.levels { display: flex; gap: 0.4rem }
+.levels button { flex: 1; flex-direction: column; gap: 0; height: auto; padding: 0.4rem 0 }
+.levels small { color: #9db8d2; font-weight: 400 }
+.levels button[aria-pressed="true"] { box-shadow: inset 0 0 0 2px var(--primary); color: #fff }
+
+.numbers { display: flex; align-items: center; gap: 0.5rem }
+.numbers label { display: flex; flex-direction: row; align-items: center; gap: 0.5rem; width: auto }
+.numbers input { width: 3.6rem; text-align: center; background: var(--water) }
+#progress { margin-left: auto; color: #9db8d2; font-variant-numeric: tabular-nums; white-space: nowrap }
 
 .toolbar { display: flex; gap: 0.4rem }
 .toolbar button { flex: 1; padding-inline: 0; min-height: 2.5rem }

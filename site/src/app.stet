@@ -2,14 +2,15 @@
 import icons { Icon }
 import ./board { Board }
 import ./coach { Coach }
+import ./picker { Picker }
 import ./session
 
 view Page() {
   <main class="dark">
     <header><h1>"A Sheet of Square Ice"</h1></header>
-    <div class="stage"><Board/></div>
+    <div class="stage" aria-busy={session.open.running}><Board/></div>
     <div class="panel">
-      <p id="progress">"{session.game.marks.open_count()} to place"</p>
+      <Picker/>
       <Toolbar/>
       <Coach/>
     </div>

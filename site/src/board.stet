@@ -71,6 +71,7 @@ fn measure(canvas: HTMLCanvasElement) {
 
 // Paints each frame while anything moves, and otherwise sleeps until the scene changes.
 fn animate(canvas: HTMLCanvasElement) {
+  (@stroke, @hovered) = (none, none)
   measure(canvas)
   ResizeObserver(_ => measure(canvas)).observe(canvas)
   var painter = Painter(canvas), motion = @scene.at_rest(), last_frame = 0.0
@@ -91,6 +92,7 @@ fn animate(canvas: HTMLCanvasElement) {
 pub view Board() {
   <canvas
     id="sheet"
+    key={session.name}
     role="img"
     aria-label="The sheet"
     on.mount={await animate(element)}

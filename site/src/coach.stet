@@ -43,6 +43,7 @@ view FrozenCard() {
     <button on.click={session.toggle_frost()}>
       if session.is_frosted { "Show the molecules" } else { "Show the pattern" }
     </button>
+    <button class="primary" on.click={session.open(session.name.plus(1))}>"Next sheet"</button>
   </div>
 }
 

@@ -23,7 +23,7 @@ pub fn generate(name: SheetName) -> Puzzle {
 }
 
 fn Draft.new(level: Level, edit rng: Rng) -> Draft {
-  ice = grow_ice(Lattice { width: level.width }, edit rng)
+  ice = grow_ice(level.lattice(), edit rng)
   var draft = Draft { level, clues: Clues { pinned: rim_of(ice) }, ice }
   draft.add_clues(edit rng)
   draft.drop_needless_clues()

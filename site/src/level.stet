@@ -1,5 +1,6 @@
 // The four levels, and the numbered sheets in each.
-import ./lattice { Width }
+import json { Json }
+import ./lattice { Lattice, Width }
 import ./solver { Skill }
 
 pub table Level | title: Str | width: Width | largest_patch: Int | largest_boundary: Int
@@ -9,6 +10,10 @@ pub table Level | title: Str | width: Width | largest_patch: Int | largest_bound
   floe    | "Floe"    | 7 | 4 | 9  | 3
   glacier | "Glacier" | 8 | 5 | 12 | 6
 }
+
+pub Level is Json
+
+pub fn Level.lattice(self) -> Lattice { Lattice { width: @width } }
 
 // The most that a sheet of this level asks of its player.
 pub fn Level.skill(self) -> Skill {
@@ -21,7 +26,24 @@ pub fn Level.easier_skill(self) -> Skill? {
 
 pub const last_number = 999
 
-pub type Number = Int where 1 <= it <= last_number
+pub type Number = Int where 1 <= it <= last_number, "Sheets are numbered from 1 to 999."
 
 // The same name always gives the same puzzle, so a whole class can work on one.
-pub data SheetName { level: Level, number: Number }
+pub data SheetName is Json { level: Level, number: Number }
+
+// The name as it's written in an address, such as "pond-12".
+pub fn SheetName.code(self) -> Text { "{@level.name}-{@number}" }
+
+pub fn SheetName.parse(code: Str) -> SheetName? {
+  (level, some(number)) = code.cut('-') else return none
+  SheetName { level: try Level.from_name(level), number: try Number.of(try number.to_int()) }
+}
+
+// The numbers go round, so the first sheet follows the last.
+pub fn SheetName.plus(self, steps: Int) -> SheetName {
+  SheetName { level: @level, number: (@number - 1 + steps).floor_mod(last_number) + 1 }
+}
+
+expect SheetName.parse("pond-12") == some(SheetName { level: :pond, number: 12 })
+expect ["", "pond", "pond-0", "pond-1000", "lake-1"].all(code => SheetName.parse(code) is none)
+expect SheetName { level: :floe, number: 999 }.plus(1).code() == "floe-1"

@@ -6,11 +6,11 @@ pub data Player { tab: BrowserTab, width: Int = 4 }
 
 pub fn canvas() -> Text { css("#sheet") }
 
-pub fn start_playing() -> Player {
-  tab = open_tab("/")
+pub fn start_playing(address: Str = "/", width: Int = 4) -> Player {
+  tab = open_tab(address)
   tab.resize(1360, 860)
   wait(100ms)
-  Player { tab }
+  Player { tab, width }
 }
 
 pub fn Player.pixels(self, place: F64) -> F64 {
@@ -36,6 +36,12 @@ pub fn Player.color(self, column: F64, row: F64) -> Text {
 
 pub fn Player.sees_hydrogen(self, column: F64, row: F64) -> Bool {
   @color(column, row) == "#ffffff"
+}
+
+// Presses a button that opens another sheet, and waits for that.
+pub fn Player.open(self, button: Str) {
+  @tab.click(button)
+  wait(100ms)
 }
 
 pub fn Player.follow_hints(self) {

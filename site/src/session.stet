@@ -1,13 +1,19 @@
 // The sheet that's being played, and everything that can be done to it.
+import router
+import storage
 import extra/undo
 import ./advice { Advice, advise }
 import ./game { Game }
 import ./generator { generate }
 import ./hint { Hint }
 import ./lattice { Oxygen, Seat }
-import ./level { SheetName }
+import ./level { Level, SheetName }
+import ./notebook { Notebook }
 
-pub var game = Game(generate(SheetName { level: :frost, number: 1 }))
+live notebook = storage.slot("notebook", Notebook {}, on.outside_change: catch_up())
+
+pub var name = SheetName.parse(router.query("sheet") else "") else @notebook.value.last_opened()
+pub var game = saved_game(@name)
 pub var history = undo.History<Game>.new()
 pub var advice: Advice? = none
 
@@ -15,6 +21,50 @@ pub var advice: Advice? = none
 var shows_molecules = false
 
 pub live is_frosted = @game.is_frozen() and not @shows_molecules
+
+fn saved_game(wanted: SheetName) -> Game {
+  var restored = Game(generate(wanted))
+  @notebook.value.restore(wanted, edit restored)
+  restored
+}
+
+pub action open(wanted: SheetName) {
+  restart if running
+
+  // A large sheet takes a moment to grow, so this lets the page show that it's busy first.
+  await sleep(30ms)
+  @game = saved_game(wanted)
+  @name = wanted
+  start_afresh()
+}
+
+pub fn open_level(level: Level) {
+  if level != @name.level { open(@notebook.value.bookmark_in(level)) }
+}
+
+// The address always names the sheet, so that it can be passed on.
+task remember_sheet {
+  restart on @name
+
+  opened = @name
+  @notebook.change(it => it.add_bookmark(opened))
+  router.replace("?sheet={opened.code()}")
+}
+
+// If another tab has played this sheet, its moves are taken in, and Undo can't erase them.
+fn catch_up() {
+  var latest = @game
+  @notebook.value.restore(@name, edit latest)
+  if latest.marks == @game.marks { return }
+  @game = latest
+  start_afresh()
+}
+
+fn start_afresh() {
+  @history.clear()
+  @advice = none
+  @shows_molecules = false
+}
 
 pub type Move = toggle(Seat) | sweep(List<Seat>) | finish(Oxygen) | follow(Hint) | start_over
 
@@ -50,6 +100,8 @@ pub fn dismiss_hint() { @advice = none }
 pub fn toggle_frost() { @shows_molecules = not @shows_molecules }
 
 fn after_change() {
+  (played, position) = (@name, @game)
+  @notebook.change(it => it.write(played, position))
   @shows_molecules = false
   if @advice is some(advice) and not advice.still_applies(@game.marks) { dismiss_hint() }
 }

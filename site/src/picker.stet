@@ -1,0 +1,46 @@
+// The controls that choose a sheet.
+import icons { Icon }
+import ./level { Level, Number, SheetName }
+import ./session
+
+pub view Picker() {
+  live name = session.name
+
+  <nav aria-label="Sheets">
+    <div class="levels">
+      for level in Level.all {
+        <button
+          aria-pressed={level == @name.level}
+          aria-label={level.title}
+          on.click={session.open_level(level)}
+        >
+          {level.title}
+          <small>"{level.width} × {level.width}"</small>
+        </button>
+      }
+    </div>
+    <div class="numbers">
+      <button class="icon" aria-label="Previous sheet" on.click={session.open(@name.plus(-1))}>
+        <Icon name={icons.chevron_left}/>
+      </button>
+      <label>
+        "Sheet"
+        <input
+          inputmode="numeric"
+          value={@name.number}
+          on.change={session.open(SheetName { ..@name, number: value })}
+        />
+      </label>
+      <button class="icon" aria-label="Following sheet" on.click={session.open(@name.plus(1))}>
+        <Icon name={icons.chevron_right}/>
+      </button>
+      <p id="progress">
+        if session.game.is_frozen() {
+          "Frozen"
+        } else {
+          "{session.game.marks.open_count()} to place"
+        }
+      </p>
+    </div>
+  </nav>
+}

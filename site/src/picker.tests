@@ -1,0 +1,73 @@
+import test_tabs { wait }
+import ./player { start_playing }
+
+with test_tabs
+
+test "each sheet keeps its own hydrogens, even after a reload" {
+  player = start_playing()
+  player.click(0.0, 3.0)
+  player.open("Pond")
+  expect player.text("#progress") == "60 to place" and player.tab.is_disabled("Undo")
+  player.open("Following sheet")
+  player.tab.visit("/")
+  expect player.tab.address() == "/?sheet=pond-2" and player.tab.value("Sheet") == "2"
+  player.open("Frost")
+  expect player.text("#progress") == "22 to place" and player.sees_hydrogen(0.71, 3.0)
+}
+
+test "an address opens its sheet, and one that names no sheet opens the last" {
+  player = start_playing(address: "/?sheet=floe-31")
+  expect player.text("#progress") == "84 to place" and player.tab.value("Sheet") == "31"
+  player.tab.visit("/?sheet=floe-1000")
+  expect player.tab.address() == "/?sheet=floe-31"
+}
+
+test "a sheet's number can be typed, and one that's out of range opens nothing" {
+  player = start_playing()
+  for typed in ["12", "0", "twelve", ""] {
+    player.tab.type("Sheet", typed)
+    player.tab.press("enter")
+    wait(100ms)
+    expect player.tab.address() == "/?sheet=frost-12"
+  }
+
+  player.open("Previous sheet")
+  expect player.tab.value("Sheet") == "11"
+}
+
+test "a hint doesn't outlast its sheet" {
+  player = start_playing()
+  player.tab.click("Hint")
+  player.open("Pond")
+  expect player.tab.is_visible("Hint")
+}
+
+test "two tabs on one sheet share their moves, and Undo can't erase the other's" {
+  (one, other) = (start_playing(), start_playing())
+  one.click(0.7, 3.0)
+  wait(100ms)
+  other.click(0.7, 1.0)
+  wait(100ms)
+  expect one.text("#progress") == "22 to place" and other.text("#progress") == "22 to place"
+  expect one.tab.is_disabled("Undo")
+}
+
+test "a tab on another sheet doesn't disturb this one" {
+  (one, other) = (start_playing(), start_playing(address: "/?sheet=frost-2"))
+  one.click(0.7, 3.0)
+  wait(100ms)
+  other.click(0.7, 1.0)
+  wait(100ms)
+  expect one.tab.is_enabled("Undo")
+  one.tab.reload()
+  expect one.text("#progress") == "23 to place" and one.sees_hydrogen(0.71, 3.0)
+}
+
+test "a frozen sheet is still frozen on the next visit, and leads on to the next" {
+  player = start_playing()
+  player.follow_hints()
+  player.tab.reload()
+  expect player.text("#progress") == "Frozen"
+  player.open("Next sheet")
+  expect player.text("#progress") == "24 to place" and player.tab.value("Sheet") == "2"
+}
