@@ -5,6 +5,9 @@
 :root {
   --water: #0b1c30;
   --edge: #1f3b58;
+  --ink: #08172a;
+  --muted-ice: #9db8d2;
+  --alarm: #ff7a7e;
   --hint: #ffe066;
   --supposed: #ff9f43;
   --font-size: 15px;
@@ -59,13 +62,13 @@ button:not(.primary, .plain):enabled:hover { background: #1e4167 }
 .panel nav { display: grid; gap: 0.6rem }
 .levels { display: flex; gap: 0.4rem }
 .levels button { flex: 1; flex-direction: column; gap: 0; height: auto; padding: 0.4rem 0 }
-.levels small { color: #9db8d2; font-weight: 400 }
+.levels small { color: var(--muted-ice); font-weight: 400 }
 .levels button[aria-pressed="true"] { box-shadow: inset 0 0 0 2px var(--primary); color: #fff }
 
 .numbers { display: flex; align-items: center; gap: 0.5rem }
 .numbers label { display: flex; flex-direction: row; align-items: center; gap: 0.5rem; width: auto }
 .numbers input { width: 3.6rem; text-align: center; background: var(--water) }
-#progress { margin-left: auto; color: #9db8d2; font-variant-numeric: tabular-nums; white-space: nowrap }
+#progress { margin-left: auto; color: var(--muted-ice); font-variant-numeric: tabular-nums; white-space: nowrap }
 
 .toolbar { display: flex; gap: 0.4rem }
 .toolbar button { flex: 1; padding-inline: 0; min-height: 2.5rem }
@@ -81,7 +84,11 @@ button:not(.primary, .plain):enabled:hover { background: #1e4167 }
 }
 
 .panel section header { display: flex; align-items: center; justify-content: space-between }
+.panel :is(h2, p, dl, ol), dialog :is(h2, h3, p) { margin: 0 }
+.panel h2.trouble { color: var(--alarm) }
 .panel h2 { font-size: 1.02rem; color: #fff }
 .panel section.hinting { border-color: var(--hint) }
 .hinting h2 { color: var(--hint) }
 .hinting li::marker { color: var(--supposed); font-weight: 700 }
+
+.molecules { display: flex; flex-wrap: wrap; justify-content: space-around; gap: 0.6rem }

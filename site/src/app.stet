@@ -2,6 +2,8 @@
 import icons { Icon }
 import ./board { Board }
 import ./coach { Coach }
+import ./colors { tints }
+import ./lean_card { LeanCard }
 import ./picker { Picker }
 import ./session
 
@@ -13,8 +15,16 @@ view Page() {
       <Picker/>
       <Toolbar/>
       <Coach/>
+      if not session.is_frosted { <StudiedPatch/> }
     </div>
   </main>
+}
+
+view StudiedPatch() {
+  live clues = session.game.puzzle.clues
+  live index = session.studied_patch
+
+  <LeanCard patch={@clues.patches[@index]} tint={tints(@clues)[@index]} marks={session.game.marks}/>
 }
 
 view Toolbar() {

@@ -1,7 +1,7 @@
 // The canvas that shows the sheet, and the pointer on it.
 import browser
 import ./game { Game }
-import ./gesture { Stroke, Target, target_at }
+import ./gesture { Stroke, Target, nearest_oxygen, target_at }
 import ./layout { Point, badge_points, picture_width }
 import ./paint { Painter }
 import ./scene { Scene }
@@ -20,6 +20,7 @@ live badges = badge_points(session.game.puzzle.clues)
 live scene = Scene {
   game: game_with_stroke(),
   hovered: @hovered,
+  studied_patch: session.studied_patch,
   hint: session.advice?.hint,
   is_frosted: session.is_frosted,
 }
@@ -37,7 +38,16 @@ fn point_of(event: PointerEvent) -> Point {
   Point { x: event.x, y: event.y } * units_per_pixel(event)
 }
 
+fn study_patch_at(point: Point) {
+  if target_at(@lattice, @badges, point) is some(:badge(patch)) {
+    session.study(patch)
+  } else if session.game.puzzle.clues.patch_at(nearest_oxygen(point)) is some(patch) {
+    session.study(patch)
+  }
+}
+
 fn press(event: PointerEvent) {
+  study_patch_at(point_of(event))
   if event.button != 0 or @stroke is not none or session.game.is_frozen() { return }
   @stroke = Stroke(event.id, point_of(event), drag_pixels * units_per_pixel(event))
 }
@@ -48,6 +58,7 @@ fn move(event: PointerEvent) {
     stroke.move_to(lattice_now, point)
   }
 
+  study_patch_at(point)
   is_hovering = not event.touch and not session.game.is_frozen() and (@stroke?.is_tap else true)
   @hovered = if is_hovering { target_at(@lattice, @badges, point) } else { none }
 }

@@ -1,14 +1,21 @@
 // The card beside the sheet, which says what to do next.
 import icons { Icon }
 import ./advice { Advice }
+import ./molecule { Molecule }
+import ./rule { Rule }
 import ./session
+import ./wording { complaint }
 
 pub view Coach() {
+  live broken = session.game.broken_rules()
+
   <section id="coach" aria-live="polite" class.hinting={session.advice is not none}>
     if session.game.is_frozen() {
       <FrozenCard/>
     } else if session.advice is some(advice) {
       <HintCard advice={advice}/>
+    } else if not @broken.is_empty() {
+      <Trouble broken={@broken}/>
     } else {
       <Rules/>
     }
@@ -47,12 +54,23 @@ view FrozenCard() {
   </div>
 }
 
+view Trouble(broken: [Rule]) {
+  live complaints =
+    broken.map(rule => complaint(rule, session.game.puzzle.clues, session.game.marks))
+
+  <h2 class="trouble">"That won't freeze"</h2>
+  for line in Set.of(@complaints).keys() { <p>{line}</p> }
+}
+
 view Rules() {
   <h2>"Give every oxygen two hydrogens"</h2>
   <p>
-    "Each bond has one. Click the end where it should sit, or drag it there. The diamonds are frozen in already."
+    "Each bond has one. Click the end where it should sit, or drag it there. Diamonds are fixed."
   </p>
-  <p>
-    "A molecule leans one step toward each of its hydrogens, and a badge gives the total for its patch."
-  </p>
+  <div class="molecules">
+    <Molecule one={:up} other={:right}/>
+    <Molecule one={:down} other={:left}/>
+    <Molecule one={:left} other={:right}/>
+  </div>
+  <p>"A molecule leans toward its hydrogens. A badge gives the total lean of its patch."</p>
 }

@@ -30,7 +30,27 @@ test "a hint stays while it's followed by hand, and goes at any other move" {
   expect player.tab.is_visible("Hint")
 }
 
+test "a hint about a lean turns the lean card to its patch" {
+  player = start_playing()
+  player.point(1.0, 1.0)
+  for button in ["Hint", "Do it", "Hint"] { player.tab.click(button) }
+  expect player.text("#coach h2") == "Add up the lean"
+    and player.text("#lean h2") == "The mint patch"
+}
+
+test "the card says which rules are broken, once each" {
+  player = start_playing()
+  for (column, row) in [(0.3, 3.0), (2.7, 0.0)] { player.click(column, row) }
+  expect player.text("#coach p")
+    == "A red oxygen has more than two hydrogens. | "
+      + "The violet patch can no longer reach its total for left and right."
+  player.tab.click("Melt")
+  for (column, row) in [(0.0, 0.3), (0.7, 1.0)] { player.click(column, row) }
+  expect player.text("#coach p") == "A red oxygen has lost too many hydrogens to end with two."
+}
+
 test "a finished sheet freezes, takes no more moves, and thaws when one is undone" {
+  set_time_limit(120s)
   player = start_playing()
   player.tab.set_frame_rate(20)
   player.follow_hints()

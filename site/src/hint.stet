@@ -41,6 +41,15 @@ pub fn Hint.apply(self, edit game: Game) {
   }
 }
 
+// The patch whose lean a hint rests on, if there is one.
+pub fn Hint.patch(self) -> Int? {
+  :steps([first, ..]) = self else return none
+  match first.reason {
+    :rule(:lean(patch, _)) | :chain(_, :lean(patch, _)) => patch
+    else => none
+  }
+}
+
 fn misplaced(game: Game) -> List<Seat> {
   claim result.all(seat => game.marks.has(seat) and not game.puzzle.answer.has(seat))
 

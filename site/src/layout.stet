@@ -25,6 +25,12 @@ pub fn Point.turned(self) -> Point { Point { x: -@y, y: @x } }
 
 pub fn Point.toward(self, other: Point, share: F64) -> Point { self + (other - self) * share }
 
+// The two barbs of an arrow, with its tip between them.
+pub fn arrow_head(from: Point, to: Point, size: F64) -> List<Point> {
+  back = (from - to).with_length(size)
+  [to + back + back.turned(), to, to + back - back.turned()]
+}
+
 pub fn direction(lean: Lean) -> Point { Point { x: F64(lean.right), y: F64(lean.down) } }
 
 pub fn picture_width(lattice: Lattice) -> F64 { F64(lattice.width + 1) * spacing }

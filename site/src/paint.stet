@@ -1,11 +1,12 @@
 // Draws a scene, from the back to the front.
 import browser
 import ./colors { tints }
+import ./game { Game }
 import ./layout { badge_points, center, picture_width, seat_point }
 import ./paint_atoms { hydrogen_radius, oxygen_radius, paint_atoms }
-import ./paint_frost { frost_tile, paint_frost }
+import ./paint_frost { frost_tile, paint_frost, spreading }
 import ./paint_hint { paint_hint }
-import ./paint_patches { paint_badge, paint_patch }
+import ./paint_patches { Standing, paint_badge, paint_patch }
 import ./pen { Pen, disc, ring }
 import ./rule { Rule }
 import ./scene { Motion, Scene }
@@ -28,7 +29,7 @@ pub fn Painter.paint(edit self, pixels: Int, scene: Scene, motion: Motion) {
   pen.set_transform(scale, 0, 0, scale, 0, 0)
   pen.fill_style = colors.water
   pen.fill_rect(0, 0, width, width)
-  paint_puzzle(pen, scene, motion)
+  if motion.frost < spreading { paint_puzzle(pen, scene, motion) }
   if motion.frost > 0.0 {
     tile = @tile else frost_tile(scene.game.puzzle.answer, pixels)
     paint_frost(pen, tile, width, motion.frost)
@@ -39,22 +40,25 @@ pub fn Painter.paint(edit self, pixels: Int, scene: Scene, motion: Motion) {
 fn paint_puzzle(pen: Pen, scene: Scene, motion: Motion) {
   clues = scene.game.puzzle.clues
   (patch_tints, badges, broken) = (tints(clues), badge_points(clues), scene.game.broken_rules())
+  standings = List.filled_by(clues.patches.size, index => standing(index, scene.game, broken))
   for index, patch in clues.patches {
-    paint_patch(pen, patch, patch_tints[index], is_broken: misses_lean(index, broken))
+    paint_patch(pen, patch, patch_tints[index], standings[index], index == scene.studied_patch)
   }
 
   paint_atoms(pen, scene.game, motion.slides, broken)
+  if scene.hint is some(hint) { paint_hint(pen, hint, clues) }
   for index, patch in clues.patches {
-    color = if misses_lean(index, broken) { colors.alarm } else { patch_tints[index].line }
-    paint_badge(pen, patch.lean, badges[index], color)
+    paint_badge(pen, patch.lean, badges[index], patch_tints[index], standings[index])
   }
 
-  if scene.hint is some(hint) { paint_hint(pen, hint, clues) }
   paint_hover(pen, scene)
 }
 
-fn misses_lean(patch: Int, broken: [Rule]) -> Bool {
-  broken.has(:lean(patch, :across)) or broken.has(:lean(patch, :upright))
+fn standing(index: Int, game: Game, broken: [Rule]) -> Standing {
+  if broken.has(:lean(index, :across)) or broken.has(:lean(index, :upright)) { return :missed }
+  patch = game.puzzle.clues.patches[index]
+  is_whole = patch.oxygens.all(oxygen => game.marks.held(oxygen) == 2)
+  if is_whole and patch.is_met_by(game.marks) { :met } else { :open }
 }
 
 // Shows what a click would act on.

@@ -8,7 +8,7 @@ import ./pen { Pen, line, polygon, stroke }
 import ./sheet { Lean, Sheet }
 
 // The share of the freezing that's spent on spreading.
-const spreading = 0.5
+pub const spreading = 0.5
 
 // The pattern has thousands of shapes, so it's drawn once, and then copied for each frame.
 pub fn frost_tile(ice: Sheet, pixels: Int) -> HTMLCanvasElement {

@@ -9,9 +9,17 @@ import ./sheet { Lean }
 
 const outline_reach = 43.0
 
-pub fn paint_patch(pen: Pen, patch: Patch, tint: Tint, is_broken: Bool = false) {
-  fill_region(pen, patch.oxygens, outline_reach, if is_broken { colors.alarm } else { tint.line })
-  fill_region(pen, patch.oxygens, outline_reach - (if is_broken { 4.0 } else { 2.0 }), tint.wash)
+// A patch is met once all of its molecules are whole and add up, and missed once they can't.
+pub type Standing = open | met | missed
+
+pub fn paint_patch(pen: Pen, patch: Patch, tint: Tint, standing: Standing, is_studied: Bool) {
+  line_width = if is_studied or standing == :missed { 3.6 } else { 1.8 }
+  fill_region(pen, patch.oxygens, outline_reach, line_color(tint, standing))
+  fill_region(pen, patch.oxygens, outline_reach - line_width, tint.wash)
+}
+
+fn line_color(tint: Tint, standing: Standing) -> Str {
+  if standing == :missed { colors.alarm } else { tint.line }
 }
 
 // Fills a rounded square round each oxygen, and the gaps between those that are neighbors.
@@ -33,23 +41,32 @@ fn fill_region(pen: Pen, oxygens: [Oxygen], reach: F64, color: Str) {
 }
 
 // A badge points the way that its patch leans, and gives the steps across and the steps up or down.
-pub fn paint_badge(pen: Pen, lean: Lean, at: Point, color: Str) {
-  disc(pen, at, badge_radius, color)
-  if lean == (Lean {}) { return label(pen, "0", at, 26.0, colors.ink) }
-
-  tip = direction(lean).with_length(badge_radius * 1.5)
-  (root, wing) = (at + tip * 0.45, tip.turned() * 0.49)
-  polygon(pen, [at + tip, root + wing, root - wing], color)
+// It goes hollow once the patch is met.
+pub fn paint_badge(pen: Pen, lean: Lean, at: Point, tint: Tint, standing: Standing) {
+  fill_drop(pen, lean, at, badge_radius, line_color(tint, standing))
+  if standing == :met { fill_drop(pen, lean, at, badge_radius - 1.5, tint.wash) }
+  ink: Str = if standing == :met { tint.line } else { colors.ink }
   parts = [Lean { right: lean.right }, Lean { down: lean.down }].filter(part => part != Lean {})
+  if parts.is_empty() { label(pen, "0", at, 26.0, ink) }
   for row, part in parts {
-    offset = (F64(row) - F64(parts.size - 1) / 2.0) * 19.5
-    paint_steps(pen, part, at + Point { y: offset })
+    offset = (F64(row) - F64(parts.size - 1) / 2.0) * 18.5
+    paint_steps(pen, part, at + Point { y: offset }, ink)
   }
 }
 
-fn paint_steps(pen: Pen, part: Lean, at: Point) {
-  half = direction(part).with_length(6.5)
-  middle = at + Point { x: 8.0 }
-  label(pen, "{(part.right + part.down).abs()}", at - Point { x: 8.5 }, 20.0, colors.ink)
-  arrow(pen, middle - half, middle + half, colors.ink, 2.4)
+fn fill_drop(pen: Pen, lean: Lean, at: Point, radius: F64, color: Str) {
+  disc(pen, at, radius, color)
+  if lean == (Lean {}) { return }
+
+  // The point's two sides are tangents to the disc.
+  tip = direction(lean).with_length(radius * 1.5)
+  (root, wing) = (at + tip * 0.444, tip.turned() * 0.497)
+  polygon(pen, [at + tip, root + wing, root - wing], color)
+}
+
+fn paint_steps(pen: Pen, part: Lean, at: Point, ink: Str) {
+  half = direction(part).with_length(6.2)
+  middle = at + Point { x: 7.5 }
+  label(pen, "{(part.right + part.down).abs()}", at - Point { x: 8.0 }, 19.0, ink)
+  arrow(pen, middle - half, middle + half, ink, 2.3)
 }

@@ -1,7 +1,7 @@
 // A few shapes that the canvas has no single call for.
 import browser
 import math { tau }
-import ./layout { Point }
+import ./layout { Point, arrow_head }
 
 pub type Pen = CanvasRenderingContext2D
 
@@ -30,9 +30,8 @@ pub fn polygon(pen: Pen, points: [Point], color: Str) {
 }
 
 pub fn arrow(pen: Pen, from: Point, to: Point, color: Str, width: F64) {
-  back = (from - to).with_length(width * 2.2)
   line(pen, [from, to], color, width)
-  line(pen, [to + back + back.turned(), to, to + back - back.turned()], color, width)
+  line(pen, arrow_head(from, to, width * 2.2), color, width)
 }
 
 pub fn label(pen: Pen, text: Str, at: Point, size: F64, color: Str) {

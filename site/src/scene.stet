@@ -11,7 +11,13 @@ const slide_seconds = 0.045
 const freezing_seconds = 3.6
 const thawing_seconds = 0.8
 
-pub data Scene { game: Game, hovered: Target? = none, hint: Hint? = none, is_frosted: Bool = false }
+pub data Scene {
+  game: Game,
+  hovered: Target? = none,
+  studied_patch: Int = 0,
+  hint: Hint? = none,
+  is_frosted: Bool = false,
+}
 
 // Each slide is where a bond's hydrogen is drawn, from -1 at its first seat to 1 at its second. The
 // frost runs from 0 on a bare sheet to 1 when the pattern is complete.

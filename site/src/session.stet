@@ -9,6 +9,7 @@ import ./hint { Hint }
 import ./lattice { Oxygen, Seat }
 import ./level { Level, SheetName }
 import ./notebook { Notebook }
+import ./sheet { Lean }
 
 live notebook = storage.slot("notebook", Notebook {}, on.outside_change: catch_up())
 
@@ -16,6 +17,9 @@ pub var name = SheetName.parse(router.query("sheet") else "") else @notebook.val
 pub var game = saved_game(@name)
 pub var history = undo.History<Game>.new()
 pub var advice: Advice? = none
+
+// The patch whose lean is added up beside the sheet.
+pub var studied_patch = first_leaning_patch()
 
 // The player can look under the frost of a finished sheet.
 var shows_molecules = false
@@ -60,9 +64,14 @@ fn catch_up() {
   start_afresh()
 }
 
+fn first_leaning_patch() -> Int {
+  @game.puzzle.clues.patches.find_where(patch => patch.lean != Lean {}) else 0
+}
+
 fn start_afresh() {
   @history.clear()
   @advice = none
+  @studied_patch = first_leaning_patch()
   @shows_molecules = false
 }
 
@@ -92,10 +101,14 @@ pub fn go_forward() {
 
 // The first call shows a hint, and the second carries it out.
 pub fn take_hint() {
-  if @advice?.hint is some(hint) { make(:follow(copy hint)) } else { @advice = advise(@game) }
+  if @advice?.hint is some(hint) { return make(:follow(copy hint)) }
+  @advice = advise(@game)
+  if @advice is some(shown) and shown.hint.patch() is some(patch) { study(patch) }
 }
 
 pub fn dismiss_hint() { @advice = none }
+
+pub fn study(patch: Int) { @studied_patch = patch }
 
 pub fn toggle_frost() { @shows_molecules = not @shows_molecules }
 

@@ -24,6 +24,16 @@ pub fn lean_in_words(lean: Lean) -> Text {
 
 pub fn patch_name(clues: Clues, patch: Int) -> Text { "{tints(clues)[patch].name} patch" }
 
+// Says what's wrong with a rule that the marks have broken.
+pub fn complaint(broken: Rule, clues: Clues, marks: Sheet) -> Text {
+  match broken {
+    :lean(patch, axis) =>
+      "The {patch_name(clues, patch)} can no longer reach its total for {way(axis)}."
+    :oxygen(oxygen) if marks.held(oxygen) > 2 => "A red oxygen has more than two hydrogens."
+    else => "A red oxygen has lost too many hydrogens to end with two."
+  }
+}
+
 pub fn explain(hint: Hint, clues: Clues, marks: Sheet) -> Explanation {
   match hint {
     :mistakes(seats) => explain_mistakes(seats.size)
@@ -118,13 +128,13 @@ fn explain_boundary(inside: [Oxygen], clues: Clues, marks: Sheet) -> Explanation
 
 fn explain_chain(links: [Link], broken: Rule, clues: Clues) -> Explanation {
   trouble = match broken {
-    :lean(patch, _) => "the {patch_name(clues, patch)} would miss its lean"
+    :lean(patch, _) => "the {patch_name(clues, patch)} in the dashed line would miss its lean"
     else => "the crossed oxygen couldn't have exactly two"
   }
 
   Explanation {
     title: "Follow a forced chain",
-    text: "Suppose that a hydrogen sat at the question mark. These would follow:",
+    text: "Suppose that a hydrogen sat at the question mark. That would force each numbered one:",
     links: links.map(link => explain_link(link, clues)),
     ending: "Then {trouble}. So it sits at the other end, in the ring.",
   }

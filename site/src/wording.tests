@@ -61,5 +61,5 @@ test "a chain hint says why each hydrogen is forced" {
     "The oxygen at the other end is full.",
     "The mint patch needs it for its lean.",
   ]
-  expect words.ending.starts_with("Then the mint patch would miss its lean.")
+  expect words.ending.starts_with("Then the mint patch in the dashed line would miss its lean.")
 }
