@@ -27,7 +27,8 @@ main {
   background: none;
 }
 
-main > header { grid-area: header }
+main > header { grid-area: header; display: flex; align-items: center; justify-content: space-between }
+h1 { margin: 0; font-size: 1.7rem }
 
 .stage {
   grid-area: stage;
@@ -90,5 +91,18 @@ button:not(.primary, .plain):enabled:hover { background: #1e4167 }
 .panel section.hinting { border-color: var(--hint) }
 .hinting h2 { color: var(--hint) }
 .hinting li::marker { color: var(--supposed); font-weight: 700 }
+
+.help {
+  width: min(42rem, 100vw - 1.5rem);
+  max-width: none;
+  border: 1px solid var(--edge);
+  background: var(--water);
+  color: #c3d6e8;
+}
+
+.help[open] { display: grid; gap: 0.8rem }
+.help header { display: flex; align-items: center; justify-content: space-between }
+.help :is(h2, h3, b) { color: #fff }
+.help h3 { margin-top: 0.5rem }
 
 .molecules { display: flex; flex-wrap: wrap; justify-content: space-around; gap: 0.6rem }

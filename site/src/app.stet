@@ -3,13 +3,20 @@ import icons { Icon }
 import ./board { Board }
 import ./coach { Coach }
 import ./colors { tints }
+import ./commands
+import ./help { Help }
 import ./lean_card { LeanCard }
 import ./picker { Picker }
 import ./session
 
 view Page() {
-  <main class="dark">
-    <header><h1>"A Sheet of Square Ice"</h1></header>
+  <main class="dark" on.keydown={commands.press(event)}>
+    <header>
+      <h1>"A Sheet of Square Ice"</h1>
+      <button class="ghost icon" aria-label="How to play" on.click={commands.show_help(true)}>
+        <Icon name={icons.circle_help}/>
+      </button>
+    </header>
     <div class="stage" aria-busy={session.open.running}><Board/></div>
     <div class="panel">
       <Picker/>
@@ -17,6 +24,7 @@ view Page() {
       <Coach/>
       if not session.is_frosted { <StudiedPatch/> }
     </div>
+    if commands.shows_help { <Help on.close={commands.show_help(false)}/> }
   </main>
 }
 

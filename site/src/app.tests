@@ -1,6 +1,28 @@
-import test_tabs { css, open_tab }
+import test_tabs { css, role }
+import ./player { start_playing }
 
-test "the page opens on a sheet" with test_tabs {
-  tab = open_tab("/")
-  expect tab.is_visible("A Sheet of Square Ice") and tab.count(css("canvas")) == 1
+with test_tabs
+
+test "the page opens on the first sheet, with the rules beside it" {
+  player = start_playing()
+  expect player.tab.address() == "/?sheet=frost-1"
+  expect player.text("#coach h2") == "Give every oxygen two hydrogens"
+}
+
+test "the help shows the six molecules and their leans, and keeps the keys from the game" {
+  tab = start_playing().tab
+  tab.press("?")
+  expect tab.texts(css(".help figcaption"))
+    == ["1 right, 1 up", "1 right, 1 down", "1 left, 1 down", "1 left, 1 up", "no lean", "no lean"]
+  tab.press("h")
+  tab.click("Close")
+  expect tab.count(role(:dialog)) == 0 and tab.is_visible("Hint")
+}
+
+test "H shows a hint and carries it out, and Escape hides one" {
+  player = start_playing()
+  for key in ["h", "escape", "h"] { player.tab.press(key) }
+  expect player.text("#progress") == "24 to place"
+  player.tab.press("h")
+  expect player.text("#progress") == "20 to place"
 }

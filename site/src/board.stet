@@ -1,11 +1,13 @@
-// The canvas that shows the sheet, and the pointer on it.
+// The canvas that shows the sheet, and the pointer and the keys on it.
 import browser
 import ./game { Game }
 import ./gesture { Stroke, Target, nearest_oxygen, target_at }
-import ./layout { Point, badge_points, picture_width }
+import ./lattice { Oxygen, Side }
+import ./layout { Point, badge_points, center, picture_width }
 import ./paint { Painter }
 import ./scene { Scene }
 import ./session
+import ./wording { describe }
 
 // How far a press has to move, in the screen's pixels, to become a drag.
 const drag_pixels = 10.0
@@ -14,12 +16,16 @@ var stroke: Stroke? = none
 var hovered: Target? = none
 var pixels = 0
 
+// The oxygen that the keys act on. There's none until one of them is pressed.
+var cursor: Oxygen? = none
+
 live lattice = session.game.marks.lattice
 live badges = badge_points(session.game.puzzle.clues)
 
 live scene = Scene {
   game: game_with_stroke(),
   hovered: @hovered,
+  cursor: @cursor,
   studied_patch: session.studied_patch,
   hint: session.advice?.hint,
   is_frosted: session.is_frosted,
@@ -47,6 +53,7 @@ fn study_patch_at(point: Point) {
 }
 
 fn press(event: PointerEvent) {
+  @cursor = none
   study_patch_at(point_of(event))
   if event.button != 0 or @stroke is not none or session.game.is_frozen() { return }
   @stroke = Stroke(event.id, point_of(event), drag_pixels * units_per_pixel(event))
@@ -76,13 +83,40 @@ fn release(event: PointerEvent) {
   }
 }
 
+table side_for(key: Str) -> Side? {
+  "ArrowUp"    => :up
+  "ArrowRight" => :right
+  "ArrowDown"  => :down
+  "ArrowLeft"  => :left
+  else         => none
+}
+
+fn press_key(event: KeyEvent) {
+  side = side_for(event.key)
+  if event.ctrl or event.alt or event.meta { return }
+  if side is none and event.key is not ("Enter" | " ") { return }
+  event.prevent_default()
+  oxygen = @cursor else return move_cursor(Oxygen { column: 0, row: 0 })
+  match side {
+    none => session.make(:finish(oxygen))
+    some(way) if event.shift => session.make(:cycle(@lattice.seat(oxygen, way)))
+    some(way) => move_cursor(oxygen.neighbor(way))
+  }
+}
+
+fn move_cursor(oxygen: Oxygen) {
+  if not @lattice.has(oxygen) { return }
+  @cursor = oxygen
+  study_patch_at(center(oxygen))
+}
+
 fn measure(canvas: HTMLCanvasElement) {
   @pixels = (F64(canvas.client_width) * window.device_pixel_ratio).to_int_clamped(1, 2400)
 }
 
 // Paints each frame while anything moves, and otherwise sleeps until the scene changes.
 fn animate(canvas: HTMLCanvasElement) {
-  (@stroke, @hovered) = (none, none)
+  (@stroke, @hovered, @cursor) = (none, none, none)
   measure(canvas)
   ResizeObserver(_ => measure(canvas)).observe(canvas)
   var painter = Painter(canvas), motion = @scene.at_rest(), last_frame = 0.0
@@ -104,8 +138,11 @@ pub view Board() {
   <canvas
     id="sheet"
     key={session.name}
-    role="img"
-    aria-label="The sheet"
+    role="application"
+    aria-label="The sheet. The arrow keys choose an oxygen, and with Shift they move its hydrogens."
+    tabindex="0"
+    on.keydown={press_key(event)}
+    on.blur={@cursor = none}
     on.mount={await animate(element)}
     on.pointerdown={press(event)}
     on.pointermove={move(event)}
@@ -113,4 +150,9 @@ pub view Board() {
     on.pointercancel={@stroke = none}
     on.pointerleave={@hovered = none}
   ></canvas>
+  <p id="cursor" class="sr-only" role="status">
+    if @cursor is some(oxygen) and @lattice.has(oxygen) {
+      {describe(oxygen, session.game.puzzle.clues, session.game.marks)}
+    }
+  </p>
 }

@@ -9,7 +9,7 @@
 //       ^   v   ^   v
 //     > O > O > O < O <
 //       ^   v   v   v
-import test_tabs
+import test_tabs { wait }
 import ./colors
 import ./player { canvas, start_playing }
 
@@ -89,4 +89,36 @@ test "melting clears the sheet, and can be undone" {
   expect player.text("#progress") == "24 to place"
   player.tab.click("Undo")
   expect player.text("#progress") == "22 to place"
+}
+
+test "the keys choose an oxygen, take a hydrogen through its places, and finish the oxygen" {
+  player = start_playing()
+  tab = player.tab
+  tab.focus(canvas())
+  for key in ["up", "up", "left"] { tab.press(key) }
+  expect player.text("#cursor")
+    == "Row 1, column 1: up far and fixed, right open, down open, left near and fixed. In the peach "
+      + "patch: 1 left, 1 down."
+  tab.press("down")
+  tab.press("shift+right")
+  expect player.sees_hydrogen(0.29, 1.0)
+  tab.press("shift+right")
+  tab.press("enter")
+  expect player.text("#cursor")
+    == "Row 2, column 1: up near, right far, down near, left far and fixed."
+  tab.press("ctrl+z")
+  expect player.text("#progress") == "23 to place"
+  tab.press("ctrl+shift+z")
+  expect player.text("#progress") == "21 to place"
+}
+
+test "a drag that's still held when another sheet opens doesn't touch the new one" {
+  player = start_playing()
+  player.point(0.0, 1.0)
+  player.tab.pointer_down()
+  player.point(2.0, 1.0)
+  player.tab.press_in("Following sheet", "enter")
+  wait(100ms)
+  player.tab.pointer_up()
+  expect player.tab.value("Sheet") == "2" and player.text("#progress") == "24 to place"
 }

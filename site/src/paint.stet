@@ -51,6 +51,7 @@ fn paint_puzzle(pen: Pen, scene: Scene, motion: Motion) {
     paint_badge(pen, patch.lean, badges[index], patch_tints[index], standings[index])
   }
 
+  if scene.cursor is some(oxygen) { ring(pen, center(oxygen), 41.0, colors.hydrogen, 2.5) }
   paint_hover(pen, scene)
 }
 

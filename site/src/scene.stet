@@ -2,6 +2,7 @@
 import ./game { Game }
 import ./gesture { Target }
 import ./hint { Hint }
+import ./lattice { Oxygen }
 import ./layout { slide_of }
 import ./sheet { Sheet }
 
@@ -14,6 +15,7 @@ const thawing_seconds = 0.8
 pub data Scene {
   game: Game,
   hovered: Target? = none,
+  cursor: Oxygen? = none,
   studied_patch: Int = 0,
   hint: Hint? = none,
   is_frosted: Bool = false,

@@ -75,13 +75,20 @@ fn start_afresh() {
   @shows_molecules = false
 }
 
-pub type Move = toggle(Seat) | sweep(List<Seat>) | finish(Oxygen) | follow(Hint) | start_over
+pub type Move =
+  | toggle(Seat)
+  | cycle(Seat)
+  | sweep(List<Seat>)
+  | finish(Oxygen)
+  | follow(Hint)
+  | start_over
 
 // Makes a move as one step for Undo. A frozen sheet can only be started over.
 pub fn make(move: Move) {
   if @game.is_frozen() and move != :start_over { return }
   @history.change(edit @game, it => match move {
     :toggle(seat) => it.toggle(seat)
+    :cycle(seat) => it.cycle(seat)
     :sweep(seats) => it.place_all(seats)
     :finish(oxygen) => it.finish_oxygen(oxygen)
     :follow(hint) => hint.apply(edit it)

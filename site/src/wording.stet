@@ -2,7 +2,7 @@
 import ./clues { Clues }
 import ./colors { tints }
 import ./hint { Hint }
-import ./lattice { Axis, Oxygen }
+import ./lattice { Axis, Oxygen, Side }
 import ./rule { Rule }
 import ./sheet { Lean, Sheet }
 import ./step { Link, Step }
@@ -23,6 +23,19 @@ pub fn lean_in_words(lean: Lean) -> Text {
 }
 
 pub fn patch_name(clues: Clues, patch: Int) -> Text { "{tints(clues)[patch].name} patch" }
+
+// Tells someone who can't see the picture all about one oxygen.
+pub fn describe(oxygen: Oxygen, clues: Clues, marks: Sheet) -> Text {
+  bonds = Side.all.map(side => {
+    seat = marks.lattice.seat(oxygen, side)
+    place = if marks.has(seat) { "near" } else if marks.is_open(seat.bond) { "open" } else { "far" }
+    "{side.name} {place}{if clues.pinned.is_open(seat.bond) { "" } else { " and fixed" }}"
+  })
+
+  summary = "Row {oxygen.row + 1}, column {oxygen.column + 1}: {bonds.join(", ")}."
+  patch = clues.patch_at(oxygen) else return summary
+  "{summary} In the {patch_name(clues, patch)}: {lean_in_words(clues.patches[patch].lean)}."
+}
 
 // Says what's wrong with a rule that the marks have broken.
 pub fn complaint(broken: Rule, clues: Clues, marks: Sheet) -> Text {

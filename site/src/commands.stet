@@ -1,0 +1,29 @@
+// The keys that work anywhere on the page. The sheet's own keys are in board.stet.
+import widgets/shortcuts { Command, Listener }
+import ./session
+
+pub type Action = hint | hide_hint | undo | redo | help
+
+pub const commands: List<Command<Action>> = [
+  Command { id: :hint, label: "Show a hint, and then carry it out", keys: "h" },
+  Command { id: :hide_hint, label: "Hide the hint", keys: "escape" },
+  Command { id: :undo, label: "Undo", keys: "mod+z" },
+  Command { id: :redo, label: "Redo", keys: "mod+shift+z" },
+  Command { id: :help, label: "How to play", keys: "?" },
+]
+
+pub var shows_help = false
+var listener = Listener()
+
+pub fn show_help(is_shown: Bool) { @shows_help = is_shown }
+
+pub fn press(event: KeyEvent) {
+  chosen = @listener.press(event, commands) else return
+  match chosen {
+    :hint => session.take_hint()
+    :hide_hint => session.dismiss_hint()
+    :undo => session.go_back()
+    :redo => session.go_forward()
+    :help => show_help(true)
+  }
+}

@@ -1,0 +1,75 @@
+// How to play, and a little of the science.
+import icons { Icon }
+import widgets/dialog { Dialog }
+import widgets/shortcuts
+import ./commands { commands }
+import ./lattice { Side }
+import ./molecule { Molecule }
+
+const molecules: List<(Side, Side)> = [
+  (:up, :right), (:down, :right), (:down, :left), (:up, :left), (:left, :right), (:up, :down),
+]
+
+pub view Help(on.close) {
+  <Dialog class="help" aria-label="How to play" on.close={on.close()}>
+    <header>
+      <h2>"How to play"</h2>
+      <button class="ghost icon" aria-label="Close" on.click={on.close()}>
+        <Icon name={icons.x}/>
+      </button>
+    </header>
+    <TheRules/>
+    <Controls/>
+    <Science/>
+  </Dialog>
+}
+
+view TheRules() {
+  <p>
+    "Each bond holds one hydrogen, nearer to one end, and each oxygen has exactly two close to it. "
+    "That leaves six ways for a molecule to lie:"
+  </p>
+  <div class="molecules">
+    for index, (one, other) in molecules key index { <Molecule one={one} other={other}/> }
+  </div>
+  <p>
+    "A molecule leans one step toward each of its hydrogens. A patch's badge is the sum of its "
+    "molecules' leans, and a direction that it leaves out sums to zero. Every sheet has just one "
+    "answer, and you never have to guess."
+  </p>
+  <h3>"When you're stuck"</h3>
+  <p>
+    <b>"Count across a boundary. "</b>
+    "Draw a line round any oxygens. Exactly half of the bonds that cross it have their hydrogen "
+    "inside. You'll need this from Pond on."
+  </p>
+  <p>
+    <b>"Follow a chain. "</b>
+    "Suppose that a hydrogen sits at one end, and see what that forces. If a rule breaks, it sits "
+    "at the other. Floe needs short chains, and Glacier long ones."
+  </p>
+}
+
+view Controls() {
+  <h3>"Controls"</h3>
+  <p>
+    "Click an end of a bond to put its hydrogen there, and again to lift it. Drag along bonds to "
+    "sweep their hydrogens with you. Click an oxygen that has no choice left to finish it."
+  </p>
+  <p>
+    "With the focus on the sheet, the arrow keys choose an oxygen, Shift and an arrow moves the "
+    "hydrogen on that side, and Enter finishes the oxygen."
+  </p>
+  <shortcuts.Sheet commands={commands}/>
+}
+
+view Science() {
+  <h3>"Is ice really like this?"</h3>
+  <p>
+    "Real ice isn't flat, and none of its molecules are straight, but it keeps the same two rules. "
+    "They leave it so many arrangements that it stays disordered even near absolute zero. In 1935 "
+    "Linus Pauling estimated that each molecule multiplies their number by 1.5, and in 1967 Elliott "
+    "Lieb found the exact figure for square ice, about 1.54. To get from one arrangement to "
+    "another, slide every hydrogen round a loop. The clues here leave no loop free to turn."
+  </p>
+}
