@@ -33,7 +33,9 @@ h1 { margin: 0; font-size: 1.7rem }
 .stage {
   grid-area: stage;
   align-self: start;
-  width: max(20rem, min(100dvh - 3rem, 100vw - 28rem, 58rem));
+  width: max(14rem, min(100dvh - 3rem, 100vw - 28rem, 58rem));
+  position: sticky;
+  top: 1.5rem;
   border-radius: 1.25rem;
   background: var(--water);
   box-shadow: 0 0 0 1px var(--edge), 0 1.5rem 4rem #0008;
@@ -57,8 +59,8 @@ h1 { margin: 0; font-size: 1.7rem }
   gap: 1rem;
 }
 
-button:not(.primary, .ghost, .plain) { background: #15304d; border-color: var(--edge) }
-button:not(.primary, .plain):enabled:hover { background: #1e4167 }
+.panel button:not(.primary, .ghost, .plain) { background: #15304d; border-color: var(--edge) }
+.panel button:not(.primary, .plain):enabled:hover { background: #1e4167 }
 
 .panel nav { display: grid; gap: 0.6rem }
 .levels { display: flex; gap: 0.4rem }
@@ -86,6 +88,7 @@ button:not(.primary, .plain):enabled:hover { background: #1e4167 }
 
 .panel section header { display: flex; align-items: center; justify-content: space-between }
 .panel :is(h2, p, dl, ol), dialog :is(h2, h3, p) { margin: 0 }
+#coach > .primary { width: 100%; min-height: 2.5rem }
 .panel h2.trouble { color: var(--alarm) }
 .panel h2 { font-size: 1.02rem; color: #fff }
 .panel section.hinting { border-color: var(--hint) }
@@ -106,3 +109,23 @@ button:not(.primary, .plain):enabled:hover { background: #1e4167 }
 .help h3 { margin-top: 0.5rem }
 
 .molecules { display: flex; flex-wrap: wrap; justify-content: space-around; gap: 0.6rem }
+
+/* In one column, the picker goes above the sheet and everything else below it. */
+@media (max-width: 54rem) and (orientation: portrait), (max-width: 40rem) {
+  main {
+    display: flex;
+    flex-direction: column;
+    justify-content: start;
+    gap: 0.6rem;
+    max-width: 42rem;
+    margin-inline: auto;
+    padding: 0.6rem 0.6rem 2rem;
+  }
+
+  main > header { order: -2 }
+  h1 { font-size: 1.35rem }
+  .panel { display: contents }
+  .panel nav { order: -1 }
+  .levels button { padding-block: 0.2rem }
+  .stage { position: static; width: 100%; border-radius: 0.8rem }
+}

@@ -1,5 +1,6 @@
 // A Sheet of Square Ice: a puzzle about where the hydrogens sit.
 import icons { Icon }
+import widgets/toasts
 import ./board { Board }
 import ./coach { Coach }
 import ./colors { tints }
@@ -8,6 +9,7 @@ import ./help { Help }
 import ./lean_card { LeanCard }
 import ./picker { Picker }
 import ./session
+import ./shelf { Shelf }
 
 view Page() {
   <main class="dark" on.keydown={commands.press(event)}>
@@ -23,8 +25,10 @@ view Page() {
       <Toolbar/>
       <Coach/>
       if not session.is_frosted { <StudiedPatch/> }
+      <Shelf/>
     </div>
     if commands.shows_help { <Help on.close={commands.show_help(false)}/> }
+    <toasts.ToastList/>
   </main>
 }
 

@@ -1,5 +1,5 @@
-import test_tabs { css, role }
-import ./player { start_playing }
+import test_tabs { css, open_blank_tab, role }
+import ./player { Player, canvas, start_playing }
 
 with test_tabs
 
@@ -25,4 +25,23 @@ test "H shows a hint and carries it out, and Escape hides one" {
   expect player.text("#progress") == "24 to place"
   player.tab.press("h")
   expect player.text("#progress") == "20 to place"
+}
+
+test "the page fits a phone either way up, and a finger places a hydrogen" {
+  tab = open_blank_tab()
+  tab.add_touch_screen()
+  (width, height) = each((360, 700), (740, 360))
+  tab.resize(width, height)
+  tab.visit("/")
+  player = Player { tab }
+  tab.finger_down(canvas(), player.pixels(0.7), player.pixels(1.0))
+  tab.finger_move(canvas(), player.pixels(0.7) - 3.0, player.pixels(1.0))
+  tab.finger_up()
+  expect player.sees_hydrogen(0.71, 1.0)
+  expect not tab.overflows_horizontally(css("html"))
+}
+
+test "no run of clicks, keys and reloads breaks the page" {
+  set_time_limit(120s)
+  start_playing().tab.run_random_steps(60)
 }

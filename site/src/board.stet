@@ -119,18 +119,19 @@ fn animate(canvas: HTMLCanvasElement) {
   (@stroke, @hovered, @cursor) = (none, none, none)
   measure(canvas)
   ResizeObserver(_ => measure(canvas)).observe(canvas)
-  var painter = Painter(canvas), motion = @scene.at_rest(), last_frame = 0.0
+  var painter = Painter(canvas), motion = @scene.at_rest(), last_frame = await Window.next_frame()
   loop {
-    now = await Window.next_frame()
     (drawn, drawn_pixels) = (copy @scene, @pixels)
-    goal = drawn.at_rest()
-
-    // The first frame after a sleep counts as a short one.
-    motion.advance(goal, min(now - last_frame, 34.0) / 1000.0)
-    if Window.matches_media("(prefers-reduced-motion: reduce)") { motion = copy goal }
-    last_frame = now
     painter.paint(drawn_pixels, drawn, motion)
-    if motion == goal { await until @scene != drawn or @pixels != drawn_pixels }
+    if motion == drawn.at_rest() {
+      await until @scene != drawn or @pixels != drawn_pixels
+      last_frame = window.performance.now()
+    }
+
+    now = await Window.next_frame()
+    motion.advance(@scene.at_rest(), max(now - last_frame, 0.0) / 1000.0)
+    if Window.matches_media("(prefers-reduced-motion: reduce)") { motion = @scene.at_rest() }
+    last_frame = now
   }
 }
 

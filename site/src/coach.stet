@@ -4,6 +4,7 @@ import ./advice { Advice }
 import ./molecule { Molecule }
 import ./rule { Rule }
 import ./session
+import ./shelf
 import ./wording { complaint }
 
 pub view Coach() {
@@ -50,13 +51,15 @@ view FrozenCard() {
     <button on.click={session.toggle_frost()}>
       if session.is_frosted { "Show the molecules" } else { "Show the pattern" }
     </button>
-    <button class="primary" on.click={session.open(session.name.plus(1))}>"Next sheet"</button>
+    <button on.click={shelf.save_picture(session.name, session.game.marks)}>
+      "Save the picture"
+    </button>
   </div>
+  <button class="primary" on.click={session.open(session.name.plus(1))}>"Next sheet"</button>
 }
 
 view Trouble(broken: [Rule]) {
-  live complaints =
-    broken.map(rule => complaint(rule, session.game.puzzle.clues, session.game.marks))
+  live complaints = broken.map(rule => complaint(rule, session.game.marks))
 
   <h2 class="trouble">"That won't freeze"</h2>
   for line in Set.of(@complaints).keys() { <p>{line}</p> }

@@ -43,7 +43,7 @@ test "the card says which rules are broken, once each" {
   for (column, row) in [(0.3, 3.0), (2.7, 0.0)] { player.click(column, row) }
   expect player.text("#coach p")
     == "A red oxygen has more than two hydrogens. | "
-      + "The violet patch can no longer reach its total for left and right."
+      + "A red patch can no longer reach its total for left and right."
   player.tab.click("Melt")
   for (column, row) in [(0.0, 0.3), (0.7, 1.0)] { player.click(column, row) }
   expect player.text("#coach p") == "A red oxygen has lost too many hydrogens to end with two."

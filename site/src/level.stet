@@ -26,10 +26,12 @@ pub fn Level.easier_skill(self) -> Skill? {
 
 pub const last_number = 999
 
-pub type Number = Int where 1 <= it <= last_number, "Sheets are numbered from 1 to 999."
+pub type Number = Int where 1 <= it <= last_number
 
 // The same name always gives the same puzzle, so a whole class can work on one.
 pub data SheetName is Json { level: Level, number: Number }
+
+pub fn SheetName.title(self) -> Text { "{@level.title} {@number}" }
 
 // The name as it's written in an address, such as "pond-12".
 pub fn SheetName.code(self) -> Text { "{@level.name}-{@number}" }

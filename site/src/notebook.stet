@@ -1,7 +1,7 @@
 // What's kept between visits: the hydrogens on each sheet, and where the player left off.
 import json { Json }
 import ./game { Game }
-import ./lattice { Lattice, Seat }
+import ./lattice { Seat }
 import ./level { Level, SheetName }
 import ./sheet { Sheet }
 
@@ -33,6 +33,20 @@ pub fn Notebook.restore(self, name: SheetName, edit game: Game) {
   game.start_over()
   page = @pages.first_where(it => it.name == name) else return
   game.place_all(page.seats())
+}
+
+pub data Finished { name: SheetName, ice: Sheet }
+
+// The frozen sheets, with the latest first. A damaged page that isn't ice is left out.
+pub fn Notebook.finished(self) -> List<Finished> {
+  var found = List<Finished>()
+  for page in @pages.filter(it => it.is_frozen) {
+    var ice = Sheet(page.name.level.lattice())
+    for seat in page.seats() { ice.put(seat) }
+    if ice.is_ice() { found.push(Finished { name: page.name, ice }) }
+  }
+
+  found
 }
 
 fn text_of(marks: Sheet) -> Text {

@@ -18,8 +18,9 @@ test "a game comes back as it was saved" (moves: List<(u8, End)>) {
 test "marks of the wrong length are left out" {
   var game = Game(first_puzzle)
   marks = each("", "<>", ">".repeat(41))
-  Notebook { pages: [Page { name: first, marks, is_frozen: true }] }.restore(first, edit game)
-  expect game.is_untouched()
+  notebook = Notebook { pages: [Page { name: first, marks, is_frozen: true }] }
+  notebook.restore(first, edit game)
+  expect game.is_untouched() and notebook.finished().is_empty()
 }
 
 test "each level keeps its own bookmark" {

@@ -37,10 +37,10 @@ pub fn frost_tile(ice: Sheet, pixels: Int) -> HTMLCanvasElement {
 fn hue_of(ice: Sheet) -> F64 {
   var mixed = 0
   for end in ice.ends {
-    mixed = (mixed * 7 + (if end == some(:first) { 1 } else { 2 })) % 61
+    mixed = (mixed * 7 + (if end == some(:first) { 1 } else { 2 })) % 53
   }
 
-  F64(175 + mixed)
+  F64(188 + mixed)
 }
 
 fn color_of(facet: Facet, hue: F64) -> Text {
@@ -88,6 +88,14 @@ pub fn paint_frost(pen: Pen, tile: HTMLCanvasElement, width: F64, frost: F64) {
   pen.restore()
 }
 
+// Fills a canvas of its own with the finished pattern.
+pub fn paint_pattern(canvas: HTMLCanvasElement, ice: Sheet, pixels: Int) {
+  canvas.width = pixels
+  canvas.height = pixels
+  pen = canvas.get_context("2d") else return
+  paint_mirrored(pen, frost_tile(ice, pixels / 2), F64(pixels / 2))
+}
+
 // A crystal of square ice grows with four corners.
 fn diamond(middle: Point, radius: F64) -> List<Point> {
   (across, down) = (Point { x: radius }, Point { y: radius })
@@ -96,7 +104,7 @@ fn diamond(middle: Point, radius: F64) -> List<Point> {
 
 // Draws a tile at the origin, with its reflections all round it. They overlap a little, so that no
 // seam shows.
-pub fn paint_mirrored(pen: Pen, tile: HTMLCanvasElement, size: F64) {
+fn paint_mirrored(pen: Pen, tile: HTMLCanvasElement, size: F64) {
   for (row, flip_y) in [(0.0, -1.0), (0.0, 1.0), (2.0, -1.0)] {
     for (column, flip_x) in [(0.0, -1.0), (0.0, 1.0), (2.0, -1.0)] {
       pen.save()

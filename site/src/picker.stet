@@ -1,7 +1,16 @@
 // The controls that choose a sheet.
 import icons { Icon }
-import ./level { Level, Number, SheetName }
+import widgets/toasts
+import ./level { Level, Number, SheetName, last_number }
 import ./session
+
+fn open_number(typed: Str) {
+  if Number.of(typed.trim().to_int() else 0) is some(number) {
+    session.open(SheetName { level: session.name.level, number })
+  } else {
+    toasts.show("Sheets are numbered from 1 to {last_number}.")
+  }
+}
 
 pub view Picker() {
   live name = session.name
@@ -25,11 +34,7 @@ pub view Picker() {
       </button>
       <label>
         "Sheet"
-        <input
-          inputmode="numeric"
-          value={@name.number}
-          on.change={session.open(SheetName { ..@name, number: value })}
-        />
+        <input inputmode="numeric" value="{@name.number}" on.change={open_number(value)}/>
       </label>
       <button class="icon" aria-label="Following sheet" on.click={session.open(@name.plus(1))}>
         <Icon name={icons.chevron_right}/>

@@ -1,5 +1,6 @@
 import test_tabs { wait }
-import ./player { start_playing }
+import ./colors
+import ./player { Player, start_playing }
 
 with test_tabs
 
@@ -31,6 +32,7 @@ test "a sheet's number can be typed, and one that's out of range opens nothing" 
     expect player.tab.address() == "/?sheet=frost-12"
   }
 
+  expect player.tab.is_visible("Sheets are numbered from 1 to 999.")
   player.open("Previous sheet")
   expect player.tab.value("Sheet") == "11"
 }
@@ -70,4 +72,13 @@ test "a frozen sheet is still frozen on the next visit, and leads on to the next
   expect player.text("#progress") == "Frozen"
   player.open("Next sheet")
   expect player.text("#progress") == "24 to place" and player.tab.value("Sheet") == "2"
+}
+
+test "another level can be opened in the middle of the freezing" {
+  set_time_limit(120s)
+  player = start_playing()
+  player.follow_hints()
+  wait(300ms)
+  player.open("Pond")
+  expect Player { ..player, width: 6 }.color(-0.55, -0.42) == colors.water
 }

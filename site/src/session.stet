@@ -24,6 +24,7 @@ pub var studied_patch = first_leaning_patch()
 // The player can look under the frost of a finished sheet.
 var shows_molecules = false
 
+pub live finished = @notebook.value.finished()
 pub live is_frosted = @game.is_frozen() and not @shows_molecules
 
 fn saved_game(wanted: SheetName) -> Game {

@@ -38,10 +38,9 @@ pub fn describe(oxygen: Oxygen, clues: Clues, marks: Sheet) -> Text {
 }
 
 // Says what's wrong with a rule that the marks have broken.
-pub fn complaint(broken: Rule, clues: Clues, marks: Sheet) -> Text {
+pub fn complaint(broken: Rule, marks: Sheet) -> Text {
   match broken {
-    :lean(patch, axis) =>
-      "The {patch_name(clues, patch)} can no longer reach its total for {way(axis)}."
+    :lean(_, axis) => "A red patch can no longer reach its total for {way(axis)}."
     :oxygen(oxygen) if marks.held(oxygen) > 2 => "A red oxygen has more than two hydrogens."
     else => "A red oxygen has lost too many hydrogens to end with two."
   }
