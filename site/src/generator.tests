@@ -1,4 +1,8 @@
+import ./advice { advise }
+import ./drawn { pinwheel }
+import ./game { Game }
 import ./lattice { Side }
+import ./layout { badge_points, badge_radius }
 
 // Counts a puzzle's answers by trying each of the six molecules at each oxygen in turn. It shares
 // none of the solver's reasoning.
@@ -37,14 +41,61 @@ test "a plain search finds one answer, and finds more without the patches" {
   expect count_answers(Clues { pinned: clues.pinned }, clues.pinned, oxygens) > 1
 }
 
-test "a sheet has a pinned rim and separate patches, and suits its level" {
-  level = each(Level.frost, Level.pond, Level.floe, Level.glacier)
-  puzzle = generate(SheetName { level, number: each(1, 2, 999) })
+// slow/every_sheet.sh runs this for every name that there is.
+fn check_sheet(name: SheetName) {
+  puzzle = generate(name)
   clues = puzzle.clues
   outlined = clues.patches.flat_map(patch => patch.oxygens)
   expect Set.of(outlined).size == outlined.size
   expect clues.pinned.includes(rim_of(puzzle.answer))
-  expect Draft { level, ice: puzzle.answer, clues }.suits_level()
+  expect Draft { level: name.level, ice: puzzle.answer, clues }.suits_level()
+
+  badges = badge_points(clues)
+  for index, badge in badges {
+    expect badges[..index].all(other => (other - badge).length() > 2.0 * badge_radius)
+  }
+
+  var game = Game(puzzle)
+  while advise(game) is some(advice) { advice.hint.apply(edit game) }
+  expect game.is_frozen()
+}
+
+test "a sheet has a pinned rim and separate patches, suits its level, and yields to hints" {
+  level = each(Level.frost, Level.pond, Level.floe, Level.glacier)
+  check_sheet(SheetName { level, number: each(1, 2, 999) })
+}
+
+test "a patch is added that settles a loop, unless the loop has no room for one" (seed: u32) {
+  var rng = random.new(seed)
+  ice = pinwheel()
+  marks = rim_of(ice)
+  found = LoopSearch { ice, marks, patches: [] }.shortest(marks.open_bonds()) else panic("no loop")
+  whole = Patch { oxygens: ice.lattice.oxygens(), lean: ice.total_lean(ice.lattice.oxygens()) }
+
+  var roomy = Draft { level: :frost, ice, clues: Clues { pinned: marks } }
+  roomy.add_clues(edit rng)
+  expect roomy.clues.patches.size == 1 and not roomy.clues.are_met_by(found.reversed_in(ice))
+
+  var full = Draft { level: :frost, ice, clues: Clues { pinned: marks, patches: [whole] } }
+  full.add_clues(edit rng)
+  expect full.clues.pinned.open_count() == 3 and not full.clues.are_met_by(found.reversed_in(ice))
+}
+
+// Saved games and shared links hold only a name, so a change to the generator would spoil them.
+test "the numbered sheets haven't changed" {
+  expect Level.all.map(level => fingerprint(generate(SheetName { level, number: 7 })))
+    == [997_049, 489_949, 506_135, 790_563]
+}
+
+fn fingerprint(puzzle: Puzzle) -> Int {
+  var numbers = puzzle.answer.ends.map(end => if end == some(:first) { 1 } else { 2 })
+  for patch in puzzle.clues.patches {
+    numbers.extend(patch.oxygens.map(oxygen => 10 * oxygen.row + oxygen.column))
+  }
+
+  var mixed = 0
+  for number in numbers { mixed = (mixed * 101 + number) % 999_983 }
+  mixed
 }
 
 test "a name always gives the same puzzle, and another name gives another" {
