@@ -83,6 +83,9 @@ fn release(event: PointerEvent) {
   }
 }
 
+// A press that's interrupted, as by a menu or another window, may never be reported as ended.
+fn let_go() { (@stroke, @hovered, @cursor) = (none, none, none) }
+
 table side_for(key: Str) -> Side? {
   "ArrowUp"    => :up
   "ArrowRight" => :right
@@ -116,7 +119,7 @@ fn measure(canvas: HTMLCanvasElement) {
 
 // Paints each frame while anything moves, and otherwise sleeps until the scene changes.
 fn animate(canvas: HTMLCanvasElement) {
-  (@stroke, @hovered, @cursor) = (none, none, none)
+  let_go()
   measure(canvas)
   ResizeObserver(_ => measure(canvas)).observe(canvas)
   var painter = Painter(canvas), motion = @scene.at_rest(), last_frame = await Window.next_frame()
@@ -143,7 +146,8 @@ pub view Board() {
     aria-label="The sheet. The arrow keys choose an oxygen, and with Shift they move its hydrogens."
     tabindex="0"
     on.keydown={press_key(event)}
-    on.blur={@cursor = none}
+    on.blur={let_go()}
+    on.contextmenu={let_go()}
     on.mount={await animate(element)}
     on.pointerdown={press(event)}
     on.pointermove={move(event)}

@@ -122,3 +122,27 @@ test "a drag that's still held when another sheet opens doesn't touch the new on
   player.tab.pointer_up()
   expect player.tab.value("Sheet") == "2" and player.text("#progress") == "24 to place"
 }
+
+test "a drag that a menu interrupts is dropped" {
+  player = start_playing()
+  player.point(0.0, 1.0)
+  player.tab.pointer_down()
+  player.point(1.0, 1.0)
+  player.tab.fire_event(canvas(), "contextmenu")
+  player.point(3.0, 1.0)
+  player.tab.pointer_up()
+  expect player.text("#progress") == "24 to place"
+}
+
+test "a badge and a molecule's arrow both point the way of the lean" {
+  player = start_playing()
+
+  // The peach patch leans left and down, and the violet one right and down.
+  expect player.color(0.29, 0.71) == colors.Tint.peach.line
+    and player.color(0.75, 0.25) == colors.Tint.peach.wash
+  expect player.color(2.73, 0.66) == colors.Tint.violet.line
+    and player.color(2.27, 0.66) == colors.water
+
+  // The bottom left molecule leans left and down, so its arrow has a barb on its left.
+  expect player.color(-0.06, 3.0) == colors.ink and player.color(0.06, 3.0) == colors.settled_oxygen
+}

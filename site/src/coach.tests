@@ -87,3 +87,28 @@ test "a hint points out a mistake that breaks no rule yet, and lifts only that" 
   player.tab.click("Do it")
   expect player.sees_hydrogen(0.71, 3.0) and not player.sees_hydrogen(1.29, 1.0)
 }
+
+test "a boundary hint outlines its oxygens, gives the count and rings the bonds that it settles" {
+  set_time_limit(120s)
+  player = start_playing(address: "/?sheet=pond-1", width: 6)
+  player.reach_hint("cross the line")
+  expect player.text("#coach p")
+    == "The 4 oxygens in the dashed line need 8 hydrogens, and the bonds between them hold 4. So of "
+      + "the 8 bonds that cross the line, 4 have their hydrogen inside and 4 outside. | There are "
+      + "already 4 outside, so the rest go inside."
+  for (column, row) in [
+    (-0.5, -0.5), (1.5, -0.5), (-0.5, 1.5), (1.29, 0.095), (0.095, 1.29), (1.095, 1.29),
+  ] {
+    expect player.color(column, row) == colors.hint
+  }
+}
+
+test "a chain hint marks what it supposes and what follows, and then places the other end" {
+  set_time_limit(120s)
+  player = start_playing(address: "/?sheet=floe-2", width: 7)
+  player.reach_hint("Suppose")
+  expect player.text("#coach li") == "The oxygen at the other end is full."
+  expect player.color(2.8, 0.0) == colors.supposed and player.color(3.8, 0.0) == colors.supposed
+  player.tab.click("Do it")
+  expect player.sees_hydrogen(2.29, 0.0) and not player.sees_hydrogen(3.71, 0.0)
+}

@@ -41,7 +41,7 @@ view TheRules() {
   <p>
     <b>"Count across a boundary. "</b>
     "Draw a line round any oxygens. Exactly half of the bonds that cross it have their hydrogen "
-    "inside. You'll need this from Pond on."
+    "inside. Pond is the first level that needs this."
   </p>
   <p>
     <b>"Follow a chain. "</b>

@@ -90,13 +90,24 @@ pub fn Lattice.is_on_rim(self, bond: Int) -> Bool {
 }
 
 // Two neighbors have the two ends of one bond, so its hydrogen is close to just one of them.
-pub proof fn neighbors_share_a_bond(lattice: Lattice, oxygen: Oxygen, side: Side, neighbor: Oxygen) {
+pub proof fn neighbors_share_a_bond(
+  lattice: Lattice,
+  oxygen: Oxygen,
+  side: Side,
+  neighbor: Oxygen,
+) {
   require lattice.has(oxygen) and lattice.has(neighbor) and neighbor == oxygen.neighbor(side)
   claim lattice.seat(neighbor, side.opposite()) == lattice.seat(oxygen, side).opposite()
 }
 
 // No hydrogen is counted for two oxygens, or twice for one.
-pub proof fn seats_are_not_shared(lattice: Lattice, a: Oxygen, a_side: Side, b: Oxygen, b_side: Side) {
+pub proof fn seats_are_not_shared(
+  lattice: Lattice,
+  a: Oxygen,
+  a_side: Side,
+  b: Oxygen,
+  b_side: Side,
+) {
   require lattice.has(a) and lattice.has(b)
   claim if lattice.seat(a, a_side) == lattice.seat(b, b_side) { a == b and a_side == b_side }
 }

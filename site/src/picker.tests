@@ -82,3 +82,21 @@ test "another level can be opened in the middle of the freezing" {
   player.open("Pond")
   expect Player { ..player, width: 6 }.color(-0.55, -0.42) == colors.water
 }
+
+test "opening the sheet that's already open keeps its steps to undo" {
+  player = start_playing()
+  player.click(0.7, 1.0)
+  player.tab.type("Sheet", "01")
+  player.tab.press("enter")
+  wait(100ms)
+  expect player.tab.is_enabled("Undo")
+}
+
+test "the game goes on when nothing can be saved, or what's saved is damaged" {
+  player = start_playing()
+  player.tab.store(:local, "notebook", "\{ damaged")
+  player.tab.reload()
+  player.tab.set_storage_full(true)
+  player.click(0.0, 3.0)
+  expect player.text("#progress") == "22 to place"
+}

@@ -44,6 +44,11 @@ pub fn Player.open(self, button: Str) {
   wait(100ms)
 }
 
+// Carries out hints until one that has these words is on show.
+pub fn Player.reach_hint(self, words: Str) {
+  while not @text("#coach p").contains(words) { @tab.press("h") }
+}
+
 pub fn Player.follow_hints(self) {
   while @tab.is_visible("Hint") and @tab.is_enabled("Hint") {
     @tab.click("Hint")

@@ -36,6 +36,8 @@ fn saved_game(wanted: SheetName) -> Game {
 pub action open(wanted: SheetName) {
   restart if running
 
+  if wanted == @name { return }
+
   // A large sheet takes a moment to grow, so this lets the page show that it's busy first.
   await sleep(30ms)
   @game = saved_game(wanted)
