@@ -143,6 +143,9 @@ test "a badge and a molecule's arrow both point the way of the lean" {
   expect player.color(2.73, 0.66) == colors.Tint.violet.line
     and player.color(2.27, 0.66) == colors.water
 
+  // The arrow in the violet badge's top row has its barbs on the right.
+  expect player.color(2.612, 0.312) == colors.ink and player.color(2.538, 0.312) != colors.ink
+
   // The bottom left molecule leans left and down, so its arrow has a barb on its left.
   expect player.color(-0.06, 3.0) == colors.ink and player.color(0.06, 3.0) == colors.settled_oxygen
 }

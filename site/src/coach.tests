@@ -70,11 +70,15 @@ test "a finished sheet freezes, takes no more moves, and thaws when one is undon
   expect player.text("#coach h2") != "Frozen solid" and player.tab.is_enabled("Hint")
 }
 
-test "with reduced motion, the pattern appears at once" {
+test "with reduced motion, the pattern appears at once, with its ferns along the leans" {
   player = start_playing()
   player.tab.set_reduced_motion(true)
   player.follow_hints()
   expect player.color(-0.55, -0.42) != colors.water
+
+  // The top right molecule leans right and down. Its fern is in the top left quarter, and reaches
+  // further that way than the other. The ice round it has hardly any red.
+  expect player.color(1.394, -0.481) > "#80" and player.color(0.981, -0.894) < "#80"
 }
 
 test "a hint points out a mistake that breaks no rule yet, and lifts only that" {

@@ -1,6 +1,13 @@
 // These play Frost 1, which is drawn in board.tests.
 import test_tabs { css }
-import ./player { start_playing }
+import ./player { Player, start_playing }
+
+// An arrow's path begins "M X Y L X Y".
+fn arrow_tip(player: Player, selector: Str) -> Point? {
+  path = try player.tab.attribute(css("#lean {selector}"), "d")
+  words = path.words().list()
+  Point { x: try words[4].to_float(), y: try words[5].to_float() }
+}
 
 test "the card adds up the whole molecules of the patch under the pointer" with test_tabs {
   player = start_playing()
@@ -15,6 +22,8 @@ test "the card adds up the whole molecules of the patch under the pointer" with 
   player.click(0.7, 0.0)
   expect player.text("#lean dd") == "1 left, 1 down | 1 left, 1 up | 1 of 3"
   expect player.tab.count(css("#lean .step")) == 1
+  expect arrow_tip(player, ".goal") == Point { x: -22.0, y: 22.0 }
+  expect arrow_tip(player, ".step") == Point { x: -22.0, y: -22.0 }
 }
 
 test "a badge goes hollow when its patch is met" with test_tabs {

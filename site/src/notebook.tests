@@ -1,5 +1,6 @@
 import ./generator { generate }
 import ./lattice { End }
+import ./loops { LoopSearch }
 
 const first = SheetName { level: :frost, number: 1 }
 const first_puzzle = generate(first)
@@ -21,6 +22,19 @@ test "marks of the wrong length are left out" {
   notebook = Notebook { pages: [Page { name: first, marks, is_frozen: true }] }
   notebook.restore(first, edit game)
   expect game.is_untouched() and notebook.finished().is_empty()
+}
+
+test "ice that misses a lean isn't counted as finished" {
+  (ice, rim) = (first_puzzle.answer, first_puzzle.clues.pinned)
+  found =
+    LoopSearch { ice, marks: rim, patches: [] }.shortest(rim.open_bonds()) else panic("no loop")
+  var game = Game(first_puzzle), notebook = Notebook {}
+  game.place_all(rim.open_bonds().filter_map(bond => ice.seat_on(bond)))
+  notebook.write(first, game)
+  expect notebook.finished() == [Finished { name: first, ice }]
+  game.place_all(found.seats.map(seat => seat.opposite()))
+  notebook.write(first, game)
+  expect game.marks.is_ice() and notebook.finished().is_empty()
 }
 
 test "each level keeps its own bookmark" {

@@ -46,13 +46,24 @@ pub fn paint_badge(pen: Pen, lean: Lean, at: Point, tint: Tint, standing: Standi
   fill_drop(pen, lean, at, badge_radius, line_color(tint, standing))
   if standing == :met { fill_drop(pen, lean, at, badge_radius - 1.5, tint.wash) }
   ink: Str = if standing == :met { tint.line } else { colors.ink }
-  parts = [Lean { right: lean.right }, Lean { down: lean.down }].filter(part => part != Lean {})
+  parts = badge_rows(lean)
   if parts.is_empty() { label(pen, "0", at, 26.0, ink) }
-  for row, part in parts {
+  for row, (digits, way) in parts {
     offset = (F64(row) - F64(parts.size - 1) / 2.0) * 18.5
-    paint_steps(pen, part, at + Point { y: offset }, ink)
+    paint_steps(pen, digits, way, at + Point { y: offset }, ink)
   }
 }
+
+// Each row of a badge has a number of steps, and the way that its arrow points.
+fn badge_rows(lean: Lean) -> List<(Text, Point)> {
+  parts = [Lean { right: lean.right }, Lean { down: lean.down }].filter(part => part != Lean {})
+  parts.map(part => ("{(part.right + part.down).abs()}", direction(part).with_length(1.0)))
+}
+
+expect badge_rows(Lean { right: -4, down: 2 })
+  == [("4", Point { x: -1.0 }), ("2", Point { y: 1.0 })]
+
+expect badge_rows(Lean { down: -2 }) == [("2", Point { y: -1.0 })]
 
 fn fill_drop(pen: Pen, lean: Lean, at: Point, radius: F64, color: Str) {
   disc(pen, at, radius, color)
@@ -64,9 +75,9 @@ fn fill_drop(pen: Pen, lean: Lean, at: Point, radius: F64, color: Str) {
   polygon(pen, [at + tip, root + wing, root - wing], color)
 }
 
-fn paint_steps(pen: Pen, part: Lean, at: Point, ink: Str) {
-  half = direction(part).with_length(6.2)
+fn paint_steps(pen: Pen, digits: Str, way: Point, at: Point, ink: Str) {
+  half = way * 6.2
   middle = at + Point { x: 7.5 }
-  label(pen, "{(part.right + part.down).abs()}", at - Point { x: 8.0 }, 19.0, ink)
+  label(pen, digits, at - Point { x: 8.0 }, 19.0, ink)
   arrow(pen, middle - half, middle + half, ink, 2.3)
 }
