@@ -70,12 +70,5 @@ pub fn Game.broken_rules(self) -> List<Rule> {
   // A player who has made no mistake is never warned.
   claim if @puzzle.answer.includes(@marks) { result.is_empty() }
 
-  var broken = List<Rule>()
-  for rule in stated_rules(@puzzle.clues) {
-    invariant if @puzzle.answer.includes(@marks) { broken.is_empty() }
-
-    if rule.tally(@puzzle.clues).is_broken_by(@marks) { broken.push(rule) }
-  }
-
-  broken
+  stated_rules(@puzzle.clues).filter(rule => rule.tally(@puzzle.clues).is_broken_by(@marks))
 }

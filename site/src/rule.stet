@@ -43,13 +43,7 @@ fn boundary_tally(lattice: Lattice, inside: [Oxygen]) -> Tally {
   }
 
   var tally = Tally {}
-  for oxygen in inside {
-    invariant every sheet: Sheet {
-      if sheet.lattice == lattice and sheet.is_ice() { tally.holds_in(sheet) }
-    }
-
-    tally.add(oxygen_tally(lattice, oxygen))
-  }
+  for oxygen in inside { tally.add(oxygen_tally(lattice, oxygen)) }
 
   tally
 }
