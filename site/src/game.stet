@@ -3,17 +3,32 @@ import ./lattice { Oxygen, Seat }
 import ./puzzle { Puzzle }
 import ./rule { Rule, stated_rules }
 import ./rulebook { forced_seats }
-import ./sheet { Sheet }
+import ./sheet { Sheet, includes_by_seats }
+import ./tally { Tally }
 
 pub type Game { pub readonly puzzle: Puzzle, pub readonly marks: Sheet }
   // No move shifts a pinned hydrogen.
   claim @marks.includes(@puzzle.clues.pinned)
 
-pub fn Game.new(take puzzle: Puzzle) -> Game { Game { marks: puzzle.clues.pinned, puzzle } }
+pub fn Game.new(take puzzle: Puzzle) -> Game {
+  claim result.puzzle == old puzzle and result.is_untouched()
+
+  Game { marks: puzzle.clues.pinned, puzzle }
+}
 
 pub fn Game.is_movable(self, bond: Int) -> Bool { @puzzle.clues.pinned.is_open(bond) }
 
 pub fn Game.is_untouched(self) -> Bool { @marks == @puzzle.clues.pinned }
+
+// Whether the player has made no mistake.
+pub spec fn Game.is_right_so_far(self) -> Bool { @puzzle.answer.includes(@marks) }
+
+// Whether this is the same puzzle as `before`, with every other bond as it was.
+spec fn Game.differs_only_at(self, bond: Int, before: Game) -> Bool {
+  @puzzle == before.puzzle and every other: Seat {
+    if other.bond != bond { @marks.has(other) == before.marks.has(other) }
+  }
+}
 
 // Whether the sheet is finished.
 pub fn Game.is_frozen(self) -> Bool {
@@ -29,46 +44,124 @@ pub fn Game.is_frozen(self) -> Bool {
 
 // Slides a bond's hydrogen to this seat, unless it's pinned.
 pub fn Game.place(edit self, seat: Seat) {
-  claim @puzzle == old @puzzle
+  claim @differs_only_at(seat.bond, old self)
   claim @marks.has(seat) == (@is_movable(seat.bond) or old @marks.has(seat))
-  claim every other: Seat {
-    if other.bond != seat.bond { @marks.has(other) == old @marks.has(other) }
-  }
 
   if @is_movable(seat.bond) { @marks.put(seat) }
 }
 
+// Places each of these seats, and touches no other bond.
 pub fn Game.place_all(edit self, seats: [Seat]) {
+  claim @puzzle == old @puzzle
+  claim every seat: Seat {
+    if not seats.has(seat.opposite()) {
+      @marks.has(seat) == (old @marks.has(seat) or (seats.has(seat) and @is_movable(seat.bond)))
+    }
+  }
+
   for seat in seats { @place(seat) }
 }
 
 // Returns a bond's hydrogen to the middle, unless it's pinned.
 pub fn Game.lift(edit self, bond: Int) {
+  claim @differs_only_at(bond, old self)
+  claim @marks.is_open(bond) == @is_movable(bond)
+
   if @is_movable(bond) { @marks.open(bond) }
 }
 
 // Fills a seat, or empties it if it's already filled.
 pub fn Game.toggle(edit self, seat: Seat) {
+  claim @differs_only_at(seat.bond, old self)
+  claim if @is_movable(seat.bond) {
+    if old @marks.has(seat) { @marks.is_open(seat.bond) } else { @marks.has(seat) }
+  }
+
   if @marks.has(seat) { @lift(seat.bond) } else { @place(seat) }
 }
 
 // Takes a bond's hydrogen through its three places: this seat, the other end, and the middle.
 pub fn Game.cycle(edit self, seat: Seat) {
+  claim @differs_only_at(seat.bond, old self)
+  claim if @is_movable(seat.bond) {
+    @marks.has(seat) == old @marks.is_open(seat.bond)
+      and @marks.has(seat.opposite()) == old @marks.has(seat)
+  }
+
   if @marks.is_open(seat.bond) { @place(seat) } else { @toggle(seat.opposite()) }
 }
 
 // Settles an oxygen's open bonds, if it has two hydrogens already or needs all that are left.
 pub fn Game.finish_oxygen(edit self, oxygen: Oxygen) {
-  tally = Rule.oxygen(oxygen).tally(@puzzle.clues)
-  if not tally.is_broken_by(@marks) { @place_all(forced_seats(tally, @marks)) }
+  require @marks.lattice.has(oxygen)
+  claim @puzzle == old @puzzle and @marks.includes(old @marks)
+
+  // On a sheet with no mistakes, it places only right hydrogens.
+  claim if old @is_right_so_far() { @is_right_so_far() }
+
+  // It fills this oxygen's bonds and no others, and only when there's no choice.
+  claim if old @marks.held(oxygen) == 2 or old @marks.lost(oxygen) == 2 {
+    @marks.held(oxygen) == 2 and @marks.lost(oxygen) == 2
+  } else {
+    @marks == old @marks
+  }
+
+  claim every seat: Seat {
+    if not @marks.lattice.seats(oxygen).any(own => own.bond == seat.bond) {
+      @marks.has(seat) == old @marks.has(seat)
+    }
+  }
+
+  spec before = @marks
+  seats = @finishing_seats(oxygen)
+  prove every seat in seats { @is_movable(seat.bond) and not seats.has(seat.opposite()) }
+  @place_all(seats)
+  prove every seat: Seat { @marks.has(seat) == (before.has(seat) or seats.has(seat)) }
+  proof includes_by_seats(@marks, before)
+  proof includes_by_seats(before, @marks)
+  proof includes_by_seats(@puzzle.answer, @marks)
 }
 
-pub fn Game.start_over(edit self) { @marks = @puzzle.clues.pinned }
+fn Game.finishing_seats(self, oxygen: Oxygen) -> List<Seat> {
+  require @marks.lattice.has(oxygen)
+  spec own = @marks.lattice.seats(oxygen)
+  claim every seat: Seat {
+    result.has(seat)
+      == (@marks.is_open(seat.bond)
+        and ((@marks.held(oxygen) == 2 and own.has(seat.opposite()))
+          or (@marks.lost(oxygen) == 2 and own.has(seat))))
+  }
+
+  claim if @is_right_so_far() { result.all(seat => @puzzle.answer.has(seat)) }
+
+  tally = Rule.oxygen(oxygen).tally(@puzzle.clues)
+  proof forced_at_oxygen(@marks, oxygen, tally)
+  if tally.is_broken_by(@marks) { [] } else { forced_seats(tally, @marks) }
+}
+
+// What an oxygen's tally comes to, in terms of the hydrogens that it holds and has lost.
+proof fn forced_at_oxygen(marks: Sheet, oxygen: Oxygen, tally: Tally) {
+  require marks.lattice.has(oxygen)
+  require tally.seats == marks.lattice.seats(oxygen) and tally.wanted == 2
+  claim tally.is_broken_by(marks) == (marks.held(oxygen) > 2 or marks.lost(oxygen) > 2)
+  claim every seat in tally.seats {
+    if marks.is_open(seat.bond) and not tally.is_broken_by(marks) {
+      tally.forces(marks, seat) == (marks.lost(oxygen) == 2)
+        and tally.forces(marks, seat.opposite()) == (marks.held(oxygen) == 2)
+    }
+  }
+}
+
+pub fn Game.start_over(edit self) {
+  claim @puzzle == old @puzzle and @is_untouched()
+
+  @marks = @puzzle.clues.pinned
+}
 
 // The rules that the marks break for anyone to see. This gives away nothing about the answer.
 pub fn Game.broken_rules(self) -> List<Rule> {
   // A player who has made no mistake is never warned.
-  claim if @puzzle.answer.includes(@marks) { result.is_empty() }
+  claim if @is_right_so_far() { result.is_empty() }
 
   stated_rules(@puzzle.clues).filter(rule => rule.tally(@puzzle.clues).is_broken_by(@marks))
 }

@@ -29,6 +29,15 @@ pub fn Rulebook.new(clues: Clues) -> Rulebook {
 
 // The seats on open bonds that a tally leaves no choice but to fill.
 pub fn forced_seats(tally: Tally, marks: Sheet) -> List<Seat> {
+  claim every seat in result { marks.is_open(seat.bond) and tally.forces(marks, seat) }
+  claim every seat in result { tally.seats.has(seat) or tally.seats.has(seat.opposite()) }
+  claim every seat in tally.seats {
+    if marks.is_open(seat.bond)
+        and (tally.forces(marks, seat) or tally.forces(marks, seat.opposite())) {
+      result.any(found => found.bond == seat.bond)
+    }
+  }
+
   var forced = List<Seat>()
   for seat in tally.seats {
     if not marks.is_open(seat.bond) or forced.any(other => other.bond == seat.bond) { continue }

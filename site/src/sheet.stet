@@ -52,6 +52,31 @@ pub fn Sheet.includes(self, part: Sheet) -> Bool {
   true
 }
 
+// `includes` goes by bonds, and the claims about moves go by seats.
+pub proof fn includes_by_seats(whole: Sheet, part: Sheet) {
+  require whole.lattice == part.lattice
+  claim whole.includes(part) == whole.has_seats_of(part)
+
+  if whole.has_seats_of(part) {
+    prove every bond in 0..part.ends.size {
+      part.ends[bond] is none or part.ends[bond] == whole.ends[bond]
+    } by {
+      if part.ends[bond] is some(end) { has_seat(whole, part, Seat { bond, end }) }
+    }
+  }
+}
+
+pub spec fn Sheet.has_seats_of(self, part: Sheet) -> Bool {
+  every seat: Seat {
+    if part.has(seat) { @has(seat) }
+  }
+}
+
+proof fn has_seat(whole: Sheet, part: Sheet, seat: Seat) {
+  require whole.has_seats_of(part) and part.has(seat)
+  claim whole.has(seat)
+}
+
 // This is 1 if the oxygen holds the hydrogen on that side, and otherwise 0.
 pub fn Sheet.held_on(self, oxygen: Oxygen, side: Side) -> Int {
   require @lattice.has(oxygen)
@@ -67,6 +92,23 @@ pub fn Sheet.held(self, oxygen: Oxygen) -> Int {
     + @held_on(oxygen, :right)
     + @held_on(oxygen, :down)
     + @held_on(oxygen, :left)
+}
+
+// This is 1 if the hydrogen on that side has gone to the neighbor, and otherwise 0.
+pub spec fn Sheet.lost_on(self, oxygen: Oxygen, side: Side) -> Int {
+  require @lattice.has(oxygen)
+
+  if @has(@lattice.seat(oxygen, side).opposite()) { 1 } else { 0 }
+}
+
+// How many of an oxygen's four hydrogens have gone to its neighbors.
+pub spec fn Sheet.lost(self, oxygen: Oxygen) -> Int {
+  require @lattice.has(oxygen)
+
+  @lost_on(oxygen, :up)
+    + @lost_on(oxygen, :right)
+    + @lost_on(oxygen, :down)
+    + @lost_on(oxygen, :left)
 }
 
 // A molecule leans one step toward each of its hydrogens, so a straight one doesn't lean at all.
