@@ -30,6 +30,43 @@ test "a hint stays while it's followed by hand, and goes at any other move" {
   expect player.tab.is_visible("Hint")
 }
 
+test "after part of a hint has been followed by hand, Do it places just the rest" {
+  player = start_playing()
+  player.tab.click("Hint")
+  player.click(0.7, 3.0)
+  player.tab.click("Do it")
+  expect player.sees_hydrogen(0.71, 3.0) and player.sees_hydrogen(0.0, 2.29)
+  expect player.text("#progress") == "20 to place" and player.tab.is_visible("Hint")
+  player.tab.click("Undo")
+  expect player.text("#progress") == "23 to place" and player.sees_hydrogen(0.71, 3.0)
+}
+
+test "after one mistake has been lifted by hand, Do it lifts just the other" {
+  player = start_playing()
+  for (column, row) in [(0.7, 3.0), (1.3, 1.0), (2.3, 1.0)] { player.click(column, row) }
+  player.tab.click("Hint")
+  expect player.text("#coach p") == "The 2 ringed hydrogens are at the wrong ends of their bonds."
+  player.click(1.3, 1.0)
+  player.tab.click("Do it")
+  expect player.text("#progress") == "23 to place" and player.sees_hydrogen(0.71, 3.0)
+}
+
+test "a hint goes when Undo, Redo, Melt or another tab changes the sheet under it" {
+  player = start_playing()
+  for column in [0.7, 1.7] { player.click(column, 1.0) }
+  for button in ["Undo", "Redo", "Melt"] {
+    player.tab.click("Hint")
+    expect player.tab.is_visible("Do it")
+    player.tab.click(button)
+    expect player.tab.is_visible("Hint")
+  }
+
+  player.tab.click("Hint")
+  start_playing().click(0.7, 1.0)
+  wait(100ms)
+  expect player.text("#progress") == "23 to place" and player.tab.is_visible("Hint")
+}
+
 test "a hint about a lean turns the lean card to its patch" {
   player = start_playing()
   player.point(1.0, 1.0)

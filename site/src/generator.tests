@@ -56,7 +56,7 @@ fn check_sheet(name: SheetName) {
   }
 
   var game = Game(puzzle)
-  while advise(game) is some(advice) { advice.hint.apply(edit game) }
+  while advise(game) is some(advice) { advice.carry_out(edit game) }
   expect game.is_frozen()
 }
 

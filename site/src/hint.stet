@@ -17,15 +17,32 @@ const hint_skill = Skill { largest_boundary: 12, longest_chain: 60 }
 // Reasoning from a wrong hydrogen would mislead, so mistakes are pointed out first.
 pub type Hint = mistakes(List<Seat>) | steps(List<Step>)
 
+// A list of mistakes has all of the wrong hydrogens and no others. Steps are for a sheet with no
+// mistakes, and put at least one waiting hydrogen where the answer has it.
+pub spec fn Hint.is_true_of(self, game: Game) -> Bool {
+  answer = game.puzzle.answer
+  match self {
+    :mistakes(seats) => not game.is_right_so_far() and every seat: Seat {
+      seats.has(seat) == (game.marks.has(seat) and not answer.has(seat))
+    }
+    :steps(steps) => game.is_right_so_far()
+      and not steps.is_empty()
+      and steps.all(step => answer.has(step.seat) and game.marks.is_open(step.seat.bond))
+  }
+}
+
+// Whether this seat is taken once the hint has been carried out on `marks`.
+pub spec fn Hint.leaves_taken(self, seat: Seat, marks: Sheet) -> Bool {
+  match self {
+    :mistakes(seats) => marks.has(seat) and not seats.has(seat)
+    :steps(steps) => marks.has(seat) or steps.any(step => step.seat == seat)
+  }
+}
+
 // Returns none if there's nothing to say, as on a finished sheet.
 pub fn hint_for(game: Game) -> Hint? {
-  spec answer = game.puzzle.answer
-  claim (result is some(:mistakes(_))) == not answer.includes(game.marks)
-  claim if result is some(:mistakes(seats)) {
-    seats.all(seat => game.marks.has(seat) and not answer.has(seat))
-  }
-
-  claim if result is some(:steps(steps)) { steps.all(step => answer.has(step.seat)) }
+  claim (result is some(:mistakes(_))) == not game.is_right_so_far()
+  claim if result is some(hint) { hint.is_true_of(game) }
 
   if not game.puzzle.answer.includes(game.marks) { return Hint.mistakes(misplaced(game)) }
   steps = simplest_steps(game.puzzle.clues, game.marks, game.puzzle.answer)
@@ -35,6 +52,25 @@ pub fn hint_for(game: Game) -> Hint? {
 
 // Does what a hint says.
 pub fn Hint.apply(self, edit game: Game) {
+  claim game.puzzle == old game.puzzle
+  claim if self is :mistakes(seats) {
+    every seat: Seat {
+      game.marks.has(seat)
+        == (old game.marks.has(seat)
+          and not (game.is_movable(seat.bond) and seats.any(it => it.bond == seat.bond)))
+    }
+  }
+
+  claim if self is :steps(steps) {
+    every seat: Seat {
+      if not steps.any(step => step.seat == seat.opposite()) {
+        game.marks.has(seat)
+          == (old game.marks.has(seat)
+            or (game.is_movable(seat.bond) and steps.any(step => step.seat == seat)))
+      }
+    }
+  }
+
   match self {
     :mistakes(seats) => for seat in seats { game.lift(seat.bond) }
     :steps(steps) => game.place_all(steps.map(step => step.seat))
@@ -51,7 +87,9 @@ pub fn Hint.patch(self) -> Int? {
 }
 
 fn misplaced(game: Game) -> List<Seat> {
-  claim result.all(seat => game.marks.has(seat) and not game.puzzle.answer.has(seat))
+  claim every seat: Seat {
+    result.has(seat) == (game.marks.has(seat) and not game.puzzle.answer.has(seat))
+  }
 
   var seats = List<Seat>()
   for bond in 0..game.marks.ends.size {
@@ -63,6 +101,7 @@ fn misplaced(game: Game) -> List<Seat> {
 }
 
 fn all_follow(steps: [Step], clues: Clues, start: Sheet) -> Bool {
+  claim if result { steps.all(step => start.is_open(step.seat.bond)) }
   claim if result {
     every answer: Sheet {
       if clues.are_met_by(answer) and answer.includes(start) {

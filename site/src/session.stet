@@ -5,7 +5,6 @@ import extra/undo
 import ./advice { Advice, advise }
 import ./game { Game }
 import ./generator { generate }
-import ./hint { Hint }
 import ./lattice { Oxygen, Seat }
 import ./level { Level, SheetName }
 import ./notebook { Notebook }
@@ -17,6 +16,9 @@ pub var name = SheetName.parse(router.query("sheet") else "") else @notebook.val
 pub var game = saved_game(@name)
 pub var history = undo.History<Game>.new()
 pub var advice: Advice? = none
+
+// What's proved of "Do it" rests on this.
+tested claim if @advice is some(shown) { shown.still_applies(@game) }
 
 // The patch whose lean is added up beside the sheet.
 pub var studied_patch = first_leaning_patch()
@@ -83,7 +85,7 @@ pub type Move =
   | cycle(Seat)
   | sweep(List<Seat>)
   | finish(Oxygen)
-  | follow(Hint)
+  | follow(Advice)
   | start_over
 
 // Makes a move as one step for Undo. A frozen sheet can only be started over.
@@ -94,7 +96,7 @@ pub fn make(move: Move) {
     :cycle(seat) => it.cycle(seat)
     :sweep(seats) => it.place_all(seats)
     :finish(oxygen) => it.finish_oxygen(oxygen)
-    :follow(hint) => hint.apply(edit it)
+    :follow(advice) => advice.carry_out(edit it)
     :start_over => it.start_over()
   })
 
@@ -111,7 +113,7 @@ pub fn go_forward() {
 
 // The first call shows a hint, and the second carries it out.
 pub fn take_hint() {
-  if @advice?.hint is some(hint) { return make(:follow(copy hint)) }
+  if @advice is some(shown) { return make(:follow(copy shown)) }
   @advice = advise(@game)
   if @advice is some(shown) and shown.hint.patch() is some(patch) { study(patch) }
 }
@@ -126,5 +128,5 @@ fn after_change() {
   (played, position) = (@name, @game)
   @notebook.change(it => it.write(played, position))
   @shows_molecules = false
-  if @advice is some(advice) and not advice.still_applies(@game.marks) { dismiss_hint() }
+  if @advice is some(advice) and not advice.still_applies(@game) { dismiss_hint() }
 }
