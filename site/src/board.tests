@@ -53,6 +53,18 @@ test "a patch's outline turns red once its lean is out of reach" {
   expect player.color(2.5, -0.42) == colors.alarm
 }
 
+test "a patch and its badge turn red when it's the lean up and down that's out of reach" {
+  player = start_playing()
+  expect player.color(2.73, 0.66) == colors.Tint.violet.line
+  for column in [2.0, 3.0] { player.click(column, 0.7) }
+  expect player.text("#coach p").contains("can no longer reach its total for up and down.")
+  expect not player.text("#coach p").contains("left and right")
+  expect player.color(2.5, -0.42) == colors.alarm and player.color(2.73, 0.66) == colors.alarm
+  expect player.color(0.5, -0.422) == colors.Tint.peach.line
+  player.tab.click("Melt")
+  expect player.color(2.73, 0.66) == colors.Tint.violet.line
+}
+
 test "a drag is one step to undo and redo" {
   player = start_playing()
   player.point(0.0, 1.0)

@@ -1,5 +1,5 @@
 // What a puzzle tells the player, and what it takes to answer it.
-import ./lattice { Lattice, Oxygen }
+import ./lattice { Axis, Lattice, Oxygen }
 import ./sheet { Lean, Sheet }
 
 // An outlined group of molecules, and the sum of their leans.
@@ -17,6 +17,13 @@ pub fn Clues.patch_at(self, oxygen: Oxygen) -> Int? {
 
 pub fn Patch.is_met_by(self, sheet: Sheet) -> Bool {
   @oxygens.all(oxygen => sheet.lattice.has(oxygen)) and sheet.total_lean(@oxygens) == @lean
+}
+
+// Whether the patch would miss its total along an axis even if every waiting hydrogen helped.
+pub spec fn Patch.is_out_of_reach(self, marks: Sheet, axis: Axis) -> Bool {
+  require @oxygens.all(oxygen => marks.lattice.has(oxygen))
+
+  not (marks.least_lean(@oxygens, axis) <= @lean.along(axis) <= marks.most_lean(@oxygens, axis))
 }
 
 // This is the whole definition of an answer.

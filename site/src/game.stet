@@ -1,5 +1,5 @@
 // A puzzle, and the hydrogens that the player has placed on it.
-import ./lattice { Oxygen, Seat }
+import ./lattice { Axis, Oxygen, Seat }
 import ./puzzle { Puzzle }
 import ./rule { Rule, stated_rules }
 import ./rulebook { forced_seats }
@@ -163,5 +163,43 @@ pub fn Game.broken_rules(self) -> List<Rule> {
   // A player who has made no mistake is never warned.
   claim if @is_right_so_far() { result.is_empty() }
 
-  stated_rules(@puzzle.clues).filter(rule => rule.tally(@puzzle.clues).is_broken_by(@marks))
+  // Nor is one left with a full sheet that won't freeze, and no word of why.
+  claim if @marks.is_full() and result.is_empty() { @marks == @puzzle.answer }
+
+  claim every oxygen: Oxygen {
+    if @marks.lattice.has(oxygen) {
+      result.has(:oxygen(oxygen)) == (@marks.held(oxygen) > 2 or @marks.lost(oxygen) > 2)
+    }
+  }
+
+  claim every index, patch in @puzzle.clues.patches {
+    every axis: Axis {
+      result.has(:lean(index, axis)) == patch.is_out_of_reach(@marks, axis)
+    }
+  }
+
+  broken =
+    stated_rules(@puzzle.clues).filter(rule => rule.tally(@puzzle.clues).is_broken_by(@marks))
+  prove every oxygen: Oxygen {
+    if @marks.lattice.has(oxygen) {
+      broken.has(:oxygen(oxygen)) == (@marks.held(oxygen) > 2 or @marks.lost(oxygen) > 2)
+    }
+  }
+
+  prove every index, patch in @puzzle.clues.patches {
+    every axis: Axis {
+      broken.has(:lean(index, axis)) == patch.is_out_of_reach(@marks, axis)
+    }
+  }
+
+  prove if @marks.is_full() and broken.is_empty() { @puzzle.clues.are_met_by(@marks) } by {
+    prove @marks.is_ice()
+    prove every patch in @puzzle.clues.patches {
+      not patch.is_out_of_reach(@marks, :across) and not patch.is_out_of_reach(@marks, :upright)
+    }
+
+    prove every patch in @puzzle.clues.patches { patch.is_met_by(@marks) }
+  }
+
+  broken
 }

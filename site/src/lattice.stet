@@ -28,6 +28,15 @@ pub fn End.other(self) -> End {
 
 pub fn Side.opposite(self) -> Side { Side.all[(Int(self) + 2) % 4] }
 
+// The sides that a positive lean along an axis points to and from.
+pub fn Axis.ahead(self) -> Side {
+  if self == :across { :right } else { :down }
+}
+
+pub fn Axis.behind(self) -> Side {
+  if self == :across { :left } else { :up }
+}
+
 // The seat at the other end of the same bond.
 pub fn Seat.opposite(self) -> Seat { Seat { bond: @bond, end: @end.other() } }
 
@@ -45,7 +54,14 @@ pub fn Lattice.has_bond(self, bond: Int) -> Bool { 0 <= bond < @bond_count() }
 
 // All of the oxygens, in reading order.
 pub fn Lattice.oxygens(self) -> List<Oxygen> {
-  List.filled_by(@width * @width, i => Oxygen { column: i % @width, row: i / @width })
+  claim every oxygen: Oxygen { result.has(oxygen) == @has(oxygen) }
+
+  all = List.filled_by(@width * @width, i => Oxygen { column: i % @width, row: i / @width })
+  prove every oxygen: Oxygen {
+    if @has(oxygen) { all[oxygen.row * @width + oxygen.column] == oxygen }
+  }
+
+  all
 }
 
 // The seat next to an oxygen on one of its sides. Bonds are numbered along each row, and then down

@@ -1,15 +1,14 @@
 // Draws a scene, from the back to the front.
 import browser
 import ./colors { tints }
-import ./game { Game }
 import ./layout { badge_points, center, picture_width, seat_point }
 import ./paint_atoms { hydrogen_radius, oxygen_radius, paint_atoms }
 import ./paint_frost { frost_tile, paint_frost, spreading }
 import ./paint_hint { paint_hint }
-import ./paint_patches { Standing, paint_badge, paint_patch }
+import ./paint_patches { paint_badge, paint_patch }
 import ./pen { Pen, disc, ring }
-import ./rule { Rule }
 import ./scene { Motion, Scene }
+import ./standing { standing }
 
 // Draws on one canvas, and keeps the frost's tile from one frame to the next.
 pub type Painter { canvas: HTMLCanvasElement, tile: HTMLCanvasElement? = none }
@@ -53,13 +52,6 @@ fn paint_puzzle(pen: Pen, scene: Scene, motion: Motion) {
 
   if scene.cursor is some(oxygen) { ring(pen, center(oxygen), 41.0, colors.hydrogen, 2.5) }
   paint_hover(pen, scene)
-}
-
-fn standing(index: Int, game: Game, broken: [Rule]) -> Standing {
-  if broken.has(:lean(index, :across)) or broken.has(:lean(index, :upright)) { return :missed }
-  patch = game.puzzle.clues.patches[index]
-  is_whole = patch.oxygens.all(oxygen => game.marks.held(oxygen) == 2)
-  if is_whole and patch.is_met_by(game.marks) { :met } else { :open }
 }
 
 // Shows what a click would act on.

@@ -6,11 +6,9 @@ import ./lattice { Oxygen }
 import ./layout { Point, badge_radius, center, direction, spacing }
 import ./pen { Pen, arrow, disc, label, polygon }
 import ./sheet { Lean }
+import ./standing { Standing }
 
 const outline_reach = 43.0
-
-// A patch is met once all of its molecules are whole and add up, and missed once they can't.
-pub type Standing = open | met | missed
 
 pub fn paint_patch(pen: Pen, patch: Patch, tint: Tint, standing: Standing, is_studied: Bool) {
   line_width = if is_studied or standing == :missed { 3.6 } else { 1.8 }

@@ -11,6 +11,14 @@ pub fn Rule.tally(self, clues: Clues) -> Tally {
     if clues.are_met_by(sheet) { result.holds_in(sheet) }
   }
 
+  claim if self is :oxygen(oxygen) {
+    every marks: Sheet {
+      if marks.lattice == clues.lattice() and marks.lattice.has(oxygen) {
+        result.is_broken_by(marks) == (marks.held(oxygen) > 2 or marks.lost(oxygen) > 2)
+      }
+    }
+  }
+
   match self {
     :oxygen(oxygen) => oxygen_tally(clues.lattice(), oxygen)
     :lean(patch, axis) => lean_tally(clues.lattice(), clues.patches[patch], axis)
@@ -57,6 +65,15 @@ fn lean_tally(lattice: Lattice, patch: Patch, axis: Axis) -> Tally {
     }
   }
 
+  claim every marks: Sheet {
+    if marks.lattice == lattice and patch.oxygens.all(oxygen => lattice.has(oxygen)) {
+      result.taken(marks) - result.wanted
+          == marks.least_lean(patch.oxygens, axis) - patch.lean.along(axis)
+        and result.possible(marks) - result.wanted
+          == marks.most_lean(patch.oxygens, axis) - patch.lean.along(axis)
+    }
+  }
+
   (ahead, behind) = if axis == :across { (Side.right, Side.left) } else { (Side.down, Side.up) }
   var tally = Tally { wanted: patch.lean.along(axis) + patch.oxygens.size }
   for at, oxygen in patch.oxygens {
@@ -64,6 +81,13 @@ fn lean_tally(lattice: Lattice, patch: Patch, axis: Axis) -> Tally {
     invariant every sheet: Sheet {
       if sheet.lattice == lattice and sheet.is_full() and patch.is_met_by(sheet) {
         tally.taken(sheet) == sheet.total_lean(patch.oxygens[..at]).along(axis) + at
+      }
+    }
+
+    invariant every marks: Sheet {
+      if marks.lattice == lattice and patch.oxygens.all(each => lattice.has(each)) {
+        tally.taken(marks) == marks.least_lean(patch.oxygens[..at], axis) + at
+          and tally.possible(marks) == marks.most_lean(patch.oxygens[..at], axis) + at
       }
     }
 
@@ -76,6 +100,14 @@ fn lean_tally(lattice: Lattice, patch: Patch, axis: Axis) -> Tally {
 
 // The rules that the puzzle states outright: one for each oxygen, and two for each patch.
 pub fn stated_rules(clues: Clues) -> List<Rule> {
+  claim every rule: Rule {
+    result.has(rule) == match rule {
+      :oxygen(oxygen) => clues.lattice().has(oxygen)
+      :lean(patch, _) => 0 <= patch < clues.patches.size
+      :boundary(_) => false
+    }
+  }
+
   var rules = clues.lattice().oxygens().map(oxygen => Rule.oxygen(oxygen))
   for patch in 0..clues.patches.size {
     for axis in Axis.all { rules.push(:lean(patch, axis)) }

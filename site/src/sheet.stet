@@ -130,6 +130,24 @@ pub fn Sheet.total_lean(self, oxygens: [Oxygen]) -> Lean {
   }
 }
 
+// The lean along an axis if every waiting hydrogen went left or up.
+pub spec fn Sheet.least_lean(self, oxygens: [Oxygen], axis: Axis) -> Int {
+  require oxygens.all(oxygen => @lattice.has(oxygen))
+  claim result <= @total_lean(oxygens).along(axis)
+  claim if @is_full() { result == @total_lean(oxygens).along(axis) }
+
+  oxygens.sum(oxygen => @held_on(oxygen, axis.ahead()) - (1 - @lost_on(oxygen, axis.behind())))
+}
+
+// The lean along an axis if every waiting hydrogen went right or down.
+pub spec fn Sheet.most_lean(self, oxygens: [Oxygen], axis: Axis) -> Int {
+  require oxygens.all(oxygen => @lattice.has(oxygen))
+  claim result >= @total_lean(oxygens).along(axis)
+  claim if @is_full() { result == @total_lean(oxygens).along(axis) }
+
+  oxygens.sum(oxygen => (1 - @lost_on(oxygen, axis.ahead())) - @held_on(oxygen, axis.behind()))
+}
+
 // The ice rule: every hydrogen is placed, and every oxygen holds exactly two.
 pub fn Sheet.is_ice(self) -> Bool {
   claim result
