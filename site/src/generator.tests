@@ -1,5 +1,5 @@
-import ./advice { advise }
 import ./drawn { pinwheel }
+import ./fact_check { follow_checked_hints }
 import ./game { Game }
 import ./lattice { Side }
 import ./layout { badge_points, badge_radius }
@@ -56,7 +56,7 @@ fn check_sheet(name: SheetName) {
   }
 
   var game = Game(puzzle)
-  while advise(game) is some(advice) { advice.carry_out(edit game) }
+  _ = follow_checked_hints(edit game)
   expect game.is_frozen()
 }
 

@@ -96,17 +96,24 @@ fn explain_run(first: Oxygen, length: Int, marks: Sheet) -> Explanation {
   }
 }
 
+const nothing_to_spare = "There's nothing to spare, so every open bond has to help."
+
+const one_to_spare =
+  "There's one step to spare, but a bond inside a patch swings two molecules at once."
+
 fn explain_lean(patch: Int, axis: Axis, clues: Clues, marks: Sheet) -> Explanation {
+  require 0 <= patch < clues.patches.size and marks.lattice == clues.lattice()
+  require clues.patches[patch].oxygens.all(oxygen => marks.lattice.has(oxygen))
+  spec clue = clues.patches[patch]
+  spec room_below = clue.lean.along(axis) - marks.least_lean(clue.oxygens, axis)
+  spec room_above = marks.most_lean(clue.oxygens, axis) - clue.lean.along(axis)
+  claim (result.ending == nothing_to_spare) == (room_below == 0 or room_above == 0)
+
   tally = Rule.lean(patch, axis).tally(clues)
   wanted = clues.patches[patch].lean.along(axis)
   least = wanted + tally.taken(marks) - tally.wanted
   most = wanted + tally.possible(marks) - tally.wanted
-  ending = if wanted == least or wanted == most {
-    "There's nothing to spare, so every open bond has to help."
-  } else {
-    "There's one step to spare, but a bond inside a patch swings two molecules at once."
-  }
-
+  ending = if wanted == least or wanted == most { nothing_to_spare } else { one_to_spare }
   Explanation {
     title: "Add up the lean",
     text: "Counting only {way(axis)}, the {patch_name(clues, patch)} has to total "

@@ -51,6 +51,16 @@ test "a lean hint gives the range that's still possible" {
   expect words.ending.starts_with("There's one step to spare")
 }
 
+test "a lean hint has nothing to spare at either end of the range" {
+  (down, total) = each((2, "2 down"), (-2, "2 up"))
+  patch = Patch { oxygens: [at(0, 1), at(1, 1)], lean: Lean { down } }
+  words = explain_rule(:lean(0, :upright), Clues { pinned: corner(), patches: [patch] })
+  expect words.text
+    == "Counting only up and down, the mint patch has to total {total}. What's placed allows from "
+      + "2 up to 2 down."
+  expect words.ending == "There's nothing to spare, so every open bond has to help."
+}
+
 test "a chain hint says why each hydrogen is forced" {
   clues = Clues { pinned: corner(), patches: [Patch { oxygens: [at(1, 1)], lean: Lean {} }] }
   seat = clues.lattice().seat(at(1, 1), :up)

@@ -1,0 +1,250 @@
+// Checks that what a hint says is true of the sheet. It counts on the sheet itself, and uses none
+// of the tallies that the hints are worked out from.
+import random
+import ./advice { Advice, advise }
+import ./clues { Clues }
+import ./colors { tints }
+import ./game { Game }
+import ./generator { generate }
+import ./lattice { Axis, End, Oxygen, Seat, Side }
+import ./level { Level, SheetName }
+import ./rule { Rule }
+import ./sheet { Sheet }
+import ./step { Link, Step }
+import ./wording { Explanation }
+
+// The things that a hint can say, so that a test can tell that it has met them all.
+pub type Remark =
+  | mistakes
+  | oxygen_is_full
+  | oxygen_is_short
+  | lean_at_least
+  | lean_at_most
+  | lean_with_spare
+  | rest_go_outside
+  | rest_go_inside
+  | chain_breaks_oxygen
+  | chain_breaks_lean
+
+// Carries out hints until there are none, and returns what they said.
+pub fn follow_checked_hints(edit game: Game) -> List<Remark> {
+  var remarks = List<Remark>()
+  while advise(game) is some(advice) {
+    remarks.push(check(advice, game))
+    advice.carry_out(edit game)
+  }
+
+  remarks
+}
+
+fn check(advice: Advice, game: Game) -> Remark {
+  (words, clues, marks) = (advice.explanation, game.puzzle.clues, game.marks)
+  :steps(steps) = advice.hint else return check_mistakes(words, game)
+  seats = steps.map(step => step.seat)
+  match steps[0].reason {
+    :rule(:oxygen(_)) => check_run(words, steps, marks)
+    :rule(:lean(patch, axis)) => check_lean(words, seats, patch, axis, clues, marks)
+    :rule(:boundary(inside)) => check_boundary(words, seats, inside, marks)
+    :chain(links, broken) => {
+      expect seats.size == 1
+      check_chain(words, seats[0], links, broken, clues, marks)
+    }
+  }
+}
+
+fn check_mistakes(words: Explanation, game: Game) -> Remark {
+  var wrong = 0
+  for bond, end in game.marks.ends {
+    if end is not none and end != game.puzzle.answer.ends[bond] { wrong += 1 }
+  }
+
+  expect words.text.starts_with(
+    if wrong == 1 { "The ringed hydrogen is" } else { "The {wrong} ringed" }
+  )
+  :mistakes
+}
+
+fn lost(marks: Sheet, oxygen: Oxygen) -> Int {
+  marks.lattice.seats(oxygen).count(seat => marks.has(seat.opposite()))
+}
+
+fn check_run(words: Explanation, steps: [Step], start: Sheet) -> Remark {
+  var marks = start, run = List<Oxygen>(), last_bonds = List<Int>()
+  for step in steps {
+    :rule(:oxygen(oxygen)) = step.reason else panic("a run has only oxygens")
+    if run.last() != oxygen {
+      // Each has no choice by its turn, and shares a bond that the one before it settled.
+      expect marks.held(oxygen) == 2 or lost(marks, oxygen) == 2
+      expect run.is_empty() or marks.lattice.seats(oxygen).any(seat => last_bonds.has(seat.bond))
+      run.push(oxygen)
+      last_bonds.clear()
+    }
+
+    marks.put(step.seat)
+    last_bonds.push(step.seat.bond)
+  }
+
+  expect run.size <= 4 and run.all(oxygen => marks.held(oxygen) == 2 and lost(marks, oxygen) == 2)
+  expect words.text.contains("leaves oxygen 2 no choice") == (run.size > 1)
+  expect words.text.ends_with("as far as oxygen {run.size}.") == (run.size > 2)
+  is_full = start.held(run[0]) == 2
+  expect words.text.starts_with(
+    if is_full { "Oxygen 1 already holds two" } else { "Oxygen 1 has lost two" }
+  )
+  if is_full { :oxygen_is_full } else { :oxygen_is_short }
+}
+
+// The least and the most that some oxygens can lean. Sliding any hydrogen to its second end takes
+// it off an oxygen's right or bottom, and onto another's left or top.
+fn reach(oxygens: [Oxygen], axis: Axis, marks: Sheet) -> (Int, Int) {
+  leans = [End.second, End.first].map(end => {
+    var filled = marks
+    for bond in marks.open_bonds() { filled.put(Seat { bond, end }) }
+    filled.total_lean(oxygens).along(axis)
+  })
+
+  (leans[0], leans[1])
+}
+
+fn spoken(steps: Int, axis: Axis) -> Text {
+  match (axis, steps) {
+    (_, 0) => "0"
+    (:across, _) => if steps < 0 { "{-steps} left" } else { "{steps} right" }
+    (:upright, _) => if steps < 0 { "{-steps} up" } else { "{steps} down" }
+  }
+}
+
+fn check_lean(
+  words: Explanation,
+  seats: [Seat],
+  index: Int,
+  axis: Axis,
+  clues: Clues,
+  marks: Sheet,
+) -> Remark {
+  (patch, lattice) = (clues.patches[index], marks.lattice)
+  (least, most) = reach(patch.oxygens, axis, marks)
+  wanted = patch.lean.along(axis)
+  expect words.text
+    == "Counting only {if axis == :across { "left and right" } else { "up and down" }}, the "
+      + "{tints(clues)[index].name} patch has to total {spoken(wanted, axis)}. What's placed allows "
+      + "from {spoken(least, axis)} to {spoken(most, axis)}."
+
+  // A bond inside the patch is listed twice.
+  open = patch.oxygens
+    .flat_map(oxygen => lattice.seats(oxygen))
+    .map(seat => seat.bond)
+    .filter(bond => marks.is_open(bond) and lattice.axis(bond) == axis)
+  spare = min(wanted - least, most - wanted)
+  expect words.ending.starts_with(["There's nothing to spare", "There's one step to spare"][spare])
+  expect seats.map(seat => seat.bond).sorted()
+    == Set.of(open).keys().filter(bond => open.count(it => it == bond) > spare).sorted()
+  if spare > 0 {
+    :lean_with_spare
+  } else if wanted == least {
+    :lean_at_least
+  } else {
+    :lean_at_most
+  }
+}
+
+fn check_boundary(words: Explanation, seats: [Seat], inside: [Oxygen], marks: Sheet) -> Remark {
+  var crossing = List<Seat>()
+  for oxygen in inside {
+    for side in Side.all.filter(it => not inside.has(oxygen.neighbor(it))) {
+      crossing.push(marks.lattice.seat(oxygen, side))
+    }
+  }
+
+  (between, half) = ((4 * inside.size - crossing.size) / 2, crossing.size / 2)
+  expect words.text
+    == "The {inside.size} oxygens in the dashed line need {2 * inside.size} hydrogens, and the "
+      + "bonds between them hold {between}. So of the {crossing.size} bonds that cross the line, "
+      + "{half} have their hydrogen inside and {half} outside."
+
+  open = crossing.filter(seat => marks.is_open(seat.bond))
+  expect seats.size == open.size
+  if crossing.count(seat => marks.has(seat)) == half {
+    expect words.ending == "There are already {half} inside, so the rest go outside."
+    expect open.all(seat => seats.has(seat.opposite()))
+    return :rest_go_outside
+  }
+
+  expect crossing.count(seat => marks.has(seat.opposite())) == half
+  expect words.ending == "There are already {half} outside, so the rest go inside."
+  expect open.all(seat => seats.has(seat))
+  :rest_go_inside
+}
+
+fn is_missed(index: Int, axis: Axis, clues: Clues, marks: Sheet) -> Bool {
+  (least, most) = reach(clues.patches[index].oxygens, axis, marks)
+  not (least <= clues.patches[index].lean.along(axis) <= most)
+}
+
+fn check_chain(
+  words: Explanation,
+  seat: Seat,
+  links: [Link],
+  broken: Rule,
+  clues: Clues,
+  start: Sheet,
+) -> Remark {
+  var marks = start
+  marks.put(seat.opposite())
+  expect words.links.size == links.size
+  for index, link in links {
+    check_link(words.links[index], link, clues, marks)
+    marks.put(link.seat)
+  }
+
+  if broken is :lean(patch, axis) {
+    expect words.ending.starts_with("Then the {tints(clues)[patch].name} patch in the dashed line")
+    expect is_missed(patch, axis, clues, marks)
+    return :chain_breaks_lean
+  }
+
+  :oxygen(oxygen) = broken else panic("a chain ends at a stated rule")
+  expect words.ending.starts_with("Then the crossed oxygen couldn't have exactly two.")
+  expect marks.held(oxygen) > 2 or lost(marks, oxygen) > 2
+  :chain_breaks_oxygen
+}
+
+fn check_link(line: Str, link: Link, clues: Clues, marks: Sheet) {
+  if link.rule is :lean(patch, axis) {
+    var otherwise = marks
+    otherwise.put(link.seat.opposite())
+    expect line == "The {tints(clues)[patch].name} patch needs it for its lean."
+    expect is_missed(patch, axis, clues, otherwise)
+  } else if line == "Its oxygen has no other choice." {
+    expect lost(marks, marks.lattice.owner(link.seat)) == 2
+  } else {
+    expect line == "The oxygen at the other end is full."
+    expect marks.held(marks.lattice.owner(link.seat.opposite())) == 2
+  }
+}
+
+test "every kind of hint is met, and all that each one says is true" {
+  var remarks = List<Remark>()
+  for level in Level.all {
+    for number in 1..=4 {
+      var game = Game(generate(SheetName { level, number }))
+      remarks.extend(follow_checked_hints(edit game))
+    }
+  }
+
+  expect Remark.all.filter(remark => not remarks.has(remark)) == [:mistakes]
+}
+
+test "hints stay true, and finish the sheet, after moves of the player's own" (
+  name: SheetName,
+  seed: u32,
+) {
+  set_time_limit(120s)
+  var game = Game(generate(name)), rng = random.new(seed)
+  for bond in rng.sample(game.marks.open_bonds(), rng.below(game.marks.open_count() / 2)) {
+    game.place(Seat { bond, end: if rng.chance(0.5) { :first } else { :second } })
+  }
+
+  _ = follow_checked_hints(edit game)
+  expect game.is_frozen()
+}
