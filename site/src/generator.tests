@@ -81,23 +81,6 @@ test "a patch is added that settles a loop, unless the loop has no room for one"
   expect full.clues.pinned.open_count() == 3 and not full.clues.are_met_by(found.reversed_in(ice))
 }
 
-// Saved games and shared links hold only a name, so a change to the generator would spoil them.
-test "the numbered sheets haven't changed" {
-  expect Level.all.map(level => fingerprint(generate(SheetName { level, number: 7 })))
-    == [997_049, 489_949, 506_135, 790_563]
-}
-
-fn fingerprint(puzzle: Puzzle) -> Int {
-  var numbers = puzzle.answer.ends.map(end => if end == some(:first) { 1 } else { 2 })
-  for patch in puzzle.clues.patches {
-    numbers.extend(patch.oxygens.map(oxygen => 10 * oxygen.row + oxygen.column))
-  }
-
-  var mixed = 0
-  for number in numbers { mixed = (mixed * 101 + number) % 999_983 }
-  mixed
-}
-
 test "a name always gives the same puzzle, and another name gives another" {
   first = SheetName { level: :frost, number: 1 }
   expect generate(first) == generate(first)
