@@ -1,5 +1,5 @@
 // The colors of the picture. style.css has the same ones for the rest of the page.
-import ./clues { Clues }
+import ./clues { Clues, Patch }
 import ./lattice { Oxygen }
 
 pub const water = "#0b1c30"
@@ -25,22 +25,55 @@ pub table Tint | line: Literal | wash: Literal {
   lime         | "#c3e877"     | "#253a3b"
 }
 
-// Gives each patch the tint that's least used near it, and then least used anywhere.
+// A badge can overlap the patches next to its own, so it's the tint that says whose it is.
 pub fn tints(clues: Clues) -> List<Tint> {
-  var chosen = List<Tint>()
-  for patch in clues.patches {
-    var nearby = List<Tint>()
-    for earlier, tint in chosen {
-      if are_near(patch.oxygens, clues.patches[earlier].oxygens) { nearby.push(tint) }
+  claim result.size == clues.patches.size and are_told_apart(result, clues.patches)
+
+  tints_after([], clues.patches) else panic("five tints are enough for every numbered sheet")
+}
+
+// Two patches touch if they meet along a side or at a corner.
+spec fn touch(these: [Oxygen], those: [Oxygen]) -> Bool {
+  any a in these {
+    any b in those { -1 <= a.column - b.column <= 1 and -1 <= a.row - b.row <= 1 }
+  }
+}
+
+// Whether no two patches that touch have the same tint.
+spec fn are_told_apart(chosen: [Tint], patches: [Patch]) -> Bool {
+  chosen.size <= patches.size and every later in 0..chosen.size {
+    every earlier in 0..later {
+      chosen[earlier] != chosen[later]
+        or not touch(patches[later].oxygens, patches[earlier].oxygens)
+    }
+  }
+}
+
+// Gives the next patch the least used tint that isn't near it, or another if that leaves a later
+// patch with none.
+fn tints_after(chosen: [Tint], patches: [Patch]) -> List<Tint>? {
+  proved require are_told_apart(chosen, patches)
+  claim if result is some(all) { all.size == patches.size and are_told_apart(all, patches) }
+
+  patch = patches.get(chosen.size) else return chosen.list()
+  var nearby = List<Tint>()
+  for earlier, tint in chosen {
+    invariant every done in 0..earlier {
+      if touch(patch.oxygens, patches[done].oxygens) { nearby.has(chosen[done]) }
     }
 
-    best = Tint.all.min_by(tint => (nearby.count(it => it == tint), chosen.count(it => it == tint)))
-    chosen.push(best else panic("there are tints"))
+    if are_near(patch.oxygens, patches[earlier].oxygens) { nearby.push(tint) }
   }
 
-  chosen
+  for tint in Tint.all.sorted_by(option => chosen.count(it => it == option)) {
+    if not nearby.has(tint) and tints_after(chosen + [tint], patches) is some(all) { return all }
+  }
+
+  none
 }
 
 fn are_near(these: [Oxygen], those: [Oxygen]) -> Bool {
+  claim result == touch(these, those)
+
   these.any(a => those.any(b => (a.column - b.column).abs() <= 1 and (a.row - b.row).abs() <= 1))
 }

@@ -1,8 +1,10 @@
+import ./colors { tints }
 import ./drawn { pinwheel }
 import ./fact_check { follow_checked_hints }
 import ./game { Game }
+import ./gesture { target_at }
 import ./lattice { Side }
-import ./layout { badge_points, badge_radius }
+import ./layout { badge_points, badge_radius, center, seat_point, spacing }
 
 // Counts a puzzle's answers by trying each of the six molecules at each oxygen in turn. It shares
 // none of the solver's reasoning.
@@ -49,15 +51,35 @@ fn check_sheet(name: SheetName) {
   expect Set.of(outlined).size == outlined.size
   expect clues.pinned.includes(rim_of(puzzle.answer))
   expect Draft { level: name.level, ice: puzzle.answer, clues }.suits_level()
-
-  badges = badge_points(clues)
-  for index, badge in badges {
-    expect badges[..index].all(other => (other - badge).length() > 2.0 * badge_radius)
-  }
+  check_legible(clues)
 
   var game = Game(puzzle)
   _ = follow_checked_hints(edit game)
   expect game.is_frozen()
+}
+
+// Each badge has to be plainly one patch's, and has to leave room to click on everything else.
+fn check_legible(clues: Clues) {
+  (lattice, badges, colored) = (clues.lattice(), badge_points(clues), tints(clues))
+  for index, badge in badges {
+    expect badges[..index].all(other => (other - badge).length() > 2.0 * badge_radius)
+    around = lattice.oxygens().filter(oxygen => (center(oxygen) - badge).length() < spacing)
+    touched = Set.of(around.filter_map(oxygen => clues.patch_at(oxygen))).keys()
+    expect touched.filter(patch => colored[patch] == colored[index]) == [index]
+  }
+
+  for oxygen in lattice.oxygens() {
+    expect target_at(lattice, badges, center(oxygen)) == some(:oxygen(oxygen))
+    for seat in lattice.seats(oxygen) {
+      expect target_at(lattice, badges, seat_point(lattice, seat)) == some(:seat(seat))
+    }
+  }
+}
+
+// On these, one patch is hemmed in by all five tints unless an earlier choice is changed.
+test "a badge touches no other patch of its own color" {
+  code = each("floe-313", "floe-566", "glacier-499", "glacier-987")
+  check_legible(generate(SheetName.parse(code) else panic("not a name")).clues)
 }
 
 test "a sheet has a pinned rim and separate patches, suits its level, and yields to hints" {
