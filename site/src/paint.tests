@@ -1,0 +1,144 @@
+// A puzzle's one answer follows from all of its clues, so each has to be in the picture. These read
+// whole sheets back from the canvas.
+import test_tabs
+import ./game { Game }
+import ./generator { generate }
+import ./lattice { Oxygen, Side }
+import ./level { SheetName }
+import ./notebook { Notebook }
+import ./reader { Hydrogen, Reader, open_to_read }
+import ./standing { Standing }
+import ./wording { lean_in_words }
+
+with test_tabs
+
+fn named(code: Str) -> SheetName { SheetName.parse(code) else panic("not a name") }
+
+// Opens a sheet where this game has got to, and expects the picture to show just that.
+fn expect_picture(name: SheetName, game: Game) {
+  var notebook = Notebook {}
+  notebook.write(name, game)
+  reader = open_to_read(name, notebook: notebook)
+  expect_atoms(reader, game)
+  expect_patches(reader, game)
+}
+
+fn hydrogen_on(game: Game, oxygen: Oxygen, side: Side) -> Hydrogen {
+  (seat, pinned) = (game.marks.lattice.seat(oxygen, side), game.puzzle.clues.pinned)
+  if pinned.has(seat) { return :pinned_near }
+  if pinned.has(seat.opposite()) { return :pinned_far }
+  if game.marks.has(seat) {
+    :near
+  } else if game.marks.has(seat.opposite()) {
+    :far
+  } else {
+    :waiting
+  }
+}
+
+fn expect_atoms(reader: Reader, game: Game) {
+  broken = game.broken_rules()
+  for oxygen in game.marks.lattice.oxygens() {
+    for side in Side.all {
+      if side is :up | :left and game.marks.lattice.has(oxygen.neighbor(side)) { continue }
+      expect reader.hydrogens(oxygen, side) == [hydrogen_on(game, oxygen, side)]
+    }
+
+    if broken.has(:oxygen(oxygen)) {
+      expect reader.oxygen_color(oxygen) == colors.alarm
+    } else if game.marks.held(oxygen) == 2 {
+      expect reader.oxygen_color(oxygen) == colors.settled_oxygen
+      expect reader.molecule_lean(oxygen) == game.marks.lean(oxygen)
+    } else {
+      expect reader.oxygen_color(oxygen) == colors.waiting_oxygen
+    }
+  }
+}
+
+fn standings(game: Game) -> List<Standing> {
+  broken = game.broken_rules()
+  List.filled_by(game.puzzle.clues.patches.size, index => standing(index, game, broken))
+}
+
+fn expect_patches(reader: Reader, game: Game) {
+  clues = game.puzzle.clues
+  (colored, badges) = (tints(clues), badge_points(clues))
+  for oxygen in clues.lattice().oxygens() {
+    expect reader.tint(oxygen) == clues.patch_at(oxygen).map(patch => colored[patch])
+  }
+
+  for index, state in standings(game) {
+    (patch, tint) = (clues.patches[index], colored[index])
+    line: Str = if state == :missed { colors.alarm } else { tint.line }
+    for oxygen in patch.oxygens {
+      for side in Side.all {
+        if patch.oxygens.has(oxygen.neighbor(side)) {
+          expect reader.is_joined(oxygen, side, tint)
+        } else {
+          expect reader.is_outlined(oxygen, side, line)
+        }
+      }
+    }
+
+    badge = reader.badge(badges[index])
+    expect badge.says == lean_in_words(patch.lean).replace("no lean", "0")
+    expect badge.fill == if state == :met { tint.wash } else { line }
+  }
+}
+
+test "Glacier 12's badges say what was read from a picture of it by eye" {
+  set_time_limit(180s)
+  reader = open_to_read(named("glacier-12"))
+  badges = badge_points(generate(named("glacier-12")).clues).sorted_by(at => (at.y, at.x))
+  expect badges.map(at => reader.badge(at).says) == [
+    "0", "1 right, 1 up", "2 left, 2 down", "0", "1 right, 3 down", "4 down", "1 left, 1 up",
+    "1 left, 3 up",
+  ]
+}
+
+test "every clue is drawn, at each of the smaller levels" {
+  set_time_limit(180s)
+  name = named(each("frost-1", "pond-3", "floe-7"))
+  expect_picture(name, Game(generate(name)))
+}
+
+test "every clue is drawn on a sheet with three pins inside the rim" {
+  set_time_limit(180s)
+  game = Game(generate(named("glacier-69")))
+  expect game.marks.open_count() == 2 * 8 * 7 - 3
+  expect_picture(named("glacier-69"), game)
+}
+
+test "every clue is drawn on a sheet that has a lean of five" {
+  set_time_limit(180s)
+  game = Game(generate(named("glacier-96")))
+  expect game.puzzle.clues.patches.any(it => max(it.lean.right.abs(), it.lean.down.abs()) == 5)
+  expect_picture(named("glacier-96"), game)
+}
+
+test "every clue is drawn on a sheet with twelve patches, which is as many as any has" {
+  set_time_limit(180s)
+  game = Game(generate(named("glacier-192")))
+  expect game.puzzle.clues.patches.size == 12
+  expect_picture(named("glacier-192"), game)
+}
+
+test "the clues can still be read in play, along with the hydrogens and what's red or met" {
+  set_time_limit(180s)
+  var game = Game(generate(named("glacier-12")))
+
+  // The first three rows get their right hydrogens, and the bottom left quarter gets careless ones.
+  for oxygen in game.marks.lattice.oxygens() {
+    seats = game.marks.lattice.seats(oxygen)
+    if oxygen.row < 3 {
+      game.place_all(seats.filter(seat => game.puzzle.answer.has(seat)))
+    } else if oxygen.row > 3 and oxygen.column < 4 {
+      game.place_all(seats[..3])
+    }
+  }
+
+  expect Standing.all.all(state => standings(game).has(state))
+  expect game.broken_rules().any(rule => rule is :oxygen(_))
+  expect game.broken_rules().any(rule => rule is :lean(_, :upright))
+  expect_picture(named("glacier-12"), game)
+}

@@ -1,0 +1,143 @@
+// Lets a page test read the sheet off the canvas's pixels, as a player does. Places are in
+// hundredths of a bond, with the first oxygen at (100, 100). Each pixel is a call to the browser,
+// so this looks at as few as it can.
+import json
+import test_tabs { BrowserTab, TestColor, open_blank_tab, wait }
+import ./colors { Tint }
+import ./lattice { Oxygen, Side }
+import ./layout { Point }
+import ./level { SheetName }
+import ./notebook { Notebook }
+import ./player { Player, canvas }
+import ./sheet { Lean }
+
+pub type Reader { tab: BrowserTab, scale: F64 }
+
+// Opens a sheet on a screen that's fine enough for a thin line to have pixels of its own color.
+pub fn open_to_read(name: SheetName, notebook: Notebook = Notebook {}) -> Reader {
+  tab = open_blank_tab()
+  tab.resize(1360, 860, pixel_ratio: 2.0)
+  tab.store(:local, "notebook", json.encode(notebook))
+  tab.visit("/?sheet={name.code()}")
+  wait(100ms)
+  Reader { tab, scale: Player { tab, width: name.level.width }.pixels(0.0) / 100.0 }
+}
+
+fn Reader.pixel(self, at: Point) -> TestColor {
+  @tab.color_at(canvas(), at.x * @scale, at.y * @scale)
+}
+
+fn Reader.color(self, at: Point) -> Text {
+  TestColor { r, g, b, .. } = @pixel(at)
+  "#{r.hex(2)}{g.hex(2)}{b.hex(2)}"
+}
+
+fn place(oxygen: Oxygen, side: Side, along: F64, aside: F64 = 0.0) -> Point {
+  (dx, dy) = (F64(side.dx), F64(side.dy))
+  Point {
+    x: F64(100 * (oxygen.column + 1)) + along * dx + aside * dy,
+    y: F64(100 * (oxygen.row + 1)) + along * dy + aside * dx,
+  }
+}
+
+pub type Hydrogen = waiting | near | far | pinned_near | pinned_far
+
+// All the hydrogens that show on one of an oxygen's bonds.
+pub fn Reader.hydrogens(self, oxygen: Oxygen, side: Side) -> List<Hydrogen> {
+  var seen = List<Hydrogen>()
+  (near, far) = (@color(place(oxygen, side, 29.0)), @color(place(oxygen, side, 71.0)))
+  if @color(place(oxygen, side, 44.0)) == colors.waiting_hydrogen { seen.push(:waiting) }
+  if near == colors.hydrogen { seen.push(:near) }
+  if far == colors.hydrogen { seen.push(:far) }
+  if near == colors.pinned_hydrogen { seen.push(:pinned_near) }
+  if far == colors.pinned_hydrogen { seen.push(:pinned_far) }
+  seen
+}
+
+pub fn Reader.oxygen_color(self, oxygen: Oxygen) -> Text { @color(place(oxygen, :right, 13.0)) }
+
+// A molecule's arrow has a barb on each side that it leans to.
+pub fn Reader.molecule_lean(self, oxygen: Oxygen) -> Lean {
+  barbs = Side.all.filter(side => @color(place(oxygen, side, 6.0)) == colors.ink)
+  Lean { right: barbs.sum(side => side.dx), down: barbs.sum(side => side.dy) }
+}
+
+// The tint of the patch that an oxygen stands in.
+pub fn Reader.tint(self, oxygen: Oxygen) -> Tint? {
+  color = @color(place(oxygen, :right, 14.0, aside: 14.0))
+  Tint.all.first_where(tint => tint.wash == color)
+}
+
+// Whether this color crosses a bond so far along it. A badge may hide one side, but never both.
+fn Reader.is_crossed(self, oxygen: Oxygen, side: Side, along: F64, color: Str) -> Bool {
+  [-14.0, 14.0].any(aside => @color(place(oxygen, side, along, aside: aside)) == color)
+}
+
+pub fn Reader.is_outlined(self, oxygen: Oxygen, side: Side, color: Str) -> Bool {
+  @is_crossed(oxygen, side, 42.1, color)
+}
+
+pub fn Reader.is_joined(self, oxygen: Oxygen, side: Side, tint: Tint) -> Bool {
+  [42.1, 50.0].all(along => @is_crossed(oxygen, side, along, tint.wash))
+}
+
+// `says` is like "1 right, 3 down", with a question mark for what can't be read.
+pub data Badge { fill: Text, says: Text }
+
+pub fn Reader.badge(self, at: Point) -> Badge {
+  blank = at + Point { x: -20.0 }
+  face = Face { reader: self, middle: at, fill: @pixel(blank) }
+  rows = [-9.25, 0.0, 9.25].filter_map(y => face.row(y))
+  says = if rows.is_empty() { face.digit(Point {}, 26.0) } else { rows.join(", ") }
+  Badge { fill: @color(blank), says }
+}
+
+// Places on a badge are measured from its middle.
+data Face { reader: Reader, middle: Point, fill: TestColor }
+
+// A badge is dark on light or light on dark, so ink is whatever differs enough from its fill.
+fn Face.has_ink(self, at: Point) -> Bool {
+  color = @reader.pixel(@middle + at)
+  (color.r - @fill.r).abs() + (color.g - @fill.g).abs() + (color.b - @fill.b).abs() > 170
+}
+
+// A row is a digit, and then an arrow, which is known by the ends of its shaft and its barbs.
+fn Face.row(self, y: F64) -> Text? {
+  side = try Side.all.first_where(it => {
+    ahead = Point { x: F64(it.dx), y: F64(it.dy) }
+    [(-5.5, 0.0), (0.0, 0.0), (5.5, 0.0), (2.2, -4.0), (2.2, 4.0)].all(((along, aside)) => {
+      @has_ink(Point { x: 7.5, y } + ahead * along + ahead.turned() * aside)
+    })
+  })
+
+  "{@digit(Point { x: -8.0, y }, 19.0)} {side.name}"
+}
+
+// The digits from 0 to 5, which is the largest lean. A ~ is a place where bold fonts differ.
+const digit_shapes = """
+  .~#~. ~~~~. ~###~ ~###~ ..~#. ~###~
+  ~~.~~ ~~#~. ~~~## ~~~## .~##. ##~~~
+  #~.~~ ~~#~. ...#~ ..~#~ ~#~#. ##~~.
+  #~.~~ ..#~. ..~#~ .~##~ #~.#~ ~~~##
+  #~.~~ ..#~. .~#~. ...## ##### ...~#
+  ~~.~~ ~~#~~ ~#~~~ ~~~## ~~~#~ ~~~##
+  .~#~. ~~#~~ ##### ~###. ...#. ~###.
+  """
+
+// Returns the digit that the ink is plainly most like. This reads DejaVu Sans and Liberation Sans.
+fn Face.digit(self, at: Point, font_size: F64) -> Text {
+  var misses = List.filled(6, 0)
+  for row, line in digit_shapes.lines() {
+    for column in 0..5 {
+      offset = Point { x: F64(column - 2), y: F64(row - 3) } * (font_size / 9.3)
+      seen: u8 = if @has_ink(at + offset) { '#' } else { '.' }
+      for digit in 0..6 {
+        if line[6 * digit + column] != '~' and line[6 * digit + column] != seen { misses[digit] += 1 }
+      }
+    }
+  }
+
+  ranked = [0, 1, 2, 3, 4, 5].sorted_by(digit => misses[digit])
+  (best, next) = (misses[ranked[0]], misses[ranked[1]])
+  if best <= 2 and next >= best + 2 { "{ranked[0]}" } else { "?" }
+}
