@@ -23,6 +23,13 @@ pub fn Notebook.add_bookmark(edit self, name: SheetName) {
 }
 
 pub fn Notebook.write(edit self, name: SheetName, game: Game) {
+  // Playing one sheet never loses or changes what's kept for another.
+  claim every page: Page {
+    if page.name != name { @pages.has(page) == (old @pages).has(page) }
+  }
+
+  claim @pages.count(page => page.name == name) == if game.is_untouched() { 0 } else { 1 }
+
   @pages.retain(page => page.name != name)
   if game.is_untouched() { return }
   @pages.insert(0, Page { name, marks: text_of(game.marks), is_frozen: game.is_frozen() })
@@ -30,6 +37,8 @@ pub fn Notebook.write(edit self, name: SheetName, game: Game) {
 
 // Replays the saved hydrogens as moves, so that damaged text can't shift a pinned one.
 pub fn Notebook.restore(self, name: SheetName, edit game: Game) {
+  claim game.puzzle == old game.puzzle
+
   game.start_over()
   page = @pages.first_where(it => it.name == name) else return
   game.place_all(page.seats())

@@ -16,6 +16,22 @@ test "each sheet keeps its own hydrogens, even after a reload" {
   expect player.text("#progress") == "22 to place" and player.sees_hydrogen(0.71, 3.0)
 }
 
+// Players have saves like this one, so it has to go on meaning the same.
+test "a save from the first release still opens, and is written back in the same form" {
+  name = `{"level":"frost","number":1}`
+  marks = ">...<" + "<...<" + ">...>" + ">>..<" + "<...<" + "><..>" + "<...>" + "<...>"
+  saved = `{"pages":[{"name":NAME,"marks":"MARKS","is_frozen":false}],"bookmarks":[NAME]}`
+    .replace("NAME", name)
+    .replace("MARKS", marks)
+  player = start_playing(address: "/?sheet=frost-2")
+  player.tab.store(:local, "notebook", saved)
+  player.tab.visit("/")
+  expect player.sees_hydrogen(0.71, 3.0) and player.sees_hydrogen(1.0, 0.29)
+  expect player.text("#progress") == "22 to place"
+  for button in ["Melt", "Undo"] { player.tab.click(button) }
+  expect player.tab.stored(:local, "notebook") == saved
+}
+
 test "an address opens its sheet, and one that names no sheet opens the last" {
   player = start_playing(address: "/?sheet=floe-31")
   expect player.text("#progress") == "84 to place" and player.tab.value("Sheet") == "31"

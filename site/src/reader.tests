@@ -132,7 +132,9 @@ fn Face.digit(self, at: Point, font_size: F64) -> Text {
       offset = Point { x: F64(column - 2), y: F64(row - 3) } * (font_size / 9.3)
       seen: u8 = if @has_ink(at + offset) { '#' } else { '.' }
       for digit in 0..6 {
-        if line[6 * digit + column] != '~' and line[6 * digit + column] != seen { misses[digit] += 1 }
+        if line[6 * digit + column] != '~' and line[6 * digit + column] != seen {
+          misses[digit] += 1
+        }
       }
     }
   }
