@@ -5,20 +5,15 @@ import ./game { Game }
 import ./generator { generate }
 import ./lattice { Oxygen, Side }
 import ./level { SheetName }
-import ./notebook { Notebook }
-import ./reader { Hydrogen, Reader, open_to_read }
+import ./reader { Hydrogen, Reader, named, open_to_read }
 import ./standing { Standing }
 import ./wording { lean_in_words }
 
 with test_tabs
 
-fn named(code: Str) -> SheetName { SheetName.parse(code) else panic("not a name") }
-
 // Opens a sheet where this game has got to, and expects the picture to show just that.
 fn expect_picture(name: SheetName, game: Game) {
-  var notebook = Notebook {}
-  notebook.write(name, game)
-  reader = open_to_read(name, notebook: notebook)
+  reader = open_to_read(name, game)
   expect_atoms(reader, game)
   expect_patches(reader, game)
 }
@@ -88,8 +83,9 @@ fn expect_patches(reader: Reader, game: Game) {
 
 test "Glacier 12's badges say what was read from a picture of it by eye" {
   set_time_limit(180s)
-  reader = open_to_read(named("glacier-12"))
-  badges = badge_points(generate(named("glacier-12")).clues).sorted_by(at => (at.y, at.x))
+  game = Game(generate(named("glacier-12")))
+  reader = open_to_read(named("glacier-12"), game)
+  badges = badge_points(game.puzzle.clues).sorted_by(at => (at.y, at.x))
   expect badges.map(at => reader.badge(at).says) == [
     "0", "1 right, 1 up", "2 left, 2 down", "0", "1 right, 3 down", "4 down", "1 left, 1 up",
     "1 left, 3 up",

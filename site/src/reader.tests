@@ -4,6 +4,7 @@
 import json
 import test_tabs { BrowserTab, TestColor, open_blank_tab, wait }
 import ./colors { Tint }
+import ./game { Game }
 import ./lattice { Oxygen, Side }
 import ./layout { Point }
 import ./level { SheetName }
@@ -11,10 +12,15 @@ import ./notebook { Notebook }
 import ./player { Player, canvas }
 import ./sheet { Lean }
 
-pub type Reader { tab: BrowserTab, scale: F64 }
+pub type Reader { pub readonly tab: BrowserTab, scale: F64 }
 
-// Opens a sheet on a screen that's fine enough for a thin line to have pixels of its own color.
-pub fn open_to_read(name: SheetName, notebook: Notebook = Notebook {}) -> Reader {
+pub fn named(code: Str) -> SheetName { SheetName.parse(code) else panic("not a name") }
+
+// Opens a sheet where a game of it has got to, on a screen that's fine enough for a thin line to
+// have pixels of its own color.
+pub fn open_to_read(name: SheetName, game: Game) -> Reader {
+  var notebook = Notebook {}
+  notebook.write(name, game)
   tab = open_blank_tab()
   tab.resize(1360, 860, pixel_ratio: 2.0)
   tab.store(:local, "notebook", json.encode(notebook))
@@ -27,7 +33,7 @@ fn Reader.pixel(self, at: Point) -> TestColor {
   @tab.color_at(canvas(), at.x * @scale, at.y * @scale)
 }
 
-fn Reader.color(self, at: Point) -> Text {
+pub fn Reader.color(self, at: Point) -> Text {
   TestColor { r, g, b, .. } = @pixel(at)
   "#{r.hex(2)}{g.hex(2)}{b.hex(2)}"
 }
@@ -77,6 +83,10 @@ pub fn Reader.is_outlined(self, oxygen: Oxygen, side: Side, color: Str) -> Bool 
   @is_crossed(oxygen, side, 42.1, color)
 }
 
+pub fn Reader.is_dashed(self, oxygen: Oxygen, side: Side, color: Str) -> Bool {
+  @is_crossed(oxygen, side, 50.0, color)
+}
+
 pub fn Reader.is_joined(self, oxygen: Oxygen, side: Side, tint: Tint) -> Bool {
   [42.1, 50.0].all(along => @is_crossed(oxygen, side, along, tint.wash))
 }
@@ -90,6 +100,12 @@ pub fn Reader.badge(self, at: Point) -> Badge {
   rows = [-9.25, 0.0, 9.25].filter_map(y => face.row(y))
   says = if rows.is_empty() { face.digit(Point {}, 26.0) } else { rows.join(", ") }
   Badge { fill: @color(blank), says }
+}
+
+// The number on one of a hint's discs.
+pub fn Reader.number(self, at: Point, radius: F64) -> Text {
+  face = Face { reader: self, middle: at, fill: @pixel(at + Point { x: 2.0 - radius }) }
+  face.digit(Point {}, radius * 1.4)
 }
 
 // Places on a badge are measured from its middle.
