@@ -124,6 +124,25 @@ test "the keys choose an oxygen, take a hydrogen through its places, and finish 
   expect player.text("#progress") == "21 to place"
 }
 
+test "a pin inside the rim is announced, and neither a click, a drag nor a key moves it" {
+  set_time_limit(120s)
+  player = start_playing(address: "/?sheet=glacier-12", width: 8)
+  for row in [0.3, 0.7] { player.click(5.0, row) }
+  player.point(5.0, 1.0)
+  player.tab.pointer_down()
+  player.point(5.0, 0.0)
+  player.tab.pointer_up()
+  player.tab.focus(canvas())
+  for key in "down down right right right right right shift+up".words() { player.tab.press(key) }
+  expect player.text("#cursor")
+    == "Row 2, column 6: up near and fixed, right open, down open, left open. In the mint patch: no lean."
+  expect player.color(5.0, 0.71) == colors.pinned_hydrogen and player.tab.is_disabled("Undo")
+
+  // The bond below it, and the one in the far corner, can be moved.
+  for (column, row) in [(5.0, 1.7), (6.7, 7.0)] { player.click(column, row) }
+  expect player.sees_hydrogen(5.0, 1.71) and player.sees_hydrogen(6.71, 7.0)
+}
+
 test "a drag that's still held when another sheet opens doesn't touch the new one" {
   player = start_playing()
   player.point(0.0, 1.0)

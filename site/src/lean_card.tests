@@ -26,6 +26,26 @@ test "the card adds up the whole molecules of the patch under the pointer" with 
   expect arrow_tip(player, ".step") == Point { x: -22.0, y: -22.0 }
 }
 
+// These were read from a picture of the sheet by eye.
+test "the card gives each patch of a large sheet its own total" with test_tabs {
+  set_time_limit(120s)
+  player = start_playing(address: "/?sheet=glacier-12", width: 8)
+  for (column, row, tint, total, size) in [
+    (0.0, 2.0, "peach", "1 right, 1 up", 4),
+    (6.0, 0.0, "mint", "no lean", 5),
+    (1.0, 3.0, "mint", "2 left, 2 down", 2),
+    (4.0, 3.0, "peach", "no lean", 3),
+    (7.0, 1.0, "violet", "1 right, 3 down", 5),
+    (2.0, 6.0, "lime", "4 down", 4),
+    (4.0, 6.0, "violet", "1 left, 1 up", 4),
+    (6.0, 7.0, "pink", "1 left, 3 up", 4),
+  ] {
+    player.point(column, row)
+    expect player.text("#lean h2") == "The {tint} patch"
+    expect player.text("#lean dd") == "{total} | no lean | 0 of {size}"
+  }
+}
+
 test "a badge goes hollow when its patch is met" with test_tabs {
   player = start_playing()
   expect player.color(2.6, 2.5) == Tint.mint.line
