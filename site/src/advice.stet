@@ -28,9 +28,7 @@ pub fn advise(game: Game) -> Advice? {
     followed.marks.has(seat) == hint.leaves_taken(seat, game.marks)
   }
 
-  prove followed.marks != game.marks by {
-    if hint is :steps(steps) { prove followed.marks.has(steps[0].seat) }
-  }
+  prove followed.marks != game.marks
 
   explanation = explain(hint, game.puzzle.clues, game.marks)
   Advice { hint, explanation, before: game, after: followed.marks }
