@@ -3,6 +3,7 @@
 import codec
 import parallel
 import sha256
+import /site/src/colors { tints }
 import /site/src/generator { generate }
 import /site/src/level { Level, SheetName, last_number }
 import /site/src/puzzle { Puzzle }
@@ -26,7 +27,12 @@ fn spelled(sheet: Sheet) -> Text { sheet.ends.map(end => end?.name else "open").
 fn main() {
   for level in Level.all {
     names = List.filled_by(last_number, index => SheetName { level, number: index + 1 })
-    prints = parallel.map(names, name => fingerprint(generate(name)))
+    prints = parallel.map(names, name => {
+      puzzle = generate(name)
+      _ = tints(puzzle.clues)  // This panics if the patches can't be told apart.
+      fingerprint(puzzle)
+    })
+
     for start in 0..last_number by sheets_per_line {
       line = prints[start..min(start + sheets_per_line, last_number)]
       Console.print("{names[start].code()} {line.join(" ")}")
