@@ -1,6 +1,7 @@
 #!/bin/sh
-# Generates all 3,996 sheets and finishes each by hints. This takes some minutes, so it's left out
-# of the tests. Run it from the project's top after any change to the generator or the solver.
+# Generates all 3,996 sheets, checks their badges, and finishes each by hints whose words it checks.
+# This takes some minutes, so it's left out of the tests. Run it from the project's top after any
+# change to the generator, the solver, the hints or the badges.
 set -e
 for level in frost pond floe glacier; do
   report=$(stet eval --for 30m site/src/generator.stet \
