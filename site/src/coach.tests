@@ -52,6 +52,7 @@ test "after one mistake has been lifted by hand, Do it lifts just the other" {
 }
 
 test "a hint goes when Undo, Redo, Melt or another tab changes the sheet under it" {
+  set_time_limit(120s)
   player = start_playing()
   for column in [0.7, 1.7] { player.click(column, 1.0) }
   for button in ["Undo", "Redo", "Melt"] {

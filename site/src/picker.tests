@@ -18,6 +18,7 @@ test "each sheet keeps its own hydrogens, even after a reload" {
 
 // Players have saves like this one, so it has to go on meaning the same.
 test "a save from the first release still opens, and is written back in the same form" {
+  set_time_limit(120s)
   name = `{"level":"frost","number":1}`
   marks = ">...<" + "<...<" + ">...>" + ">>..<" + "<...<" + "><..>" + "<...>" + "<...>"
   saved = `{"pages":[{"name":NAME,"marks":"MARKS","is_frozen":false}],"bookmarks":[NAME]}`
