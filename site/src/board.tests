@@ -180,3 +180,11 @@ test "a badge and a molecule's arrow both point the way of the lean" {
   // The bottom left molecule leans left and down, so its arrow has a barb on its left.
   expect player.color(-0.06, 3.0) == colors.ink and player.color(0.06, 3.0) == colors.settled_oxygen
 }
+
+test "the bottom of the sheet is drawn in a window that gives it just 300 pixels" {
+  player = start_playing()
+  player.tab.resize(748, 700)
+  player.tab.reload()
+  player.click(0.7, 3.0)
+  expect player.tab.bounding_box(canvas()).width == 300.0 and player.sees_hydrogen(0.71, 3.0)
+}
