@@ -7,9 +7,15 @@ import ./colors { tints }
 import ./commands
 import ./help { Help }
 import ./lean_card { LeanCard }
+import ./pen
 import ./picker { Picker }
 import ./session
 import ./shelf { Shelf }
+
+// No picture is begun until its canvas has been given both a width and a height. Every picture has
+// discs or polygons in it.
+claim before pen.disc(_, _, _, _) { pen.square_pen called }
+claim before pen.polygon(_, _, _) { pen.square_pen called }
 
 view Page() {
   <main class="dark" on.keydown={commands.press(event)}>

@@ -4,7 +4,7 @@ import browser
 import math { tau }
 import ./layout { Point, center, direction, spacing }
 import ./pattern { Facet, facets }
-import ./pen { Pen, line, polygon, stroke }
+import ./pen { Pen, line, polygon, square_pen, stroke }
 import ./sheet { Lean, Sheet }
 
 // The share of the freezing that's spent on spreading.
@@ -13,9 +13,7 @@ pub const spreading = 0.5
 // The pattern has thousands of shapes, so it's drawn once, and then copied for each frame.
 pub fn frost_tile(ice: Sheet, pixels: Int) -> HTMLCanvasElement {
   tile = document.create_element("canvas")
-  tile.width = pixels
-  tile.height = pixels
-  pen = tile.get_context("2d") else return tile
+  pen = square_pen(tile, pixels) else return tile
   scale = F64(pixels) / (F64(ice.lattice.width) * spacing)
   pen.scale(scale, scale)
   pen.translate(-spacing / 2.0, -spacing / 2.0)
@@ -90,9 +88,7 @@ pub fn paint_frost(pen: Pen, tile: HTMLCanvasElement, width: F64, frost: F64) {
 
 // Fills a canvas of its own with the finished pattern.
 pub fn paint_pattern(canvas: HTMLCanvasElement, ice: Sheet, pixels: Int) {
-  canvas.width = pixels
-  canvas.height = pixels
-  pen = canvas.get_context("2d") else return
+  pen = square_pen(canvas, pixels) else return
   paint_mirrored(pen, frost_tile(ice, pixels / 2), F64(pixels / 2))
 }
 

@@ -5,6 +5,13 @@ import ./layout { Point, arrow_head }
 
 pub type Pen = CanvasRenderingContext2D
 
+// Wipes a canvas, makes it this many pixels each way, and returns its pen.
+pub fn square_pen(canvas: HTMLCanvasElement, pixels: Int) -> Pen? {
+  canvas.width = pixels
+  canvas.height = pixels
+  canvas.get_context("2d")
+}
+
 pub fn disc(pen: Pen, at: Point, radius: F64, color: Str) {
   pen.fill_style = color
   pen.begin_path()
