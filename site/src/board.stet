@@ -122,12 +122,14 @@ fn animate(canvas: HTMLCanvasElement) {
   let_go()
   measure(canvas)
   ResizeObserver(_ => measure(canvas)).observe(canvas)
-  var painter = Painter(canvas), motion = @scene.at_rest(), last_frame = await Window.next_frame()
+  var painter = Painter(canvas, @pixels) else return
+  var motion = @scene.at_rest(), last_frame = await Window.next_frame()
   loop {
-    (drawn, drawn_pixels) = (copy @scene, @pixels)
-    painter.paint(drawn_pixels, drawn, motion)
+    if painter.pixels != @pixels { painter = Painter(canvas, @pixels) else return }
+    drawn = copy @scene
+    painter.paint(drawn, motion)
     if motion == drawn.at_rest() {
-      await until @scene != drawn or @pixels != drawn_pixels
+      await until @scene != drawn or @pixels != painter.pixels
       last_frame = window.performance.now()
     }
 

@@ -6,32 +6,27 @@ import ./paint_atoms { hydrogen_radius, oxygen_radius, paint_atoms }
 import ./paint_frost { frost_tile, paint_frost, spreading }
 import ./paint_hint { paint_hint }
 import ./paint_patches { paint_badge, paint_patch }
-import ./pen { Pen, disc, ring }
+import ./pen { Pen, disc, ring, square_pen }
 import ./scene { Motion, Scene }
 import ./standing { standing }
 
-// Draws on one canvas, and keeps the frost's tile from one frame to the next.
-pub type Painter { canvas: HTMLCanvasElement, tile: HTMLCanvasElement? = none }
+// Draws on one canvas at one size, and keeps the frost's tile from one frame to the next.
+pub type Painter { pen: Pen, pub readonly pixels: Int, tile: HTMLCanvasElement? = none }
 
-pub fn Painter.new(canvas: HTMLCanvasElement) -> Painter { Painter { canvas } }
+pub fn Painter.new(canvas: HTMLCanvasElement, pixels: Int) -> Painter? {
+  Painter { pen: try square_pen(canvas, pixels), pixels }
+}
 
-pub fn Painter.paint(edit self, pixels: Int, scene: Scene, motion: Motion) {
-  pen = @canvas.get_context("2d") else return
-  if @canvas.width != pixels {
-    @canvas.width = pixels
-    @canvas.height = pixels
-    @tile = none
-  }
-
+pub fn Painter.paint(edit self, scene: Scene, motion: Motion) {
   width = picture_width(scene.game.marks.lattice)
-  scale = F64(pixels) / width
-  pen.set_transform(scale, 0, 0, scale, 0, 0)
-  pen.fill_style = colors.water
-  pen.fill_rect(0, 0, width, width)
-  if motion.frost < spreading { paint_puzzle(pen, scene, motion) }
+  scale = F64(@pixels) / width
+  @pen.set_transform(scale, 0, 0, scale, 0, 0)
+  @pen.fill_style = colors.water
+  @pen.fill_rect(0, 0, width, width)
+  if motion.frost < spreading { paint_puzzle(@pen, scene, motion) }
   if motion.frost > 0.0 {
-    tile = @tile else frost_tile(scene.game.puzzle.answer, pixels)
-    paint_frost(pen, tile, width, motion.frost)
+    tile = @tile else frost_tile(scene.game.puzzle.answer, @pixels)
+    paint_frost(@pen, tile, width, motion.frost)
     @tile = tile
   }
 }
