@@ -117,3 +117,11 @@ test "the game goes on when nothing can be saved, or what's saved is damaged" {
   player.click(0.0, 3.0)
   expect player.text("#progress") == "22 to place"
 }
+
+// On a phone, the field is left and the button is pressed at the same moment.
+test "an arrow that's pressed straight after typing a number goes on from that number" {
+  player = start_playing()
+  player.tab.type("Sheet", "40")
+  player.open("Following sheet")
+  expect player.tab.address() == "/?sheet=frost-41"
+}
