@@ -1,3 +1,4 @@
+import random
 import test_tabs { wait }
 import ./colors
 import ./player { Player, start_playing }
@@ -124,4 +125,41 @@ test "an arrow that's pressed straight after typing a number goes on from that n
   player.tab.type("Sheet", "40")
   player.open("Following sheet")
   expect player.tab.address() == "/?sheet=frost-41"
+}
+
+type Choice = level | number | previous | following
+
+// The model is the level that's open, and the number that each level was left at.
+test "choices lead to the same sheet however quickly they're made" {
+  set_time_limit(180s)
+  tab = start_playing().tab
+  var rng = random.new(1), level = Level.frost, numbers = [1, 1, 1, 1]
+  for _ in 0..20 {
+    for _ in 0..rng.between(1, 5) {
+      at = Int(level)
+      match Choice.all[rng.below(4)] {
+        :level => {
+          level = Level.all[rng.below(4)]
+          tab.click(level.title)
+        }
+        :number => {
+          numbers[at] = rng.between(1, 999)
+          tab.type("Sheet", "{numbers[at]}")
+          tab.press("enter")
+        }
+        :previous => {
+          numbers[at] = if numbers[at] == 1 { 999 } else { numbers[at] - 1 }
+          tab.click("Previous sheet")
+        }
+        :following => {
+          numbers[at] = if numbers[at] == 999 { 1 } else { numbers[at] + 1 }
+          tab.click("Following sheet")
+        }
+      }
+    }
+
+    wait(100ms)
+    expect tab.address() == "/?sheet={level.name}-{numbers[Int(level)]}"
+    expect tab.value("Sheet") == "{numbers[Int(level)]}"
+  }
 }
