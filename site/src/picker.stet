@@ -6,14 +6,14 @@ import ./session
 
 fn open_number(typed: Str) {
   if Number.of(typed.trim().to_int() else 0) is some(number) {
-    session.open(SheetName { level: session.name.level, number })
+    session.open(SheetName { level: session.chosen.level, number })
   } else {
     toasts.show("Sheets are numbered from 1 to {last_number}.")
   }
 }
 
 pub view Picker() {
-  live name = session.name
+  live name = session.chosen
 
   <nav aria-label="Sheets">
     <div class="levels">

@@ -20,6 +20,10 @@ pub var advice: Advice? = none
 // What's proved of "Do it" rests on this.
 tested claim if @advice is some(shown) { shown.still_applies(@game) }
 
+// The sheet that was last asked for, which the next choice goes on from. It's ahead of `name` while
+// a sheet is opening.
+pub var chosen = @name
+
 // The patch whose lean is added up beside the sheet.
 pub var studied_patch = first_leaning_patch()
 
@@ -38,6 +42,7 @@ fn saved_game(wanted: SheetName) -> Game {
 pub action open(wanted: SheetName) {
   restart if running
 
+  @chosen = wanted
   if wanted == @name { return }
 
   // A large sheet takes a moment to grow, so this lets the page show that it's busy first.
@@ -48,16 +53,21 @@ pub action open(wanted: SheetName) {
 }
 
 pub fn open_level(level: Level) {
-  if level != @name.level { open(@notebook.value.bookmark_in(level)) }
+  if level != @chosen.level { open(@notebook.value.bookmark_in(level)) }
 }
 
-// The address always names the sheet, so that it can be passed on.
 task remember_sheet {
+  restart on @chosen
+
+  opened = @chosen
+  @notebook.change(it => it.add_bookmark(opened))
+}
+
+// The address always names the sheet that's on show, so that it can be passed on.
+task update_address {
   restart on @name
 
-  opened = @name
-  @notebook.change(it => it.add_bookmark(opened))
-  router.replace("?sheet={opened.code()}")
+  router.replace("?sheet={@name.code()}")
 }
 
 // If another tab has played this sheet, its moves are taken in, and Undo can't erase them.
