@@ -154,3 +154,13 @@ test "a chain hint marks what it supposes and what follows, and then places the 
   player.tab.click("Do it")
   expect player.sees_hydrogen(2.29, 0.0) and not player.sees_hydrogen(3.71, 0.0)
 }
+
+test "a mistake that's lifted by hand is no longer ringed or counted" {
+  player = start_playing()
+  for column in [1.3, 2.3] { player.click(column, 1.0) }
+  player.tab.click("Hint")
+  expect player.color(1.29, 1.14) == colors.alarm
+  player.click(1.3, 1.0)
+  expect player.text("#coach p") == "The ringed hydrogen is at the wrong end of its bond."
+  expect player.color(1.29, 1.14) != colors.alarm and player.color(2.29, 1.14) == colors.alarm
+}
