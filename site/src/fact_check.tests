@@ -31,16 +31,38 @@ pub fn follow_checked_hints(edit game: Game) -> List<Remark> {
   var remarks = List<Remark>()
   while advise(game) is some(advice) {
     remarks.push(check(advice, game))
+    check_while_followed(advice, game)
     advice.carry_out(edit game)
   }
 
   remarks
 }
 
+// A hint stays on show while its rings are clicked, so it has to be true after each click too.
+fn check_while_followed(advice: Advice, start: Game) {
+  rings = match advice.hint {
+    :mistakes(seats) => seats
+    :steps(steps) => steps.map(step => step.seat)
+  }
+
+  for order in [rings, rings.reversed()] {
+    var game = start
+    for seat in order[..order.size - 1] {
+      game.toggle(seat)
+      expect advice.still_applies(game)
+      _ = check(advice, game)
+    }
+  }
+}
+
 fn check(advice: Advice, game: Game) -> Remark {
   (words, clues, marks) = (advice.explanation, game.puzzle.clues, game.marks)
-  :steps(steps) = advice.hint else return check_mistakes(words, game)
-  seats = steps.map(step => step.seat)
+  steps = match advice.hint {
+    :mistakes(ringed) => return check_mistakes(words, ringed, game)
+    :steps(all) => all
+  }
+
+  seats = steps.map(step => step.seat).filter(seat => not marks.has(seat))
   match steps[0].reason {
     :rule(:oxygen(_)) => check_run(words, steps, marks)
     :rule(:lean(patch, axis)) => check_lean(words, seats, patch, axis, clues, marks)
@@ -52,12 +74,13 @@ fn check(advice: Advice, game: Game) -> Remark {
   }
 }
 
-fn check_mistakes(words: Explanation, game: Game) -> Remark {
+fn check_mistakes(words: Explanation, ringed: [Seat], game: Game) -> Remark {
   var wrong = 0
   for bond, end in game.marks.ends {
     if end is not none and end != game.puzzle.answer.ends[bond] { wrong += 1 }
   }
 
+  expect ringed.size == wrong and ringed.all(seat => game.marks.has(seat))
   expect words.text.starts_with(
     if wrong == 1 { "The ringed hydrogen is" } else { "The {wrong} ringed" }
   )
@@ -87,7 +110,11 @@ fn check_run(words: Explanation, steps: [Step], start: Sheet) -> Remark {
   expect run.size <= 4 and run.all(oxygen => marks.held(oxygen) == 2 and lost(marks, oxygen) == 2)
   expect words.text.contains("leaves oxygen 2 no choice") == (run.size > 1)
   expect words.text.ends_with("as far as oxygen {run.size}.") == (run.size > 2)
-  is_full = start.held(run[0]) == 2
+
+  // An oxygen that's been finished by hand both holds two and has lost two, so its rings say which
+  // is the reason.
+  is_full = not start.lattice.seats(run[0]).has(steps[0].seat)
+  expect (if is_full { start.held(run[0]) } else { lost(start, run[0]) }) == 2
   expect words.text.starts_with(
     if is_full { "Oxygen 1 already holds two" } else { "Oxygen 1 has lost two" }
   )
