@@ -6,12 +6,7 @@ import ./sheet { Sheet, includes_by_seats }
 import ./wording { Explanation, explain }
 
 // `before` is the game that the hint was given for, and `after` is where it leads.
-pub type Advice {
-  pub readonly hint: Hint,
-  pub readonly explanation: Explanation,
-  before: Game,
-  after: Sheet,
-}
+pub type Advice { hint: Hint, before: Game, after: Sheet }
   claim @hint.is_true_of(@before)
   claim @after.lattice == @before.marks.lattice
   claim every seat: Seat { @after.has(seat) == @hint.leaves_taken(seat, @before.marks) }
@@ -30,8 +25,7 @@ pub fn advise(game: Game) -> Advice? {
 
   prove followed.marks != game.marks
 
-  explanation = explain(hint, game.puzzle.clues, game.marks)
-  Advice { hint, explanation, before: game, after: followed.marks }
+  Advice { hint, before: game, after: followed.marks }
 }
 
 // Whether the player has yet to finish what the hint says, and has done nothing else.
@@ -49,6 +43,36 @@ pub fn Advice.still_applies(self, game: Game) -> Bool {
   }
 
   game.marks != @after
+}
+
+// The hint as it's shown now. A mistake drops out once it's lifted, but steps keep their numbers.
+pub fn Advice.hint_in(self, game: Game) -> Hint {
+  claim match result {
+    :mistakes(_) => not @still_applies(game) or result.is_true_of(game)
+    :steps(_) => result == @hint
+  }
+
+  :mistakes(seats) = @hint else return @hint
+  left = seats.filter(seat => game.marks.has(seat))
+  prove if @still_applies(game) { Hint.mistakes(left).is_true_of(game) } by {
+    prove every seat: Seat {
+      if game.marks.has(seat) { @before.marks.has(seat) }
+    }
+
+    prove every seat: Seat {
+      if @after.has(seat) { game.marks.has(seat) }
+    }
+
+    includes_by_seats(game.puzzle.answer, game.marks)
+    includes_by_seats(game.marks, @after)
+    includes_by_seats(@after, game.marks)
+  }
+
+  Hint.mistakes(left)
+}
+
+pub fn Advice.explanation(self, game: Game) -> Explanation {
+  explain(@hint_in(game), game.puzzle.clues, game.marks)
 }
 
 // This is "Do it". However much of the hint the player has done by hand, it does just the rest.

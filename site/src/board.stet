@@ -27,7 +27,7 @@ live scene = Scene {
   hovered: @hovered,
   cursor: @cursor,
   studied_patch: session.studied_patch,
-  hint: session.advice?.hint,
+  hint: session.hint,
   is_frosted: session.is_frosted,
 }
 

@@ -1,11 +1,10 @@
 // The card beside the sheet, which says what to do next.
 import icons { Icon }
-import ./advice { Advice }
 import ./molecule { Molecule }
 import ./rule { Rule }
 import ./session
 import ./shelf
-import ./wording { complaint }
+import ./wording { Explanation, complaint }
 
 pub view Coach() {
   live broken = session.game.broken_rules()
@@ -14,7 +13,7 @@ pub view Coach() {
     if session.game.is_frozen() {
       <FrozenCard/>
     } else if session.advice is some(advice) {
-      <HintCard advice={advice}/>
+      <HintCard words={advice.explanation(session.game)}/>
     } else if not @broken.is_empty() {
       <Trouble broken={@broken}/>
     } else {
@@ -23,22 +22,20 @@ pub view Coach() {
   </section>
 }
 
-view HintCard(advice: Advice) {
-  live words = advice.explanation
-
+view HintCard(words: Explanation) {
   <header>
-    <h2>{@words.title}</h2>
+    <h2>{words.title}</h2>
     <button class="ghost icon small" aria-label="Hide the hint" on.click={session.dismiss_hint()}>
       <Icon name={icons.x}/>
     </button>
   </header>
-  <p>{@words.text}</p>
-  if not @words.links.is_empty() {
+  <p>{words.text}</p>
+  if not words.links.is_empty() {
     <ol>
-      for index, link in @words.links key index { <li>{link}</li> }
+      for index, link in words.links key index { <li>{link}</li> }
     </ol>
   }
-  if not @words.ending.is_empty() { <p>{@words.ending}</p> }
+  if not words.ending.is_empty() { <p>{words.ending}</p> }
 }
 
 view FrozenCard() {

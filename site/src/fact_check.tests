@@ -40,7 +40,7 @@ pub fn follow_checked_hints(edit game: Game) -> List<Remark> {
 
 // A hint stays on show while its rings are clicked, so it has to be true after each click too.
 fn check_while_followed(advice: Advice, start: Game) {
-  rings = match advice.hint {
+  rings = match advice.hint_in(start) {
     :mistakes(seats) => seats
     :steps(steps) => steps.map(step => step.seat)
   }
@@ -56,8 +56,8 @@ fn check_while_followed(advice: Advice, start: Game) {
 }
 
 fn check(advice: Advice, game: Game) -> Remark {
-  (words, clues, marks) = (advice.explanation, game.puzzle.clues, game.marks)
-  steps = match advice.hint {
+  (words, clues, marks) = (advice.explanation(game), game.puzzle.clues, game.marks)
+  steps = match advice.hint_in(game) {
     :mistakes(ringed) => return check_mistakes(words, ringed, game)
     :steps(all) => all
   }

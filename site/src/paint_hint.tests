@@ -11,7 +11,7 @@ with test_tabs
 fn show_hint(is_wanted: fn([Step]) -> Bool) -> (Reader, List<Step>, Clues) {
   var game = Game(generate(named("glacier-12")))
   while advise(game) is some(advice) {
-    if advice.hint is :steps(steps) and is_wanted(steps) {
+    if advice.hint_in(game) is :steps(steps) and is_wanted(steps) {
       reader = open_to_read(named("glacier-12"), game)
       reader.tab.press("h")
       wait(100ms)

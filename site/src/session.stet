@@ -30,6 +30,7 @@ pub var studied_patch = first_leaning_patch()
 // The player can look under the frost of a finished sheet.
 var shows_molecules = false
 
+pub live hint = @advice.map(shown => shown.hint_in(@game))
 pub live finished = @notebook.value.finished()
 pub live is_frosted = @game.is_frozen() and not @shows_molecules
 
@@ -125,7 +126,7 @@ pub fn go_forward() {
 pub fn take_hint() {
   if @advice is some(shown) { return make(:follow(copy shown)) }
   @advice = advise(@game)
-  if @advice is some(shown) and shown.hint.patch() is some(patch) { study(patch) }
+  if @hint is some(shown) and shown.patch() is some(patch) { study(patch) }
 }
 
 pub fn dismiss_hint() { @advice = none }

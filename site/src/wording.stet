@@ -2,7 +2,7 @@
 import ./clues { Clues }
 import ./colors { tints }
 import ./hint { Hint }
-import ./lattice { Axis, Oxygen, Side }
+import ./lattice { Axis, Lattice, Oxygen, Seat, Side }
 import ./rule { Rule }
 import ./sheet { Lean, Sheet }
 import ./step { Link, Step }
@@ -50,7 +50,8 @@ pub fn explain(hint: Hint, clues: Clues, marks: Sheet) -> Explanation {
   match hint {
     :mistakes(seats) => explain_mistakes(seats.size)
     :steps(steps) => match steps[0].reason {
-      :rule(:oxygen(first)) => explain_run(first, run_oxygens(steps).size, marks)
+      :rule(:oxygen(first)) =>
+        explain_run(first, steps[0].seat, run_oxygens(steps).size, marks.lattice)
       :rule(:lean(patch, axis)) => explain_lean(patch, axis, clues, marks)
       :rule(:boundary(inside)) => explain_boundary(inside, clues, marks)
       :chain(links, broken) => explain_chain(links, broken, clues)
@@ -78,8 +79,10 @@ fn explain_mistakes(count: Int) -> Explanation {
   Explanation { title: "Something has slipped", text }
 }
 
-fn explain_run(first: Oxygen, length: Int, marks: Sheet) -> Explanation {
-  reason = if marks.held(first) == 2 {
+// This goes by a seat that the first oxygen forces, since once that oxygen has been finished by
+// hand, it both holds two and has lost two.
+fn explain_run(first: Oxygen, forced: Seat, length: Int, lattice: Lattice) -> Explanation {
+  reason = if lattice.owner(forced) != first {
     "already holds two hydrogens, so it turns the rest away."
   } else {
     "has lost two hydrogens to its neighbors, so it takes what's left."

@@ -21,17 +21,13 @@ expect lean_in_words(Lean { right: 1, down: -3 }) == "1 right, 3 up"
 expect lean_in_words(Lean {}) == "no lean"
 
 test "a run of oxygens says why the first has no choice, and how far it goes" {
-  expect explain_run(at(0, 0), 1, corner()).text
+  lattice = corner().lattice
+  between = lattice.seat(at(1, 0), :left)
+  expect explain_run(at(0, 0), between, 1, lattice).text
     == "Oxygen 1 already holds two hydrogens, so it turns the rest away."
-  expect explain_run(at(1, 0), 3, pinned_away()).text
+  expect explain_run(at(1, 0), between, 3, lattice).text
     == "Oxygen 1 has lost two hydrogens to its neighbors, so it takes what's left. That leaves "
       + "oxygen 2 no choice, and so on as far as oxygen 3."
-}
-
-fn pinned_away() -> Sheet {
-  var marks = corner()
-  marks.put(marks.lattice.seat(at(1, 0), :up).opposite())
-  marks
 }
 
 test "a boundary hint gives the counts" {
