@@ -3,7 +3,8 @@
 import test_tabs
 import ./game { Game }
 import ./generator { generate }
-import ./lattice { Oxygen, Side }
+import ./lattice { Oxygen, Seat, Side }
+import ./layout { Point }
 import ./level { SheetName }
 import ./reader { Hydrogen, Reader, named, open_to_read }
 import ./standing { Standing }
@@ -137,4 +138,15 @@ test "the clues can still be read in play, along with the hydrogens and what's r
   expect game.broken_rules().any(rule => rule is :oxygen(_))
   expect game.broken_rules().any(rule => rule is :lean(_, :upright))
   expect_picture(named("glacier-12"), game)
+}
+
+// Each of these two badges overlaps both patches.
+test "a red badge still shows whose it is" {
+  set_time_limit(180s)
+  var game = Game(generate(named("glacier-499")))
+  game.place_all(game.marks.open_bonds().map(bond => Seat { bond, end: :first }))
+  expect standings(game).all(state => state == :missed)
+  reader = open_to_read(named("glacier-499"), game)
+  expect reader.badge_tint(Point { x: 147.7, y: 452.3 }) == some(:pink)
+  expect reader.badge_tint(Point { x: 252.3, y: 447.7 }) == some(:peach)
 }

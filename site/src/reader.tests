@@ -102,6 +102,12 @@ pub fn Reader.badge(self, at: Point) -> Badge {
   Badge { fill: @color(blank), says }
 }
 
+// The tint round the edge of a badge. Its point may be in the way on one side, but never on both.
+pub fn Reader.badge_tint(self, at: Point) -> Tint? {
+  edges = [-24.2, 24.2].map(x => @color(at + Point { x }))
+  Tint.all.first_where(tint => edges.has(tint.line))
+}
+
 // The number on one of a hint's discs.
 pub fn Reader.number(self, at: Point, radius: F64) -> Text {
   face = Face { reader: self, middle: at, fill: @pixel(at + Point { x: 2.0 - radius }) }
