@@ -71,7 +71,7 @@ fn expect_patches(reader: Reader, game: Game) {
         if patch.oxygens.has(oxygen.neighbor(side)) {
           expect reader.is_joined(oxygen, side, tint)
         } else {
-          expect reader.is_outlined(oxygen, side, line)
+          expect reader.is_outlined(oxygen, side, line) and reader.is_edged(oxygen, side, tint)
         }
       }
     }
@@ -79,6 +79,9 @@ fn expect_patches(reader: Reader, game: Game) {
     badge = reader.badge(badges[index])
     expect badge.says == lean_in_words(patch.lean).replace("no lean", "0")
     expect badge.fill == if state == :met { tint.wash } else { line }
+
+    // However a patch is doing, its tint is what ties its badge to it.
+    expect reader.badge_tint(badges[index]) == tint
   }
 }
 

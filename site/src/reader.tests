@@ -83,6 +83,11 @@ pub fn Reader.is_outlined(self, oxygen: Oxygen, side: Side, color: Str) -> Bool 
   @is_crossed(oxygen, side, 42.1, color)
 }
 
+// Whether a tint runs along a patch's side, either as its outline or just inside a thick one.
+pub fn Reader.is_edged(self, oxygen: Oxygen, side: Side, tint: Tint) -> Bool {
+  [42.1, 38.5].any(along => @is_crossed(oxygen, side, along, tint.line))
+}
+
 pub fn Reader.is_dashed(self, oxygen: Oxygen, side: Side, color: Str) -> Bool {
   @is_crossed(oxygen, side, 50.0, color)
 }
