@@ -9,15 +9,20 @@ import ./sheet { Lean }
 import ./standing { Standing }
 
 const outline_reach = 43.0
+const thin_line = 1.8
+const thick_line = 3.6
 
+// A missed patch gets a red line, and keeps its own tint inside that.
 pub fn paint_patch(pen: Pen, patch: Patch, tint: Tint, standing: Standing, is_studied: Bool) {
-  line_width = if is_studied or standing == :missed { 3.6 } else { 1.8 }
-  fill_region(pen, patch.oxygens, outline_reach, line_color(tint, standing))
-  fill_region(pen, patch.oxygens, outline_reach - line_width, tint.wash)
-}
+  var reach = outline_reach
+  if standing == :missed {
+    fill_region(pen, patch.oxygens, reach, colors.alarm)
+    reach -= thick_line
+  }
 
-fn line_color(tint: Tint, standing: Standing) -> Str {
-  if standing == :missed { colors.alarm } else { tint.line }
+  fill_region(pen, patch.oxygens, reach, tint.line)
+  reach -= if is_studied { thick_line } else { thin_line }
+  fill_region(pen, patch.oxygens, reach, tint.wash)
 }
 
 // Fills a rounded square round each oxygen, and the gaps between those that are neighbors.
@@ -39,9 +44,10 @@ fn fill_region(pen: Pen, oxygens: [Oxygen], reach: F64, color: Str) {
 }
 
 // A badge points the way that its patch leans, and gives the steps across and the steps up or down.
-// It goes hollow once the patch is met.
+// It goes hollow once the patch is met, or red if it's missed, but its edge always has the tint.
 pub fn paint_badge(pen: Pen, lean: Lean, at: Point, tint: Tint, standing: Standing) {
-  fill_drop(pen, lean, at, badge_radius, line_color(tint, standing))
+  fill_drop(pen, lean, at, badge_radius, tint.line)
+  if standing == :missed { fill_drop(pen, lean, at, badge_radius - 3.0, colors.alarm) }
   if standing == :met { fill_drop(pen, lean, at, badge_radius - 1.5, tint.wash) }
   ink: Str = if standing == :met { tint.line } else { colors.ink }
   parts = badge_rows(lean)
