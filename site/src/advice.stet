@@ -55,15 +55,6 @@ pub fn Advice.hint_in(self, game: Game) -> Hint {
   :mistakes(seats) = @hint else return @hint
   left = seats.filter(seat => game.marks.has(seat))
   prove if @still_applies(game) { Hint.mistakes(left).is_true_of(game) } by {
-    prove every seat: Seat {
-      if game.marks.has(seat) { @before.marks.has(seat) }
-    }
-
-    prove every seat: Seat {
-      if @after.has(seat) { game.marks.has(seat) }
-    }
-
-    includes_by_seats(game.puzzle.answer, game.marks)
     includes_by_seats(game.marks, @after)
     includes_by_seats(@after, game.marks)
   }
