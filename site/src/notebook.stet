@@ -18,6 +18,9 @@ pub fn Notebook.bookmark_in(self, level: Level) -> SheetName {
 }
 
 pub fn Notebook.add_bookmark(edit self, name: SheetName) {
+  // Opening a sheet never loses or changes the hydrogens on any.
+  claim @pages == old @pages
+
   @bookmarks.retain(other => other.level != name.level)
   @bookmarks.insert(0, name)
 }
