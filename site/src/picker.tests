@@ -163,3 +163,31 @@ test "choices lead to the same sheet however quickly they're made" {
     expect tab.value("Sheet") == "{numbers[Int(level)]}"
   }
 }
+
+fn notice(player: Player) -> Text { player.text(".toast") }
+
+test "capitals in a link make no difference" {
+  player = start_playing(address: each("/?sheet=Pond-12", "/?sheet=POND-12", "/?Sheet=pond-12"))
+  expect player.tab.address() == "/?sheet=pond-12" and player.text("#progress") == "60 to place"
+  expect notice(player) == ""
+}
+
+test "an address with no sheet, or an empty one, gets no notice" {
+  player = start_playing(address: each("/", "/?sheet=", "/?class=7b"))
+  expect player.tab.address() == "/?sheet=frost-1" and notice(player) == ""
+}
+
+test "a link that names no sheet gets a notice, which stays until another sheet is chosen" {
+  set_time_limit(120s)
+  text = each("pond-12.", "pond-1000", "lake-1")
+  player = start_playing(address: "/?sheet={text}")
+  wait(1m)
+  player.click(0.7, 1.0)
+  player.open("Frost")
+  expect player.tab.address() == "/?sheet=frost-1"
+  expect notice(player).starts_with("There's no sheet called “{text}”, so this is Frost 1.")
+  for level in ["Pond", "Frost"] {
+    player.open(level)
+    expect notice(player) == ""
+  }
+}
