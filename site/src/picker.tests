@@ -1,5 +1,6 @@
 import random
 import test_tabs { wait }
+import url
 import ./colors
 import ./player { Player, start_playing }
 
@@ -189,5 +190,43 @@ test "a link that names no sheet gets a notice, which stays until another sheet 
   for level in ["Pond", "Frost"] {
     player.open(level)
     expect notice(player) == ""
+  }
+}
+
+// Writes a sheet's code with capitals here and there, and half of the time with a slip in it.
+fn mistyped(code: Str, edit rng: random.Rng) -> Text {
+  var pieces = code.char_list().map(char => "{char}")
+  for edit piece in pieces {
+    if rng.chance(0.3) { piece = piece.upper_ascii() }
+  }
+
+  slips: List<Text> = ["", " ", ".", "-", "7", "%", "&", "#", "é", "<b>", "é".repeat(50)]
+  if rng.chance(0.5) {
+    pieces[rng.below(pieces.size)] = slips[rng.below(slips.size)]
+  }
+
+  pieces.join("")
+}
+
+test "a link opens the sheet that it spells, or else the page says which one it opened" {
+  set_time_limit(180s)
+  player = start_playing()
+  var rng = random.new(1), last = SheetName { level: :frost, number: 1 }
+  names =
+    Level.all.flat_map(level => List.filled_by(999, at => SheetName { level, number: at + 1 }))
+  for _ in 0..40 {
+    text = mistyped(names[rng.below(names.size)].code(), edit rng)
+    player.tab.visit("/?{url.build_query([url.Param { name: "sheet", value: text }])}")
+    wait(100ms)
+    if names.first_where(name => name.code().equals_no_case_ascii(text)) is some(spelled) {
+      last = spelled
+      expect notice(player) == ""
+    } else {
+      expect notice(player).contains("“{text.first_chars(40)}")
+      expect notice(player).contains(last.title())
+      expect text.char_count() <= 40 or not notice(player).contains(text.first_chars(41))
+    }
+
+    expect player.tab.address() == "/?sheet={last.code()}"
   }
 }
