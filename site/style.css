@@ -108,6 +108,10 @@ h1 { margin: 0; font-size: 1.7rem }
 .help :is(h2, h3, b) { color: #fff }
 .help h3 { margin-top: 0.5rem }
 
+/* A notice may quote a link that has no spaces in it. */
+.toast { overflow-wrap: anywhere }
+.toast button { flex: none }
+
 .molecules { display: flex; flex-wrap: wrap; justify-content: space-around; gap: 0.6rem }
 
 /* In one column, the picker goes above the sheet and everything else below it. */

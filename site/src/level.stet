@@ -36,9 +36,13 @@ pub fn SheetName.title(self) -> Text { "{@level.title} {@number}" }
 // The name as it's written in an address, such as "pond-12".
 pub fn SheetName.code(self) -> Text { "{@level.name}-{@number}" }
 
+// Capitals make no difference.
 pub fn SheetName.parse(code: Str) -> SheetName? {
   (level, some(number)) = code.cut('-') else return none
-  SheetName { level: try Level.from_name(level), number: try Number.of(try number.to_int()) }
+  SheetName {
+    level: try Level.from_name(level.lower_ascii()),
+    number: try Number.of(try number.to_int()),
+  }
 }
 
 // The numbers go round, so the first sheet follows the last.

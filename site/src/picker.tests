@@ -1,5 +1,5 @@
 import random
-import test_tabs { wait }
+import test_tabs { css, wait }
 import url
 import ./colors
 import ./player { Player, start_playing }
@@ -191,6 +191,18 @@ test "a link that names no sheet gets a notice, which stays until another sheet 
     player.open(level)
     expect notice(player) == ""
   }
+}
+
+test "the notice can be dismissed, and fits a phone however long the link is" {
+  player = start_playing(address: "/?sheet={"W".repeat(5000)}")
+  player.tab.resize(360, 700)
+  expect notice(player).starts_with("There's no sheet called “{"W".repeat(40)}…”, so this is")
+  box = player.tab.bounding_box(css(".toast"))
+  expect box.x >= 0.0 and box.x + box.width <= 360.0
+  expect not player.tab.overflows_horizontally(css(".toast"))
+  player.tab.click(each("OK", "Dismiss"))
+  wait(1s)
+  expect notice(player) == ""
 }
 
 // Writes a sheet's code with capitals here and there, and half of the time with a slip in it.

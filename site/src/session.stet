@@ -1,7 +1,9 @@
 // The sheet that's being played, and everything that can be done to it.
 import router
 import storage
+import url
 import extra/undo
+import widgets/toasts
 import ./advice { Advice, advise }
 import ./game { Game }
 import ./generator { generate }
@@ -10,9 +12,15 @@ import ./level { Level, SheetName }
 import ./notebook { Notebook }
 import ./sheet { Lean }
 
+// How many characters of a link that names no sheet are quoted.
+const longest_quote = 40
+
 live notebook = storage.slot("notebook", Notebook {}, on.outside_change: catch_up())
 
-pub var name = SheetName.parse(router.query("sheet") else "") else @notebook.value.last_opened()
+// What the link that opened the page asked for. It's forgotten once another sheet is chosen.
+var linked = sheet_in(router.url)
+
+pub var name = SheetName.parse(@linked) else @notebook.value.last_opened()
 pub var game = saved_game(@name)
 pub var history = undo.History<Game>.new()
 pub var advice: Advice? = none
@@ -34,6 +42,12 @@ pub live hint = @advice.map(shown => shown.hint_in(@game))
 pub live finished = @notebook.value.finished()
 pub live is_frosted = @game.is_frozen() and not @shows_molecules
 
+// What an address gives as its sheet, even if it has capitals in the word "sheet".
+fn sheet_in(address: Str) -> Text {
+  query = address.cut('#').0.cut('?').1 else ""
+  url.parse_query(query).first_where(it => it.name.equals_no_case_ascii("sheet"))?.value else ""
+}
+
 fn saved_game(wanted: SheetName) -> Game {
   var restored = Game(generate(wanted))
   @notebook.value.restore(wanted, edit restored)
@@ -45,6 +59,7 @@ pub action open(wanted: SheetName) {
 
   @chosen = wanted
   if wanted == @name { return }
+  @linked = ""
 
   // A large sheet takes a moment to grow, so this lets the page show that it's busy first.
   await sleep(30ms)
@@ -62,6 +77,16 @@ task remember_sheet {
 
   opened = @chosen
   @notebook.change(it => it.add_bookmark(opened))
+}
+
+// This kind of toast goes when its task is stopped.
+task report_bad_link {
+  run while not @linked.is_empty() and SheetName.parse(@linked) is none
+
+  quote = @linked.first_chars(longest_quote)
+    + (if @linked.char_count() > longest_quote { "…" } else { "" })
+  notice = "There's no sheet called “{quote}”, so this is {@name.title()}."
+  _ = await toasts.show_with_button(notice, "OK", kind: :warning, duration: 0s)
 }
 
 // The address always names the sheet that's on show, so that it can be passed on.
