@@ -188,3 +188,18 @@ test "the bottom of the sheet is drawn in a window that gives it just 300 pixels
   player.click(0.7, 3.0)
   expect player.tab.bounding_box(canvas()).width == 300.0 and player.sees_hydrogen(0.71, 3.0)
 }
+
+test "the keys keep their place through the help and Tab, but not on another sheet" {
+  player = start_playing()
+  tab = player.tab
+  tab.focus(canvas())
+  for key in "down down down right ?".words() { tab.press(key) }
+  tab.click("Close")
+  tab.press_in(canvas(), "right")
+  expect player.text("#cursor").starts_with("Row 3, column 3:")
+  for key in ["tab", "shift+tab", "down"] { tab.press(key) }
+  expect player.text("#cursor").starts_with("Row 4, column 3:")
+  player.open("Following sheet")
+  tab.press_in(canvas(), "down")
+  expect player.text("#cursor").starts_with("Row 1, column 1:")
+}
