@@ -9,9 +9,10 @@
 //       ^   v   ^   v
 //     > O > O > O < O <
 //       ^   v   v   v
+import random
 import test_tabs { wait }
 import ./colors
-import ./player { canvas, start_playing }
+import ./player { Player, canvas, start_playing }
 
 with test_tabs
 
@@ -202,4 +203,44 @@ test "the keys keep their place through the help and Tab, but not on another she
   player.open("Following sheet")
   tab.press_in(canvas(), "down")
   expect player.text("#cursor").starts_with("Row 1, column 1:")
+}
+
+type Interruption = help | tab_away | button | field | menu | other_window | click | other_sheet
+
+fn interrupt(player: Player, interruption: Interruption) {
+  tab = player.tab
+  match interruption {
+    :help => for key in ["?", "escape"] { tab.press(key) }
+    :tab_away => tab.press("tab")
+    :button => player.open("Frost")
+    :field => tab.focus("Sheet")
+    :menu => tab.fire_event(canvas(), "contextmenu")
+    :other_window => for event in ["blur", "focus"] { tab.fire_event(canvas(), event) }
+    :click => player.click(-0.5, -0.5)
+    :other_sheet => player.open("Following sheet")
+  }
+}
+
+// The model is the place, which only a click on the sheet or another sheet takes away.
+test "an arrow key goes on from the last place, whatever has come between" {
+  set_time_limit(180s)
+  player = start_playing()
+  var rng = random.new(1), place: Oxygen? = none
+  for _ in 0..3 {
+    for interruption in rng.sample(Interruption.all, Interruption.all.size) {
+      interrupt(player, interruption)
+      if interruption is :click | :other_sheet { place = none }
+      for _ in 0..3 {
+        side = Side.all[rng.weighted([1.0, 3.0, 3.0, 1.0]) else panic("there are weights")]
+        player.tab.press_in(canvas(), side.name)
+        (column, row) = match place {
+          none => (0, 0)
+          some(last) => ((last.column + side.dx).clamp(0, 3), (last.row + side.dy).clamp(0, 3))
+        }
+
+        expect player.text("#cursor").starts_with("Row {row + 1}, column {column + 1}:")
+        place = Oxygen { column, row }
+      }
+    }
+  }
 }
