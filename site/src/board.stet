@@ -18,6 +18,10 @@ var pixels = 0
 
 // The oxygen that the keys act on. There's none until one of them is pressed.
 var cursor: Oxygen? = none
+var has_focus = false
+
+// The cursor keeps its place while the focus is elsewhere, but isn't drawn or announced.
+live shown_cursor = if @has_focus { @cursor } else { none }
 
 live lattice = session.game.marks.lattice
 live badges = badge_points(session.game.puzzle.clues)
@@ -25,7 +29,7 @@ live badges = badge_points(session.game.puzzle.clues)
 live scene = Scene {
   game: game_with_stroke(),
   hovered: @hovered,
-  cursor: @cursor,
+  cursor: @shown_cursor,
   studied_patch: session.studied_patch,
   hint: session.hint,
   is_frosted: session.is_frosted,
@@ -84,7 +88,7 @@ fn release(event: PointerEvent) {
 }
 
 // A press that's interrupted, as by a menu or another window, may never be reported as ended.
-fn let_go() { (@stroke, @hovered, @cursor) = (none, none, none) }
+fn let_go() { (@stroke, @hovered) = (none, none) }
 
 table side_for(key: Str) -> Side? {
   "ArrowUp"    => :up
@@ -120,6 +124,7 @@ fn measure(canvas: HTMLCanvasElement) {
 // Paints each frame while anything moves, and otherwise sleeps until the scene changes.
 fn animate(canvas: HTMLCanvasElement) {
   let_go()
+  @cursor = none
   measure(canvas)
   ResizeObserver(_ => measure(canvas)).observe(canvas)
   var painter = Painter(canvas, @pixels) else return
@@ -148,7 +153,11 @@ pub view Board() {
     aria-label="The sheet. The arrow keys choose an oxygen, and with Shift they move its hydrogens."
     tabindex="0"
     on.keydown={press_key(event)}
-    on.blur={let_go()}
+    on.focus={@has_focus = true}
+    on.blur={
+      @has_focus = false
+      let_go()
+    }
     on.contextmenu={let_go()}
     on.mount={await animate(element)}
     on.pointerdown={press(event)}
@@ -158,7 +167,7 @@ pub view Board() {
     on.pointerleave={@hovered = none}
   ></canvas>
   <p id="cursor" class="sr-only" role="status">
-    if @cursor is some(oxygen) and @lattice.has(oxygen) {
+    if @shown_cursor is some(oxygen) and @lattice.has(oxygen) {
       {describe(oxygen, session.game.puzzle.clues, session.game.marks)}
     }
   </p>

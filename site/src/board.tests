@@ -205,6 +205,16 @@ test "the keys keep their place through the help and Tab, but not on another she
   expect player.text("#cursor").starts_with("Row 1, column 1:")
 }
 
+test "the keys' place is ringed and announced only while the sheet has the focus" {
+  player = start_playing()
+  player.tab.press_in(canvas(), "down")
+  player.tab.press("tab")
+  expect player.text("#cursor") == "" and player.color(0.29, -0.29) != colors.hydrogen
+  player.tab.press("shift+tab")
+  expect player.text("#cursor").starts_with("Row 1, column 1:")
+  expect player.color(0.29, -0.29) == colors.hydrogen
+}
+
 type Interruption = help | tab_away | button | field | menu | other_window | click | other_sheet
 
 fn interrupt(player: Player, interruption: Interruption) {
