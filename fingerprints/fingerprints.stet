@@ -5,6 +5,7 @@ import parallel
 import sha256
 import /site/src/colors { tints }
 import /site/src/generator { generate }
+import /site/src/layout { letter_points }
 import /site/src/level { Level, SheetName, last_number }
 import /site/src/puzzle { Puzzle }
 import /site/src/sheet { Sheet }
@@ -30,6 +31,7 @@ fn main() {
     prints = parallel.map(names, name => {
       puzzle = generate(name)
       _ = tints(puzzle.clues)  // This panics if the patches can't be told apart.
+      _ = letter_points(puzzle.clues)  // And this if one has no room for its letter.
       fingerprint(puzzle)
     })
 

@@ -2,9 +2,11 @@ import ./colors { tints }
 import ./drawn { pinwheel }
 import ./fact_check { follow_checked_hints }
 import ./game { Game }
-import ./gesture { target_at }
+import ./gesture { nearest_oxygen, target_at }
 import ./lattice { Side }
-import ./layout { badge_points, badge_radius, center, seat_point, spacing }
+import ./layout { badge_points, badge_radius, center, letter_points, seat_point, spacing }
+import ./letters { letter_as_read, letters }
+import ./paint_atoms { hydrogen_radius, oxygen_radius }
 
 // Counts a puzzle's answers by trying each of the six molecules at each oxygen in turn. It shares
 // none of the solver's reasoning.
@@ -52,6 +54,7 @@ fn check_sheet(name: SheetName) {
   expect clues.pinned.includes(rim_of(puzzle.answer))
   expect Draft { level: name.level, ice: puzzle.answer, clues }.suits_level()
   check_legible(clues)
+  check_letters(clues)
 
   var game = Game(puzzle)
   _ = follow_checked_hints(edit game)
@@ -73,6 +76,26 @@ fn check_legible(clues: Clues) {
     for seat in lattice.seats(oxygen) {
       expect target_at(lattice, badges, seat_point(lattice, seat)) == some(:seat(seat))
     }
+  }
+}
+
+// Each letter has to be inside its own patch's outline, and clear of every atom and badge.
+fn check_letters(clues: Clues) {
+  (lattice, badges) = (clues.lattice(), badge_points(clues))
+  (half_width, half_diagonal) = (11.0, 14.5)
+  for index, at in letter_points(clues) {
+    expect "{Char(letters(clues)[index])}" == letter_as_read(clues, index)
+    oxygen = nearest_oxygen(at)
+    offset = at - center(oxygen)
+    expect clues.patch_at(oxygen) == index
+      and max(offset.x.abs(), offset.y.abs()) + half_width < 35.0
+    expect offset.length() > oxygen_radius + half_diagonal
+    for seat in lattice.seats(oxygen) {
+      expect (seat_point(lattice, seat) - at).length() > hydrogen_radius + half_diagonal
+    }
+
+    // A badge's point reaches half as far again as its edge.
+    expect badges.all(badge => (badge - at).length() > 1.5 * badge_radius + half_diagonal)
   }
 }
 

@@ -13,6 +13,9 @@ const slide_length = 21.0
 // How far a badge is drawn toward its own patch from the middle of its square.
 const badge_nudge = 0.14
 
+// How far a letter is from its oxygen, both across and up or down.
+const letter_offset = 23.0
+
 pub data Point { x: F64 = 0.0, y: F64 = 0.0 }
 pub Point is vector
 
@@ -84,6 +87,25 @@ pub fn badge_points(clues: Clues) -> List<Point> {
 fn fitness(square: Oxygen, patch: Patch, clues: Clues) -> Int {
   corners(square).sum(oxygen => {
     if patch.oxygens.has(oxygen) { 3 } else if clues.patch_at(oxygen) is none { 0 } else { -2 }
+  })
+}
+
+// Each patch's letter stands inside its outline, at a corner of one of its oxygens. It takes the
+// first corner that leads to a square with no badge in it.
+pub fn letter_points(clues: Clues) -> List<Point> {
+  badges = badge_points(clues)
+  ways = [(-1.0, -1.0), (1.0, -1.0), (-1.0, 1.0), (1.0, 1.0)].map(((x, y)) => Point { x, y })
+  clues.patches.map(patch => {
+    for oxygen in patch.oxygens {
+      for way in ways {
+        square = center(oxygen) + way * (spacing / 2.0)
+        if badges.all(badge => (badge - square).length() > spacing / 2.0) {
+          return center(oxygen) + way * letter_offset
+        }
+      }
+    }
+
+    panic("every patch on a numbered sheet has room for its letter")
   })
 }
 

@@ -1,11 +1,12 @@
 // Draws a scene, from the back to the front.
 import browser
 import ./colors { tints }
-import ./layout { badge_points, center, picture_width, seat_point }
+import ./layout { badge_points, center, letter_points, picture_width, seat_point }
+import ./letters { letters }
 import ./paint_atoms { hydrogen_radius, oxygen_radius, paint_atoms }
 import ./paint_frost { frost_tile, paint_frost, spreading }
 import ./paint_hint { paint_hint }
-import ./paint_patches { paint_badge, paint_patch }
+import ./paint_patches { paint_badge, paint_letter, paint_patch }
 import ./pen { Pen, disc, ring, square_pen }
 import ./scene { Motion, Scene }
 import ./standing { standing }
@@ -37,6 +38,11 @@ fn paint_puzzle(pen: Pen, scene: Scene, motion: Motion) {
   standings = List.filled_by(clues.patches.size, index => standing(index, scene.game, broken))
   for index, patch in clues.patches {
     paint_patch(pen, patch, patch_tints[index], standings[index], index == scene.studied_patch)
+  }
+
+  spots = letter_points(clues)
+  for index, letter in letters(clues) {
+    paint_letter(pen, letter, spots[index], patch_tints[index])
   }
 
   paint_atoms(pen, scene.game, motion.slides, broken)

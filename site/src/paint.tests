@@ -5,6 +5,7 @@ import ./game { Game }
 import ./generator { generate }
 import ./lattice { Oxygen, Seat, Side }
 import ./layout { Point }
+import ./letters { letter_as_read }
 import ./level { SheetName }
 import ./reader { Hydrogen, Reader, named, open_to_read }
 import ./standing { Standing }
@@ -58,7 +59,7 @@ fn standings(game: Game) -> List<Standing> {
 
 fn expect_patches(reader: Reader, game: Game) {
   clues = game.puzzle.clues
-  (colored, badges) = (tints(clues), badge_points(clues))
+  (colored, badges, spots) = (tints(clues), badge_points(clues), letter_points(clues))
   for oxygen in clues.lattice().oxygens() {
     expect reader.tint(oxygen) == clues.patch_at(oxygen).map(patch => colored[patch])
   }
@@ -75,6 +76,8 @@ fn expect_patches(reader: Reader, game: Game) {
         }
       }
     }
+
+    expect reader.letter(spots[index], tint) == letter_as_read(clues, index)
 
     badge = reader.badge(badges[index])
     expect badge.says == lean_in_words(patch.lean).replace("no lean", "0")
@@ -141,6 +144,22 @@ test "the clues can still be read in play, along with the hydrogens and what's r
   expect game.broken_rules().any(rule => rule is :oxygen(_))
   expect game.broken_rules().any(rule => rule is :lean(_, :upright))
   expect_picture(named("glacier-12"), game)
+}
+
+test "Glacier 499's letters are at its patches' first oxygens, in reading order" {
+  set_time_limit(180s)
+  reader = open_to_read(named("glacier-499"), Game(generate(named("glacier-499"))))
+  var seen = "", mint = ""
+  for (row, column) in [
+    (1, 2), (1, 4), (2, 8), (3, 1), (3, 3), (4, 2), (4, 6), (6, 4), (7, 2), (7, 4),
+  ] {
+    tint = reader.tint(Oxygen { column: column - 1, row: row - 1 }) else panic("no patch")
+    letter = reader.letter(Point { x: F64(100 * column - 23), y: F64(100 * row - 23) }, tint)
+    seen.add(letter)
+    if tint == :mint { mint.add(letter) }
+  }
+
+  expect seen == "ABCDEFGHIJ" and mint == "EGI"
 }
 
 // Each of these two badges overlaps both patches.

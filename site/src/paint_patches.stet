@@ -1,16 +1,19 @@
-// Draws the patches' outlines, and the badges that give their leans.
+// Draws the patches' outlines and letters, and the badges that give their leans.
 import browser
 import ./clues { Patch }
 import ./colors { Tint }
 import ./lattice { Oxygen }
 import ./layout { Point, badge_radius, center, direction, spacing }
-import ./pen { Pen, arrow, disc, label, polygon }
+import ./pen { Pen, arrow, descent, disc, label, polygon }
 import ./sheet { Lean }
 import ./standing { Standing }
 
 const outline_reach = 43.0
 const thin_line = 1.8
 const thick_line = 3.6
+
+// The size of a patch's letter, and of the largest digit on a badge.
+const large_type = 26.0
 
 // A missed patch gets a red line, and keeps its own tint inside that.
 pub fn paint_patch(pen: Pen, patch: Patch, tint: Tint, standing: Standing, is_studied: Bool) {
@@ -43,6 +46,12 @@ fn fill_region(pen: Pen, oxygens: [Oxygen], reach: F64, color: Str) {
   pen.fill()
 }
 
+// In some fonts a J hangs below the line, so a letter is raised by half of what it hangs.
+pub fn paint_letter(pen: Pen, letter: u8, at: Point, tint: Tint) {
+  text = "{Char(letter)}"
+  label(pen, text, at - Point { y: descent(pen, text, large_type) / 2.0 }, large_type, tint.line)
+}
+
 // A badge points the way that its patch leans, and gives the steps across and the steps up or down.
 // It goes hollow once the patch is met, or red if it's missed, but its edge always has the tint.
 pub fn paint_badge(pen: Pen, lean: Lean, at: Point, tint: Tint, standing: Standing) {
@@ -51,7 +60,7 @@ pub fn paint_badge(pen: Pen, lean: Lean, at: Point, tint: Tint, standing: Standi
   if standing == :met { fill_drop(pen, lean, at, badge_radius - 1.5, tint.wash) }
   ink: Str = if standing == :met { tint.line } else { colors.ink }
   parts = badge_rows(lean)
-  if parts.is_empty() { label(pen, "0", at, 26.0, ink) }
+  if parts.is_empty() { label(pen, "0", at, large_type, ink) }
   for row, (digits, way) in parts {
     offset = (F64(row) - F64(parts.size - 1) / 2.0) * 18.5
     paint_steps(pen, digits, way, at + Point { y: offset }, ink)

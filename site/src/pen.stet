@@ -42,13 +42,21 @@ pub fn arrow(pen: Pen, from: Point, to: Point, color: Str, width: F64) {
 }
 
 pub fn label(pen: Pen, text: Str, at: Point, size: F64, color: Str) {
-  pen.font = "700 {size}px system-ui, sans-serif"
+  pen.font = font(size)
   pen.text_align = :center
   pen.fill_style = color
 
   // This centers a digit by its own height, which no baseline does in every font.
   pen.fill_text(text, at.x, at.y + size * 0.36)
 }
+
+// How far a label would hang below the line that digits stand on.
+pub fn descent(pen: Pen, text: Str, size: F64) -> F64 {
+  pen.font = font(size)
+  pen.measure_text(text).actual_bounding_box_descent
+}
+
+fn font(size: F64) -> Text { "700 {size}px system-ui, sans-serif" }
 
 pub fn stroke(pen: Pen, color: Str, width: F64) {
   pen.stroke_style = color

@@ -1,6 +1,7 @@
 // Lets a page test read the sheet off the canvas's pixels, as a player does. Places are in
 // hundredths of a bond, with the first oxygen at (100, 100). Each pixel is a call to the browser,
 // so this looks at as few as it can.
+import codec
 import json
 import test_tabs { BrowserTab, TestColor, open_blank_tab, wait }
 import ./colors { Tint }
@@ -119,6 +120,16 @@ pub fn Reader.number(self, at: Point, radius: F64) -> Text {
   face.digit(Point {}, radius * 1.4)
 }
 
+// The letter of a patch, if it's on that patch's wash and as large as the 0 on a badge.
+pub fn Reader.letter(self, at: Point, tint: Tint) -> Text {
+  wash = codec.from_hex(tint.wash[1..]) else panic("not a color")
+  face = Face { reader: self, middle: at, fill: TestColor { r: wash[0], g: wash[1], b: wash[2] } }
+
+  // Just one place may tell an I from a J, or a C from a G.
+  shape = face.likest(letter_shapes, Point {}, Point { x: 3.2, y: 2.6 }, margin: 1) else return "?"
+  "ABCDEFGHIJKL"[shape..shape + 1]
+}
+
 // Places on a badge are measured from its middle.
 data Face { reader: Reader, middle: Point, fill: TestColor }
 
@@ -151,22 +162,40 @@ const digit_shapes = """
   .~#~. ~~#~~ ##### ~###. ...#. ~###.
   """
 
-// Returns the digit that the ink is plainly most like. This reads DejaVu Sans and Liberation Sans.
+// The letters from A to L, since no sheet has more than twelve patches.
+const letter_shapes = """
+  .~#~. ####~ .~##~ ###~. ##### ~#### .~##~ #...# ..#.. ..#~. #~.~# .#...
+  .#~#. #~.## ##.~~ #.~## #~... ~#... ##.~~ #...# ..#.. ..~~. #~.#. .#...
+  .#.#. #~~## #~... #...# #~~~. ~#~~. #.... #...# ..#.. ..~~. #~#.. .#...
+  ~#.#~ ####~ #~... #...# ####~ ~#~~~ #..~~ ##### ..#.. ..~~. ###.. .#...
+  ~#~#~ #~.~# #~... #...# #~... ~#~~~ #..~# #...# ..#.. ..~~. #~##. .#...
+  #~~~# #~.~# ##..~ #..## #~... ~#... #~..# #...# ..#.. ~~~~. #~.#~ .#...
+  #...# ####~ .###~ ####. ##### ~#... ~###~ #...# ..#.. .##~. #~..# .####
+  """
+
 fn Face.digit(self, at: Point, font_size: F64) -> Text {
-  var misses = List.filled(6, 0)
-  for row, line in digit_shapes.lines() {
+  pitch = Point { x: 1.0, y: 1.0 } * (font_size / 9.3)
+  @likest(digit_shapes, at, pitch).map(digit => "{digit}") else "?"
+}
+
+// Returns the position of the shape that the ink is most like, if it beats the others by `margin`.
+// `pitch` is the distance between columns and rows. This reads DejaVu Sans and Liberation Sans.
+fn Face.likest(self, shapes: Str, at: Point, pitch: Point, margin: Int = 2) -> Int? {
+  lines = shapes.lines()
+  var misses = List.filled((lines[0].size + 1) / 6, 0)
+  for row, line in lines {
     for column in 0..5 {
-      offset = Point { x: F64(column - 2), y: F64(row - 3) } * (font_size / 9.3)
+      offset = Point { x: F64(column - 2) * pitch.x, y: F64(row - 3) * pitch.y }
       seen: u8 = if @has_ink(at + offset) { '#' } else { '.' }
-      for digit in 0..6 {
-        if line[6 * digit + column] != '~' and line[6 * digit + column] != seen {
-          misses[digit] += 1
+      for shape in 0..misses.size {
+        if line[6 * shape + column] != '~' and line[6 * shape + column] != seen {
+          misses[shape] += 1
         }
       }
     }
   }
 
-  ranked = [0, 1, 2, 3, 4, 5].sorted_by(digit => misses[digit])
+  ranked = List.filled_by(misses.size, shape => shape).sorted_by(shape => misses[shape])
   (best, next) = (misses[ranked[0]], misses[ranked[1]])
-  if best <= 2 and next >= best + 2 { "{ranked[0]}" } else { "?" }
+  if best <= 2 and next >= best + margin { ranked[0] } else { none }
 }
