@@ -30,7 +30,7 @@ fn main() {
     names = List.filled_by(last_number, index => SheetName { level, number: index + 1 })
     prints = parallel.map(names, name => {
       puzzle = generate(name)
-      _ = tints(puzzle.clues)  // This panics if the patches can't be told apart.
+      _ = tints(puzzle.clues)          // This panics if the patches can't be told apart.
       _ = letter_points(puzzle.clues)  // And this if one has no room for its letter.
       fingerprint(puzzle)
     })

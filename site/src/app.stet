@@ -11,6 +11,7 @@ import ./pen
 import ./picker { Picker }
 import ./session
 import ./shelf { Shelf }
+import ./wording { patch_letter }
 
 // No picture is begun until its canvas has been given both a width and a height. Every picture has
 // discs or polygons in it.
@@ -42,7 +43,12 @@ view StudiedPatch() {
   live clues = session.game.puzzle.clues
   live index = session.studied_patch
 
-  <LeanCard patch={@clues.patches[@index]} tint={tints(@clues)[@index]} marks={session.game.marks}/>
+  <LeanCard
+    patch={@clues.patches[@index]}
+    letter={patch_letter(@clues, @index)}
+    tint={tints(@clues)[@index]}
+    marks={session.game.marks}
+  />
 }
 
 view Toolbar() {

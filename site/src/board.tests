@@ -58,7 +58,7 @@ test "a patch and its badge turn red when it's the lean up and down that's out o
   player = start_playing()
   expect player.color(2.73, 0.66) == colors.Tint.violet.line
   for column in [2.0, 3.0] { player.click(column, 0.7) }
-  expect player.text("#coach p").contains("can no longer reach its total for up and down.")
+  expect player.text("#coach p").contains("Patch B can no longer reach its total for up and down.")
   expect not player.text("#coach p").contains("left and right")
   expect player.color(2.5, -0.42) == colors.alarm and player.color(2.73, 0.66) == colors.alarm
   expect player.color(0.5, -0.422) == colors.Tint.peach.line
@@ -110,8 +110,8 @@ test "the keys choose an oxygen, take a hydrogen through its places, and finish 
   tab.focus(canvas())
   for key in ["up", "up", "left"] { tab.press(key) }
   expect player.text("#cursor")
-    == "Row 1, column 1: up far and fixed, right open, down open, left near and fixed. In the peach "
-      + "patch: 1 left, 1 down."
+    == "Row 1, column 1: up far and fixed, right open, down open, left near and fixed. It's in "
+      + "patch A: 1 left, 1 down."
   tab.press("down")
   tab.press("shift+right")
   expect player.sees_hydrogen(0.29, 1.0)
@@ -136,7 +136,7 @@ test "a pin inside the rim is announced, and neither a click, a drag nor a key m
   player.tab.focus(canvas())
   for key in "down down right right right right right shift+up".words() { player.tab.press(key) }
   expect player.text("#cursor")
-    == "Row 2, column 6: up near and fixed, right open, down open, left open. In the mint patch: no lean."
+    == "Row 2, column 6: up near and fixed, right open, down open, left open. It's in patch B: no lean."
   expect player.color(5.0, 0.71) == colors.pinned_hydrogen and player.tab.is_disabled("Undo")
 
   // The bond below it, and the one in the far corner, can be moved.
@@ -198,6 +198,7 @@ test "the keys keep their place through the help and Tab, but not on another she
   tab.click("Close")
   tab.press_in(canvas(), "right")
   expect player.text("#cursor").starts_with("Row 3, column 3:")
+  expect player.text("#cursor").contains("in patch C")
   for key in ["tab", "shift+tab", "down"] { tab.press(key) }
   expect player.text("#cursor").starts_with("Row 4, column 3:")
   player.open("Following sheet")

@@ -56,7 +56,8 @@ view FrozenCard() {
 }
 
 view Trouble(broken: [Rule]) {
-  live complaints = broken.map(rule => complaint(rule, session.game.marks))
+  live complaints =
+    broken.map(rule => complaint(rule, session.game.puzzle.clues, session.game.marks))
 
   <h2 class="trouble">"That won't freeze"</h2>
   for line in Set.of(@complaints).keys() { <p>{line}</p> }

@@ -1,5 +1,5 @@
 // These play Frost 1, which is drawn in board.tests.
-import test_tabs { wait }
+import test_tabs { css, wait }
 import ./colors
 import ./player { start_playing }
 
@@ -72,8 +72,27 @@ test "a hint about a lean turns the lean card to its patch" {
   player = start_playing()
   player.point(1.0, 1.0)
   for button in ["Hint", "Do it", "Hint"] { player.tab.click(button) }
-  expect player.text("#coach h2") == "Add up the lean"
-    and player.text("#lean h2") == "The mint patch"
+  expect player.text("#coach h2") == "Add up the lean" and player.text("#lean h2") == "Patch C"
+}
+
+test "Glacier 499's second hint is about patch J, and so is the lean card" {
+  set_time_limit(120s)
+  player = start_playing(address: "/?sheet=glacier-499", width: 8)
+  for button in ["Hint", "Do it", "Hint"] { player.tab.click(button) }
+  expect player.text("#coach p").contains("patch J has to total")
+  expect player.text("#lean h2") == "Patch J"
+}
+
+test "two red patches are each named" {
+  player = start_playing()
+  for (column, row) in [(2.7, 0.0), (1.7, 2.0), (2.7, 2.0), (2.7, 3.0)] {
+    player.click(column, row)
+  }
+
+  expect player.tab.texts(css("#coach p")).filter(line => line.starts_with("Patch")).sorted() == [
+    "Patch B can no longer reach its total for left and right.",
+    "Patch C can no longer reach its total for left and right.",
+  ]
 }
 
 test "the card says which rules are broken, once each" {
@@ -81,7 +100,7 @@ test "the card says which rules are broken, once each" {
   for (column, row) in [(0.3, 3.0), (2.7, 0.0)] { player.click(column, row) }
   expect player.text("#coach p")
     == "A red oxygen has more than two hydrogens. | "
-      + "A red patch can no longer reach its total for left and right."
+      + "Patch B can no longer reach its total for left and right."
   player.tab.click("Melt")
   for (column, row) in [(0.0, 0.3), (0.7, 1.0)] { player.click(column, row) }
   expect player.text("#coach p") == "A red oxygen has lost too many hydrogens to end with two."

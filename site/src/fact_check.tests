@@ -3,10 +3,10 @@
 import random
 import ./advice { Advice, advise }
 import ./clues { Clues }
-import ./colors { tints }
 import ./game { Game }
 import ./generator { generate }
 import ./lattice { Axis, End, Oxygen, Seat, Side }
+import ./letters { letter_as_read }
 import ./level { Level, SheetName }
 import ./rule { Rule }
 import ./sheet { Sheet }
@@ -153,8 +153,8 @@ fn check_lean(
   (least, most) = reach(patch.oxygens, axis, marks)
   wanted = patch.lean.along(axis)
   expect words.text
-    == "Counting only {if axis == :across { "left and right" } else { "up and down" }}, the "
-      + "{tints(clues)[index].name} patch has to total {spoken(wanted, axis)}. What's placed allows "
+    == "Counting only {if axis == :across { "left and right" } else { "up and down" }}, patch "
+      + "{letter_as_read(clues, index)} has to total {spoken(wanted, axis)}. What's placed allows "
       + "from {spoken(least, axis)} to {spoken(most, axis)}."
 
   // A bond inside the patch is listed twice.
@@ -225,7 +225,9 @@ fn check_chain(
   }
 
   if broken is :lean(patch, axis) {
-    expect words.ending.starts_with("Then the {tints(clues)[patch].name} patch in the dashed line")
+    expect words.ending.starts_with(
+      "Then patch {letter_as_read(clues, patch)}, in the dashed line,"
+    )
     expect is_missed(patch, axis, clues, marks)
     return :chain_breaks_lean
   }
@@ -240,7 +242,7 @@ fn check_link(line: Str, link: Link, clues: Clues, marks: Sheet) {
   if link.rule is :lean(patch, axis) {
     var otherwise = marks
     otherwise.put(link.seat.opposite())
-    expect line == "The {tints(clues)[patch].name} patch needs it for its lean."
+    expect line == "Patch {letter_as_read(clues, patch)} needs it for its lean."
     expect is_missed(patch, axis, clues, otherwise)
   } else if line == "Its oxygen has no other choice." {
     expect lost(marks, marks.lattice.owner(link.seat)) == 2

@@ -35,7 +35,7 @@ view TheRules() {
   <p>
     "A molecule leans one step toward each of its hydrogens. A patch's badge is the sum of its "
     "molecules' leans, and a direction that it leaves out sums to zero. Every sheet has just one "
-    "answer, and you never have to guess."
+    "answer, and you never have to guess. A hint calls a patch by the letter inside its outline."
   </p>
   <h3>"When you're stuck"</h3>
   <p>

@@ -8,14 +8,14 @@ import ./wording { lean_in_words }
 // The plot runs this far from its middle in each direction.
 const plot_reach = 44.0
 
-pub view LeanCard(patch: Patch, tint: Tint, marks: Sheet) {
+pub view LeanCard(patch: Patch, letter: Char, tint: Tint, marks: Sheet) {
   live whole = patch.oxygens.filter(oxygen => marks.held(oxygen) == 2)
   live so_far = marks.total_lean(@whole)
 
   <section id="lean" style.--tint={tint.line}>
     <Plot goal={patch.lean} leans={@whole.map(oxygen => marks.lean(oxygen))}/>
     <div>
-      <h2>"The {tint.name} patch"</h2>
+      <h2>"Patch {letter}"</h2>
       <dl>
         <dt>"Has to total"</dt>
         <dd>{lean_in_words(patch.lean)}</dd>

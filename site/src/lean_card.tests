@@ -12,7 +12,7 @@ fn arrow_tip(player: Player, selector: Str) -> Point? {
 test "the card adds up the whole molecules of the patch under the pointer" with test_tabs {
   player = start_playing()
   player.point(2.0, 3.0)
-  expect player.text("#lean h2") == "The mint patch"
+  expect player.text("#lean h2") == "Patch C"
   expect player.text("#lean dd") == "no lean | no lean | 0 of 2"
 
   // The corner molecule lies straight at first, and then gives its hydrogen to the next.
@@ -30,18 +30,19 @@ test "the card adds up the whole molecules of the patch under the pointer" with 
 test "the card gives each patch of a large sheet its own total" with test_tabs {
   set_time_limit(120s)
   player = start_playing(address: "/?sheet=glacier-12", width: 8)
-  for (column, row, tint, total, size) in [
-    (0.0, 2.0, "peach", "1 right, 1 up", 4),
-    (6.0, 0.0, "mint", "no lean", 5),
-    (1.0, 3.0, "mint", "2 left, 2 down", 2),
-    (4.0, 3.0, "peach", "no lean", 3),
-    (7.0, 1.0, "violet", "1 right, 3 down", 5),
-    (2.0, 6.0, "lime", "4 down", 4),
-    (4.0, 6.0, "violet", "1 left, 1 up", 4),
-    (6.0, 7.0, "pink", "1 left, 3 up", 4),
+  for (column, row, letter, tint, total, size) in [
+    (0.0, 2.0, "A", Tint.peach, "1 right, 1 up", 4),
+    (6.0, 0.0, "B", Tint.mint, "no lean", 5),
+    (1.0, 3.0, "D", Tint.mint, "2 left, 2 down", 2),
+    (4.0, 3.0, "E", Tint.peach, "no lean", 3),
+    (7.0, 1.0, "C", Tint.violet, "1 right, 3 down", 5),
+    (2.0, 6.0, "F", Tint.lime, "4 down", 4),
+    (4.0, 6.0, "G", Tint.violet, "1 left, 1 up", 4),
+    (6.0, 7.0, "H", Tint.pink, "1 left, 3 up", 4),
   ] {
     player.point(column, row)
-    expect player.text("#lean h2") == "The {tint} patch"
+    expect player.text("#lean h2") == "Patch {letter}"
+    expect (player.tab.attribute(css("#lean"), "style") else "").contains(tint.line)
     expect player.text("#lean dd") == "{total} | no lean | 0 of {size}"
   }
 }

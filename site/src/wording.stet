@@ -1,8 +1,8 @@
 // Puts leans and hints into words.
 import ./clues { Clues }
-import ./colors { tints }
 import ./hint { Hint }
 import ./lattice { Axis, Lattice, Oxygen, Seat, Side }
+import ./letters { letters }
 import ./rule { Rule }
 import ./sheet { Lean, Sheet }
 import ./step { Link, Step }
@@ -22,7 +22,7 @@ pub fn lean_in_words(lean: Lean) -> Text {
   if parts.is_empty() { "no lean" } else { parts.join(", ") }
 }
 
-pub fn patch_name(clues: Clues, patch: Int) -> Text { "{tints(clues)[patch].name} patch" }
+pub fn patch_letter(clues: Clues, patch: Int) -> Char { Char(letters(clues)[patch]) }
 
 // Tells someone who can't see the picture all about one oxygen.
 pub fn describe(oxygen: Oxygen, clues: Clues, marks: Sheet) -> Text {
@@ -34,13 +34,15 @@ pub fn describe(oxygen: Oxygen, clues: Clues, marks: Sheet) -> Text {
 
   summary = "Row {oxygen.row + 1}, column {oxygen.column + 1}: {bonds.join(", ")}."
   patch = clues.patch_at(oxygen) else return summary
-  "{summary} In the {patch_name(clues, patch)}: {lean_in_words(clues.patches[patch].lean)}."
+  total = lean_in_words(clues.patches[patch].lean)
+  "{summary} It's in patch {patch_letter(clues, patch)}: {total}."
 }
 
 // Says what's wrong with a rule that the marks have broken.
-pub fn complaint(broken: Rule, marks: Sheet) -> Text {
+pub fn complaint(broken: Rule, clues: Clues, marks: Sheet) -> Text {
   match broken {
-    :lean(_, axis) => "A red patch can no longer reach its total for {way(axis)}."
+    :lean(patch, axis) =>
+      "Patch {patch_letter(clues, patch)} can no longer reach its total for {way(axis)}."
     :oxygen(oxygen) if marks.held(oxygen) > 2 => "A red oxygen has more than two hydrogens."
     else => "A red oxygen has lost too many hydrogens to end with two."
   }
@@ -119,7 +121,7 @@ fn explain_lean(patch: Int, axis: Axis, clues: Clues, marks: Sheet) -> Explanati
   ending = if wanted == least or wanted == most { nothing_to_spare } else { one_to_spare }
   Explanation {
     title: "Add up the lean",
-    text: "Counting only {way(axis)}, the {patch_name(clues, patch)} has to total "
+    text: "Counting only {way(axis)}, patch {patch_letter(clues, patch)} has to total "
       + "{lean_along(wanted, axis)}. What's placed allows from {lean_along(least, axis)} to "
       + "{lean_along(most, axis)}.",
     ending,
@@ -150,7 +152,7 @@ fn explain_boundary(inside: [Oxygen], clues: Clues, marks: Sheet) -> Explanation
 
 fn explain_chain(links: [Link], broken: Rule, clues: Clues) -> Explanation {
   trouble = match broken {
-    :lean(patch, _) => "the {patch_name(clues, patch)} in the dashed line would miss its lean"
+    :lean(patch, _) => "patch {patch_letter(clues, patch)}, in the dashed line, would miss its lean"
     else => "the crossed oxygen couldn't have exactly two"
   }
 
@@ -164,7 +166,7 @@ fn explain_chain(links: [Link], broken: Rule, clues: Clues) -> Explanation {
 
 fn explain_link(link: Link, clues: Clues) -> Text {
   match link.rule {
-    :lean(patch, _) => "The {patch_name(clues, patch)} needs it for its lean."
+    :lean(patch, _) => "Patch {patch_letter(clues, patch)} needs it for its lean."
     :oxygen(oxygen) if clues.lattice().owner(link.seat) == oxygen =>
       "Its oxygen has no other choice."
     else => "The oxygen at the other end is full."

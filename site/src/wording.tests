@@ -42,7 +42,7 @@ test "a lean hint gives the range that's still possible" {
   patch = Patch { oxygens: [at(0, 1), at(1, 1)], lean: Lean { right: -1, down: -1 } }
   words = explain_rule(:lean(0, :across), Clues { pinned: corner(), patches: [patch] })
   expect words.text
-    == "Counting only left and right, the mint patch has to total 1 left. What's placed allows from "
+    == "Counting only left and right, patch A has to total 1 left. What's placed allows from "
       + "2 left to 2 right."
   expect words.ending.starts_with("There's one step to spare")
 }
@@ -52,7 +52,7 @@ test "a lean hint has nothing to spare at either end of the range" {
   patch = Patch { oxygens: [at(0, 1), at(1, 1)], lean: Lean { down } }
   words = explain_rule(:lean(0, :upright), Clues { pinned: corner(), patches: [patch] })
   expect words.text
-    == "Counting only up and down, the mint patch has to total {total}. What's placed allows from "
+    == "Counting only up and down, patch A has to total {total}. What's placed allows from "
       + "2 up to 2 down."
   expect words.ending == "There's nothing to spare, so every open bond has to help."
 }
@@ -65,7 +65,7 @@ test "a chain hint says why each hydrogen is forced" {
   expect words.links == [
     "Its oxygen has no other choice.",
     "The oxygen at the other end is full.",
-    "The mint patch needs it for its lean.",
+    "Patch A needs it for its lean.",
   ]
-  expect words.ending.starts_with("Then the mint patch in the dashed line would miss its lean.")
+  expect words.ending.starts_with("Then patch A, in the dashed line, would miss its lean.")
 }
