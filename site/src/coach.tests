@@ -75,6 +75,16 @@ test "a hint about a lean turns the lean card to its patch" {
   expect player.text("#coach h2") == "Add up the lean" and player.text("#lean h2") == "Patch C"
 }
 
+test "a lean hint with a step to spare says what the other end would do, and concludes" {
+  player = start_playing()
+  for button in ["Hint", "Do it", "Hint"] { player.tab.click(button) }
+  expect player.text("#coach p")
+    == "Counting only up and down, patch C has to total 0. What's placed allows between 2 up and 1 "
+      + "down. | There's one step to spare, but a bond inside a patch swings two molecules at once. "
+      + "With the ringed hydrogen at its other end, the patch could total only between 2 up and 1 "
+      + "up. That misses 0, so it sits in the ring."
+}
+
 test "Glacier 499's second hint is about patch J, and so is the lean card" {
   set_time_limit(120s)
   player = start_playing(address: "/?sheet=glacier-499", width: 8)

@@ -2,7 +2,7 @@
 // of the tallies that the hints are worked out from.
 import random
 import ./advice { Advice, advise }
-import ./clues { Clues }
+import ./clues { Clues, Patch }
 import ./game { Game }
 import ./generator { generate }
 import ./lattice { Axis, End, Oxygen, Seat, Side }
@@ -21,6 +21,7 @@ pub type Remark =
   | lean_at_least
   | lean_at_most
   | lean_with_spare
+  | lean_with_spare_and_more_rings
   | rest_go_outside
   | rest_go_inside
   | chain_breaks_oxygen
@@ -65,7 +66,7 @@ fn check(advice: Advice, game: Game) -> Remark {
   seats = steps.map(step => step.seat).filter(seat => not marks.has(seat))
   match steps[0].reason {
     :rule(:oxygen(_)) => check_run(words, steps, marks)
-    :rule(:lean(patch, axis)) => check_lean(words, seats, patch, axis, clues, marks)
+    :rule(:lean(patch, axis)) => check_lean(words, seats, steps.size, patch, axis, clues, marks)
     :rule(:boundary(inside)) => check_boundary(words, seats, inside, marks)
     :chain(links, broken) => {
       expect seats.size == 1
@@ -108,6 +109,7 @@ fn check_run(words: Explanation, steps: [Step], start: Sheet) -> Remark {
   }
 
   expect run.size <= 4 and run.all(oxygen => marks.held(oxygen) == 2 and lost(marks, oxygen) == 2)
+  expect words.title == if run.size > 1 { "Follow a forced chain" } else { "Count to two" }
   expect words.text.contains("leaves oxygen 2 no choice") == (run.size > 1)
   expect words.text.ends_with("as far as oxygen {run.size}.") == (run.size > 2)
 
@@ -144,6 +146,7 @@ fn spoken(steps: Int, axis: Axis) -> Text {
 fn check_lean(
   words: Explanation,
   seats: [Seat],
+  rings: Int,
   index: Int,
   axis: Axis,
   clues: Clues,
@@ -155,7 +158,7 @@ fn check_lean(
   expect words.text
     == "Counting only {if axis == :across { "left and right" } else { "up and down" }}, patch "
       + "{letter_as_read(clues, index)} has to total {spoken(wanted, axis)}. What's placed allows "
-      + "from {spoken(least, axis)} to {spoken(most, axis)}."
+      + "between {spoken(least, axis)} and {spoken(most, axis)}."
 
   // A bond inside the patch is listed twice.
   open = patch.oxygens
@@ -167,12 +170,28 @@ fn check_lean(
   expect seats.map(seat => seat.bond).sorted()
     == Set.of(open).keys().filter(bond => open.count(it => it == bond) > spare).sorted()
   if spare > 0 {
-    :lean_with_spare
+    for seat in seats { check_swing(words.ending, seat, rings, patch, axis, marks) }
+    if rings == 1 { :lean_with_spare } else { :lean_with_spare_and_more_rings }
   } else if wanted == least {
     :lean_at_least
   } else {
     :lean_at_most
   }
+}
+
+// The range that's given has to be right for each ringed hydrogen that's still waiting.
+fn check_swing(ending: Str, seat: Seat, rings: Int, patch: Patch, axis: Axis, marks: Sheet) {
+  var swung = marks
+  swung.put(seat.opposite())
+  (least, most) = reach(patch.oxygens, axis, swung)
+  wanted = patch.lean.along(axis)
+  expect least < most and not (least <= wanted <= most)
+  expect ending.contains("still waiting") == (rings > 1)
+  expect ending.ends_with(
+    "at its other end, the patch could total only between {spoken(least, axis)} and "
+      + "{spoken(most, axis)}. That misses {spoken(wanted, axis)}, so "
+      + (if rings == 1 { "it sits in the ring." } else { "each sits in its ring." })
+  )
 }
 
 fn check_boundary(words: Explanation, seats: [Seat], inside: [Oxygen], marks: Sheet) -> Remark {
@@ -218,7 +237,7 @@ fn check_chain(
 ) -> Remark {
   var marks = start
   marks.put(seat.opposite())
-  expect words.links.size == links.size
+  expect words.title == "Suppose, and see what breaks" and words.links.size == links.size
   for index, link in links {
     check_link(words.links[index], link, clues, marks)
     marks.put(link.seat)

@@ -44,7 +44,7 @@ view TheRules() {
     "inside. Pond is the first level that needs this."
   </p>
   <p>
-    <b>"Follow a chain. "</b>
+    <b>"Suppose, and see what breaks. "</b>
     "Suppose that a hydrogen sits at one end, and see what that forces. If a rule breaks, it sits "
     "at the other. Floe needs short chains, and Glacier long ones."
   </p>

@@ -54,7 +54,8 @@ pub fn explain(hint: Hint, clues: Clues, marks: Sheet) -> Explanation {
     :steps(steps) => match steps[0].reason {
       :rule(:oxygen(first)) =>
         explain_run(first, steps[0].seat, run_oxygens(steps).size, marks.lattice)
-      :rule(:lean(patch, axis)) => explain_lean(patch, axis, clues, marks)
+      :rule(:lean(patch, axis)) =>
+        explain_lean(patch, axis, steps.map(step => step.seat), clues, marks)
       :rule(:boundary(inside)) => explain_boundary(inside, clues, marks)
       :chain(links, broken) => explain_chain(links, broken, clues)
     }
@@ -103,10 +104,7 @@ fn explain_run(first: Oxygen, forced: Seat, length: Int, lattice: Lattice) -> Ex
 
 const nothing_to_spare = "There's nothing to spare, so every open bond has to help."
 
-const one_to_spare =
-  "There's one step to spare, but a bond inside a patch swings two molecules at once."
-
-fn explain_lean(patch: Int, axis: Axis, clues: Clues, marks: Sheet) -> Explanation {
+fn explain_lean(patch: Int, axis: Axis, rings: [Seat], clues: Clues, marks: Sheet) -> Explanation {
   require 0 <= patch < clues.patches.size and marks.lattice == clues.lattice()
   require clues.patches[patch].oxygens.all(oxygen => marks.lattice.has(oxygen))
   spec clue = clues.patches[patch]
@@ -114,18 +112,54 @@ fn explain_lean(patch: Int, axis: Axis, clues: Clues, marks: Sheet) -> Explanati
   spec room_above = marks.most_lean(clue.oxygens, axis) - clue.lean.along(axis)
   claim (result.ending == nothing_to_spare) == (room_below == 0 or room_above == 0)
 
-  tally = Rule.lean(patch, axis).tally(clues)
   wanted = clues.patches[patch].lean.along(axis)
-  least = wanted + tally.taken(marks) - tally.wanted
-  most = wanted + tally.possible(marks) - tally.wanted
-  ending = if wanted == least or wanted == most { nothing_to_spare } else { one_to_spare }
+  (least, most) = lean_range(patch, axis, clues, marks)
+  ending = if wanted == least or wanted == most {
+    nothing_to_spare
+  } else {
+    "There's one step to spare, but a bond inside a patch swings two molecules at once. "
+      + explain_swing(patch, axis, rings, clues, marks)
+  }
+
   Explanation {
     title: "Add up the lean",
     text: "Counting only {way(axis)}, patch {patch_letter(clues, patch)} has to total "
-      + "{lean_along(wanted, axis)}. What's placed allows from {lean_along(least, axis)} to "
-      + "{lean_along(most, axis)}.",
+      + "{lean_along(wanted, axis)}. What's placed allows {between(least, most, axis)}.",
     ending,
   }
+}
+
+// Each waiting hydrogen would swing the patch by as much, so one stands for them all. One that's
+// been placed by hand keeps its ring, but would give another range.
+fn explain_swing(patch: Int, axis: Axis, rings: [Seat], clues: Clues, marks: Sheet) -> Text {
+  waiting = rings.first_where(seat => marks.is_open(seat.bond)) else panic("the hint is finished")
+  var swung = marks
+  swung.put(waiting.opposite())
+  (least, most) = lean_range(patch, axis, clues, swung)
+  (supposing, conclusion) = if rings.size == 1 {
+    ("With the ringed hydrogen at its other end", "it sits in the ring")
+  } else {
+    ("If a ringed hydrogen that's still waiting sat at its other end", "each sits in its ring")
+  }
+
+  "{supposing}, the patch could total only {between(least, most, axis)}. That misses "
+    + "{lean_along(clues.patches[patch].lean.along(axis), axis)}, so {conclusion}."
+}
+
+// The least and the most that a patch could still total.
+fn lean_range(patch: Int, axis: Axis, clues: Clues, marks: Sheet) -> (Int, Int) {
+  require 0 <= patch < clues.patches.size and marks.lattice == clues.lattice()
+  require clues.patches[patch].oxygens.all(oxygen => marks.lattice.has(oxygen))
+  claim result.0 == marks.least_lean(clues.patches[patch].oxygens, axis)
+  claim result.1 == marks.most_lean(clues.patches[patch].oxygens, axis)
+
+  tally = Rule.lean(patch, axis).tally(clues)
+  offset = clues.patches[patch].lean.along(axis) - tally.wanted
+  (tally.taken(marks) + offset, tally.possible(marks) + offset)
+}
+
+fn between(least: Int, most: Int, axis: Axis) -> Text {
+  "between {lean_along(least, axis)} and {lean_along(most, axis)}"
 }
 
 fn way(axis: Axis) -> Str {
@@ -157,7 +191,7 @@ fn explain_chain(links: [Link], broken: Rule, clues: Clues) -> Explanation {
   }
 
   Explanation {
-    title: "Follow a forced chain",
+    title: "Suppose, and see what breaks",
     text: "Suppose that a hydrogen sat at the question mark. That would force each numbered one:",
     links: links.map(link => explain_link(link, clues)),
     ending: "Then {trouble}. So it sits at the other end, in the ring.",

@@ -11,8 +11,9 @@ fn corner() -> Sheet {
     """)
 }
 
+// The ring is on the bond between the two lower oxygens, at its right end.
 fn explain_rule(rule: Rule, clues: Clues) -> Explanation {
-  step = Step { seat: clues.lattice().seat(at(0, 0), :right), reason: :rule(rule) }
+  step = Step { seat: clues.lattice().seat(at(1, 1), :left), reason: :rule(rule) }
   explain(:steps([step]), clues, clues.pinned)
 }
 
@@ -42,9 +43,12 @@ test "a lean hint gives the range that's still possible" {
   patch = Patch { oxygens: [at(0, 1), at(1, 1)], lean: Lean { right: -1, down: -1 } }
   words = explain_rule(:lean(0, :across), Clues { pinned: corner(), patches: [patch] })
   expect words.text
-    == "Counting only left and right, patch A has to total 1 left. What's placed allows from "
-      + "2 left to 2 right."
-  expect words.ending.starts_with("There's one step to spare")
+    == "Counting only left and right, patch A has to total 1 left. What's placed allows between "
+      + "2 left and 2 right."
+  expect words.ending
+    == "There's one step to spare, but a bond inside a patch swings two molecules at once. With the "
+      + "ringed hydrogen at its other end, the patch could total only between 0 and 2 right. That "
+      + "misses 1 left, so it sits in the ring."
 }
 
 test "a lean hint has nothing to spare at either end of the range" {
@@ -52,8 +56,8 @@ test "a lean hint has nothing to spare at either end of the range" {
   patch = Patch { oxygens: [at(0, 1), at(1, 1)], lean: Lean { down } }
   words = explain_rule(:lean(0, :upright), Clues { pinned: corner(), patches: [patch] })
   expect words.text
-    == "Counting only up and down, patch A has to total {total}. What's placed allows from "
-      + "2 up to 2 down."
+    == "Counting only up and down, patch A has to total {total}. What's placed allows between "
+      + "2 up and 2 down."
   expect words.ending == "There's nothing to spare, so every open bond has to help."
 }
 
@@ -62,6 +66,7 @@ test "a chain hint says why each hydrogen is forced" {
   seat = clues.lattice().seat(at(1, 1), :up)
   rules: List<Rule> = [:oxygen(at(1, 1)), :oxygen(at(1, 0)), :lean(0, :upright)]
   words = explain_chain(rules.map(rule => Link { seat, rule }), :lean(0, :across), clues)
+  expect words.title == "Suppose, and see what breaks"
   expect words.links == [
     "Its oxygen has no other choice.",
     "The oxygen at the other end is full.",
