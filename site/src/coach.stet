@@ -1,6 +1,7 @@
 // The card beside the sheet, which says what to do next.
 import icons { Icon }
 import ./molecule { Molecule }
+import ./places { places }
 import ./rule { Rule }
 import ./session
 import ./shelf
@@ -14,6 +15,7 @@ pub view Coach() {
       <FrozenCard/>
     } else if session.advice is some(advice) {
       <HintCard words={advice.explanation(session.game)}/>
+      <Places/>
     } else if not @broken.is_empty() {
       <Trouble broken={@broken}/>
     } else {
@@ -36,6 +38,13 @@ view HintCard(words: Explanation) {
     </ol>
   }
   if not words.ending.is_empty() { <p>{words.ending}</p> }
+}
+
+// This reads the same hint as the picture does.
+view Places() {
+  hint = session.hint else return
+
+  <div id="places" class="sr-only">{places(hint, session.game.puzzle.clues).join(" ")}</div>
 }
 
 view FrozenCard() {

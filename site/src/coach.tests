@@ -11,6 +11,10 @@ test "a hint numbers a chain of oxygens and rings their hydrogens, and a second 
   expect player.text("#coach p")
     == "Oxygen 1 already holds two hydrogens, so it turns the rest away. That leaves oxygen 2 no "
       + "choice."
+  expect player.text("#coach h2") == "Follow a forced chain"
+  expect player.text("#places")
+    == "Oxygen 1 is at row 4, column 1. Oxygen 2 is at row 3, column 1. The 4 rings are at row 3, "
+      + "column 1, down; row 4, column 2, left; row 2, column 1, down; and row 3, column 2, left."
   expect player.color(0.13, 3.0) == colors.hint and player.color(0.71, 3.095) == colors.hint
   expect player.text("#progress") == "24 to place"
   player.tab.click("Do it")
@@ -83,6 +87,9 @@ test "a lean hint with a step to spare says what the other end would do, and con
       + "down. | There's one step to spare, but a bond inside a patch swings two molecules at once. "
       + "With the ringed hydrogen at its other end, the patch could total only between 2 up and 1 "
       + "up. That misses 0, so it sits in the ring."
+  expect player.text("#places")
+    == "The oxygens in the dashed line are at row 3, column 3; and row 4, column 3. The ring is at "
+      + "row 3, column 3, down."
 }
 
 test "Glacier 499's second hint is about patch J, and so is the lean card" {

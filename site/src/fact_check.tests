@@ -5,13 +5,15 @@ import ./advice { Advice, advise }
 import ./clues { Clues, Patch }
 import ./game { Game }
 import ./generator { generate }
+import ./hint { Hint }
 import ./lattice { Axis, End, Oxygen, Seat, Side }
 import ./letters { letter_as_read }
 import ./level { Level, SheetName }
+import ./places { Place, places, read_places }
 import ./rule { Rule }
 import ./sheet { Sheet }
 import ./step { Link, Step }
-import ./wording { Explanation }
+import ./wording { Explanation, run_oxygens }
 
 // The things that a hint can say, so that a test can tell that it has met them all.
 pub type Remark =
@@ -58,6 +60,7 @@ fn check_while_followed(advice: Advice, start: Game) {
 
 fn check(advice: Advice, game: Game) -> Remark {
   (words, clues, marks) = (advice.explanation(game), game.puzzle.clues, game.marks)
+  check_places(advice.hint_in(game), clues)
   steps = match advice.hint_in(game) {
     :mistakes(ringed) => return check_mistakes(words, ringed, game)
     :steps(all) => all
@@ -73,6 +76,58 @@ fn check(advice: Advice, game: Game) -> Remark {
       check_chain(words, seats[0], links, broken, clues, marks)
     }
   }
+}
+
+// Each sentence has to give the places of the marks that it names, and there can't be any others.
+fn check_places(hint: Hint, clues: Clues) {
+  var marks = Map<Text, List<Place>>()
+  var rings = List<Seat>()
+  match hint {
+    :mistakes(seats) => rings = seats
+    :steps(steps) => {
+      rings = steps.map(step => step.seat)
+      marks = reason_marks(steps, clues)
+    }
+  }
+
+  marks[if rings.size == 1 { "The ring is" } else { "The {rings.size} rings are" }] =
+    rings.map(seat => place_of(seat, clues))
+  said = read_places(places(hint, clues).join(" "))
+  expect said.size == marks.size
+  for subject, marked in marks {
+    expect said[subject].size == marked.size and marked.all(place => said[subject].has(place))
+  }
+}
+
+fn reason_marks(steps: [Step], clues: Clues) -> Map<Text, List<Place>> {
+  var marks = Map<Text, List<Place>>(), dashed = List<Oxygen>()
+  match steps[0].reason {
+    :rule(:oxygen(_)) => for index, oxygen in run_oxygens(steps) {
+      marks["Oxygen {index + 1} is"] = [Place { oxygen }]
+    }
+    :rule(:lean(patch, _)) => dashed = clues.patches[patch].oxygens
+    :rule(:boundary(inside)) => dashed = inside
+    :chain(links, broken) => {
+      marks["The question mark is"] = [place_of(steps[0].seat.opposite(), clues)]
+      for index, link in links {
+        marks["Hydrogen {index + 1} is"] = [place_of(link.seat, clues)]
+      }
+
+      if broken is :oxygen(oxygen) { marks["The crossed oxygen is"] = [Place { oxygen }] }
+      if broken is :lean(patch, _) { dashed = clues.patches[patch].oxygens }
+    }
+  }
+
+  if not dashed.is_empty() {
+    marks["The oxygens in the dashed line are"] = dashed.map(oxygen => Place { oxygen })
+  }
+
+  marks
+}
+
+fn place_of(seat: Seat, clues: Clues) -> Place {
+  oxygen = clues.lattice().owner(seat)
+  Place { oxygen, side: Side.all.first_where(side => clues.lattice().seat(oxygen, side) == seat) }
 }
 
 fn check_mistakes(words: Explanation, ringed: [Seat], game: Game) -> Remark {

@@ -100,6 +100,11 @@ pub fn Lattice.owner(self, seat: Seat) -> Oxygen {
   }
 }
 
+// Which side of its owner a seat is on.
+pub fn Lattice.side(self, seat: Seat) -> Side {
+  if seat.end == :first { @axis(seat.bond).ahead() } else { @axis(seat.bond).behind() }
+}
+
 pub fn Lattice.is_on_rim(self, bond: Int) -> Bool {
   place = bond % (@width + 1)
   place == 0 or place == @width

@@ -1,4 +1,4 @@
-// Draws a hint over the sheet.
+// Draws a hint over the sheet. Whatever is marked here has to be put into words in places.stet.
 import browser
 import ./clues { Clues }
 import ./colors

@@ -1,0 +1,36 @@
+import ./drawn { at }
+
+// A hydrogen's place has a side, and an oxygen's has none.
+pub data Place { oxygen: Oxygen, side: Side? = none }
+
+// Reads a hint's sentences back, and returns the places that each gives by the words before "at".
+pub fn read_places(words: Str) -> Map<Text, List<Place>> {
+  var found = Map<Text, List<Place>>()
+  for sentence in words.split('.') {
+    if sentence.is_empty() { continue }
+    (subject, some(list)) = sentence.trim().cut_text(" at ") else panic("no place in {sentence}")
+    expect not found.has(subject)
+    found[subject] = list.replace("and ", "")
+      .split(';')
+      .list()
+      .map(item => read_place(item) else panic("{item} isn't a place"))
+  }
+
+  found
+}
+
+fn read_place(text: Str) -> Place? {
+  plain = text.replace(",", "")
+  words = plain.words().list()
+  ["row", row, "column", column, ..] = words else return none
+  oxygen = at(try column.to_int() - 1, try row.to_int() - 1)
+  Place { oxygen, side: if words.size == 4 { none } else { some(try Side.from_name(words[4])) } }
+}
+
+test "a place gives the row and then the column, and reads back" {
+  lattice = Lattice { width: 3 }
+  words = ring_places([lattice.seat(at(2, 0), :down), lattice.seat(at(0, 1), :right)], lattice)
+  expect words == "The 2 rings are at row 1, column 3, down; and row 2, column 1, right."
+  expect read_places(words)["The 2 rings are"]
+    == [Place { oxygen: at(2, 0), side: :down }, Place { oxygen: at(0, 1), side: :right }]
+}
