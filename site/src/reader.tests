@@ -10,6 +10,7 @@ import ./lattice { Oxygen, Side }
 import ./layout { Point }
 import ./level { SheetName }
 import ./notebook { Notebook }
+import ./places { Place }
 import ./player { Player, canvas }
 import ./sheet { Lean }
 
@@ -118,6 +119,32 @@ pub fn Reader.badge_tint(self, at: Point) -> Tint? {
 pub fn Reader.number(self, at: Point, radius: F64) -> Text {
   face = Face { reader: self, middle: at, fill: @pixel(at + Point { x: 2.0 - radius }) }
   face.digit(Point {}, radius * 1.4)
+}
+
+fn point_of(spot: Place) -> Point {
+  place(spot.oxygen, spot.side else :up, if spot.side is none { 0.0 } else { 29.0 })
+}
+
+// Whether a seat has the small ring of a step or the large one of a mistake.
+pub fn Reader.is_ringed(self, spot: Place) -> Bool {
+  side = spot.side else return false
+  @color(place(spot.oxygen, side, 29.0, aside: 9.5)) == colors.hint
+    or @color(place(spot.oxygen, side, 29.0, aside: 14.0)) == colors.alarm
+}
+
+// What's on a hint's disc at this place, or "" if there's none. A cross is known by its red disc,
+// and a question mark by the dot that's all there is at its foot.
+pub fn Reader.token(self, spot: Place) -> Text {
+  (at, is_oxygen) = (point_of(spot), spot.side is none)
+  radius = if is_oxygen { 16.5 } else { 12.5 }
+  blank = at + Point { x: 2.0 - radius }
+  color = @color(blank)
+  if is_oxygen and color == colors.alarm { return "×" }
+  if color != (if is_oxygen { colors.hint } else { colors.supposed }) { return "" }
+  face = Face { reader: self, middle: at, fill: @pixel(blank) }
+  foot = [-0.8, 3.0].map(x => face.has_ink(Point { x, y: 5.2 }))
+  if not is_oxygen and foot == [true, false] { return "question mark" }
+  @number(at, radius)
 }
 
 // The letter of a patch, if it's on that patch's wash and as large as the 0 on a badge.
