@@ -95,13 +95,8 @@ h1 { margin: 0; font-size: 1.7rem }
 .hinting h2 { color: var(--hint) }
 .hinting li::marker { color: var(--supposed); font-weight: 700 }
 
-.help {
-  width: min(42rem, 100vw - 1.5rem);
-  max-width: none;
-  border: 1px solid var(--edge);
-  background: var(--water);
-  color: #c3d6e8;
-}
+.help, dialog.confirm { border: 1px solid var(--edge); background: var(--water) }
+.help { width: min(42rem, 100vw - 1.5rem); max-width: none; color: #c3d6e8 }
 
 .help[open] { display: grid; gap: 0.8rem }
 .help header { display: flex; align-items: center; justify-content: space-between }

@@ -1,5 +1,6 @@
 // A Sheet of Square Ice: a puzzle about where the hydrogens sit.
 import icons { Icon }
+import widgets/dialog
 import widgets/toasts
 import ./board { Board }
 import ./coach { Coach }
@@ -18,6 +19,9 @@ import ./wording { patch_letter }
 claim before pen.disc(_, _, _, _) { pen.square_pen called }
 claim before pen.polygon(_, _, _) { pen.square_pen called }
 
+// A frozen sheet is melted only once the player has been asked, and has said yes.
+claim before session.melt_frozen() { dialog.confirm returned true }
+
 view Page() {
   <main class="dark" on.keydown={commands.press(event)}>
     <header>
@@ -35,6 +39,7 @@ view Page() {
       <Shelf/>
     </div>
     if commands.shows_help { <Help on.close={commands.show_help(false)}/> }
+    <dialog.ConfirmDialog/>
     <toasts.ToastList/>
   </main>
 }
@@ -63,7 +68,7 @@ view Toolbar() {
     <button disabled={not session.history.can_redo()} on.click={session.go_forward()}>
       <Icon name={icons.redo_2}/>"Redo"
     </button>
-    <button disabled={session.game.is_untouched()} on.click={session.make(:start_over)}>
+    <button disabled={session.game.is_untouched()} on.click={session.melt()}>
       <Icon name={icons.droplets}/>"Melt"
     </button>
   </div>

@@ -3,6 +3,7 @@ import router
 import storage
 import url
 import extra/undo
+import widgets/dialog
 import widgets/toasts
 import ./advice { Advice, advise }
 import ./game { Game }
@@ -110,6 +111,7 @@ fn first_leaning_patch() -> Int {
 }
 
 fn start_afresh() {
+  melt.stop()  // Its question was about the game that has just gone.
   @history.clear()
   @advice = none
   @studied_patch = first_leaning_patch()
@@ -124,9 +126,26 @@ pub type Move =
   | follow(Advice)
   | start_over
 
-// Makes a move as one step for Undo. A frozen sheet can only be started over.
+// A frozen sheet takes no moves. It can only be melted.
 pub fn make(move: Move) {
-  if @game.is_frozen() and move != :start_over { return }
+  if not @game.is_frozen() { play(move) }
+}
+
+pub action melt() {
+  skip if running
+
+  if not @game.is_frozen() { return make(:start_over) }
+  (question, detail) = ("Melt {@name.title()}?", "Its pattern will leave the shelf.")
+  if await dialog.confirm(question, detail: detail, accept: "Melt it", is_destructive: true) {
+    melt_frozen()
+  }
+}
+
+// This is the one way round `make`'s refusal, and app.stet claims that it always follows a yes.
+pub fn melt_frozen() { play(:start_over) }
+
+// Makes a move as one step for Undo.
+fn play(move: Move) {
   @history.change(edit @game, it => match move {
     :toggle(seat) => it.toggle(seat)
     :cycle(seat) => it.cycle(seat)

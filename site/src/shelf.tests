@@ -1,5 +1,5 @@
 import test_tabs { css, wait }
-import ./player { start_playing }
+import ./player { Player, start_playing }
 
 with test_tabs
 
@@ -16,8 +16,72 @@ test "a frozen sheet goes on the shelf, can be opened from there, and leaves whe
   expect tab.color_at(css("#shelf canvas"), 10.0, 10.0).a == 255
   player.open("Frost 1")
   expect player.text("#progress") == "Frozen"
-  tab.click("Melt")
+  for button in ["Melt", "Melt it"] { tab.click(button) }
   expect tab.count(css("#shelf")) == 0
+}
+
+fn asked_to_melt() -> Player {
+  player = start_playing()
+  player.tab.set_reduced_motion(true)
+  player.follow_hints()
+  player.tab.click("Melt")
+  player
+}
+
+fn is_asking(player: Player) -> Bool { player.tab.count(css("dialog.confirm")) == 1 }
+
+test "Melt asks about a frozen sheet, and Cancel, Enter and Escape change nothing" {
+  set_time_limit(120s)
+  player = asked_to_melt()
+  tab = player.tab
+  saved = tab.stored(:local, "notebook")
+  expect player.text("dialog.confirm")
+    .starts_with("Melt Frost 1? Its pattern will leave the shelf.")
+  expect tab.is_focused("Cancel")
+  each(tab.click("Cancel"), tab.press("enter"), tab.press("escape"))
+  wait(1s)
+  expect not is_asking(player) and tab.stored(:local, "notebook") == saved
+  for _ in 0..2 {
+    expect player.text("#progress") == "Frozen" and player.text("#shelf h2") == "1 sheet frozen"
+    tab.reload()
+  }
+}
+
+test "confirming melts a frozen sheet, and Undo freezes it again" {
+  set_time_limit(120s)
+  player = asked_to_melt()
+  player.tab.click("Melt it")
+  expect player.text("#progress") == "24 to place" and player.tab.count(css("#shelf")) == 0
+  player.tab.click("Undo")
+  expect player.text("#progress") == "Frozen" and player.text("#shelf h2") == "1 sheet frozen"
+}
+
+test "an unfinished sheet melts at once" {
+  player = start_playing(address: "/?sheet=frost-2")
+  player.click(0.7, 1.0)
+  expect player.text("#progress") == "23 to place"
+  player.tab.click("Melt")
+  expect not is_asking(player) and player.text("#progress") == "24 to place"
+}
+
+test "the question goes if another sheet opens under it, so a yes can't melt that one" {
+  set_time_limit(120s)
+  player = asked_to_melt()
+  for button in ["Cancel", "Next sheet", "Melt"] { player.tab.click(button) }
+  expect is_asking(player)
+  wait(1s)
+  expect not is_asking(player) and player.tab.address() == "/?sheet=frost-2"
+  expect player.text("#shelf h2") == "1 sheet frozen"
+}
+
+test "the question goes if another tab melts the sheet and plays on" {
+  set_time_limit(120s)
+  (player, other) = (asked_to_melt(), start_playing())
+  expect is_asking(player)
+  for button in ["Melt", "Melt it"] { other.tab.click(button) }
+  other.click(0.7, 1.0)
+  wait(1s)
+  expect not is_asking(player) and player.text("#progress") == "23 to place"
 }
 
 test "the pattern can be saved as a picture" {
