@@ -14,6 +14,10 @@ test "the help shows the six molecules and their leans, and keeps the keys from 
   tab.press("?")
   expect tab.texts(css(".help figcaption"))
     == ["1 right, 1 up", "1 right, 1 down", "1 left, 1 down", "1 left, 1 up", "no lean", "no lean"]
+  expect tab.has_text(
+    css(".help"),
+    "Nearly every Floe needs short chains, and nearly every Glacier",
+  )
   tab.press("h")
   tab.click("Close")
   expect tab.count(role(:dialog)) == 0 and tab.is_visible("Hint")

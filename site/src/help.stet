@@ -46,7 +46,7 @@ view TheRules() {
   <p>
     <b>"Suppose, and see what breaks. "</b>
     "Suppose that a hydrogen sits at one end, and see what that forces. If a rule breaks, it sits "
-    "at the other. Floe needs short chains, and Glacier long ones."
+    "at the other. Nearly every Floe needs short chains, and nearly every Glacier longer ones."
   </p>
 }
 
