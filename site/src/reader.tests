@@ -206,7 +206,7 @@ fn Face.digit(self, at: Point, font_size: F64) -> Text {
 }
 
 // Returns the position of the shape that the ink is most like, if it beats the others by `margin`.
-// `pitch` is the distance between columns and rows. This reads DejaVu Sans and Liberation Sans.
+// `pitch` is the distance between columns and rows. This is sure only of DejaVu Sans.
 fn Face.likest(self, shapes: Str, at: Point, pitch: Point, margin: Int = 2) -> Int? {
   lines = shapes.lines()
   var misses = List.filled((lines[0].size + 1) / 6, 0)
