@@ -282,6 +282,17 @@ fn is_missed(index: Int, axis: Axis, clues: Clues, marks: Sheet) -> Bool {
   not (least <= clues.patches[index].lean.along(axis) <= most)
 }
 
+// What has to be said of the total that a patch needs, and of the range that it has left.
+fn figures(patch: Patch, axis: Axis, marks: Sheet) -> (Text, Text) {
+  (least, most) = reach(patch.oxygens, axis, marks)
+  way = if axis == :across { "left and right" } else { "up and down" }
+  from = if least < most { "between {spoken(least, axis)} and " } else { "" }
+  (
+    "{way} it has to total {spoken(patch.lean.along(axis), axis)}",
+    "could total only {from}{spoken(most, axis)}",
+  )
+}
+
 fn check_chain(
   words: Explanation,
   seat: Seat,
@@ -299,8 +310,10 @@ fn check_chain(
   }
 
   if broken is :lean(patch, axis) {
+    (needed, left) = figures(clues.patches[patch], axis, marks)
     expect words.ending.starts_with(
-      "Then patch {letter_as_read(clues, patch)}, in the dashed line,"
+      "Then patch {letter_as_read(clues, patch)}, in the dashed line, would break: {needed}, and "
+        + "{left}. So"
     )
     expect is_missed(patch, axis, clues, marks)
     return :chain_breaks_lean
@@ -316,7 +329,10 @@ fn check_link(line: Str, link: Link, clues: Clues, marks: Sheet) {
   if link.rule is :lean(patch, axis) {
     var otherwise = marks
     otherwise.put(link.seat.opposite())
-    expect line == "Patch {letter_as_read(clues, patch)} needs it for its lean."
+    (needed, left) = figures(clues.patches[patch], axis, otherwise)
+    expect line
+      == "Forced by patch {letter_as_read(clues, patch)}: {needed}. With this hydrogen at its other "
+        + "end, it {left}."
     expect is_missed(patch, axis, clues, otherwise)
   } else if line == "Its oxygen has no other choice." {
     expect lost(marks, marks.lattice.owner(link.seat)) == 2

@@ -57,7 +57,7 @@ pub fn explain(hint: Hint, clues: Clues, marks: Sheet) -> Explanation {
       :rule(:lean(patch, axis)) =>
         explain_lean(patch, axis, steps.map(step => step.seat), clues, marks)
       :rule(:boundary(inside)) => explain_boundary(inside, clues, marks)
-      :chain(links, broken) => explain_chain(links, broken, clues)
+      :chain(links, broken) => explain_chain(steps[0].seat.opposite(), links, broken, clues, marks)
     }
   }
 }
@@ -135,14 +135,13 @@ fn explain_swing(patch: Int, axis: Axis, rings: [Seat], clues: Clues, marks: She
   waiting = rings.first_where(seat => marks.is_open(seat.bond)) else panic("the hint is finished")
   var swung = marks
   swung.put(waiting.opposite())
-  (least, most) = lean_range(patch, axis, clues, swung)
   (supposing, conclusion) = if rings.size == 1 {
     ("With the ringed hydrogen at its other end", "it sits in the ring")
   } else {
     ("If a ringed hydrogen that's still waiting sat at its other end", "each sits in its ring")
   }
 
-  "{supposing}, the patch could total only {between(least, most, axis)}. That misses "
+  "{supposing}, the patch {range_left(patch, axis, clues, swung)}. That misses "
     + "{lean_along(clues.patches[patch].lean.along(axis), axis)}, so {conclusion}."
 }
 
@@ -156,6 +155,16 @@ fn lean_range(patch: Int, axis: Axis, clues: Clues, marks: Sheet) -> (Int, Int) 
   tally = Rule.lean(patch, axis).tally(clues)
   offset = clues.patches[patch].lean.along(axis) - tally.wanted
   (tally.taken(marks) + offset, tally.possible(marks) + offset)
+}
+
+fn need(patch: Int, axis: Axis, clues: Clues) -> Text {
+  "{way(axis)} it has to total {lean_along(clues.patches[patch].lean.along(axis), axis)}"
+}
+
+fn range_left(patch: Int, axis: Axis, clues: Clues, marks: Sheet) -> Text {
+  (least, most) = lean_range(patch, axis, clues, marks)
+  range = if least == most { lean_along(least, axis) } else { between(least, most, axis) }
+  "could total only {range}"
 }
 
 fn between(least: Int, most: Int, axis: Axis) -> Text {
@@ -184,25 +193,47 @@ fn explain_boundary(inside: [Oxygen], clues: Clues, marks: Sheet) -> Explanation
   }
 }
 
-fn explain_chain(links: [Link], broken: Rule, clues: Clues) -> Explanation {
+fn explain_chain(
+  supposed: Seat,
+  links: [Link],
+  broken: Rule,
+  clues: Clues,
+  start: Sheet,
+) -> Explanation {
+  var marks = start, lines = List<Text>()
+  marks.put(supposed)
+  for link in links {
+    lines.push(explain_link(link, clues, marks))
+    marks.put(link.seat)
+  }
+
   trouble = match broken {
-    :lean(patch, _) => "patch {patch_letter(clues, patch)}, in the dashed line, would miss its lean"
+    :lean(patch, axis) => "patch {patch_letter(clues, patch)}, in the dashed line, would break: "
+      + "{need(patch, axis, clues)}, and {range_left(patch, axis, clues, marks)}"
     else => "the crossed oxygen couldn't have exactly two"
   }
 
   Explanation {
     title: "Suppose, and see what breaks",
     text: "Suppose that a hydrogen sat at the question mark. That would force each numbered one:",
-    links: links.map(link => explain_link(link, clues)),
+    links: lines,
     ending: "Then {trouble}. So it sits at the other end, in the ring.",
   }
 }
 
-fn explain_link(link: Link, clues: Clues) -> Text {
+// `marks` has the hydrogens that come before this one.
+fn explain_link(link: Link, clues: Clues, marks: Sheet) -> Text {
   match link.rule {
-    :lean(patch, _) => "Patch {patch_letter(clues, patch)} needs it for its lean."
+    :lean(patch, axis) => forced_by_patch(link.seat, patch, axis, clues, marks)
     :oxygen(oxygen) if clues.lattice().owner(link.seat) == oxygen =>
       "Its oxygen has no other choice."
     else => "The oxygen at the other end is full."
   }
+}
+
+fn forced_by_patch(seat: Seat, patch: Int, axis: Axis, clues: Clues, marks: Sheet) -> Text {
+  var swung = marks
+  swung.put(seat.opposite())
+  "Forced by patch {patch_letter(clues, patch)}: {need(patch, axis, clues)}. With this hydrogen at "
+    + "its other end, it {range_left(patch, axis, clues, swung)}."
 }

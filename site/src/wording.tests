@@ -63,14 +63,21 @@ test "a lean hint has nothing to spare at either end of the range" {
 
 test "a chain hint says why each hydrogen is forced" {
   clues = Clues { pinned: corner(), patches: [Patch { oxygens: [at(1, 1)], lean: Lean {} }] }
-  seat = clues.lattice().seat(at(1, 1), :up)
-  rules: List<Rule> = [:oxygen(at(1, 1)), :oxygen(at(1, 0)), :lean(0, :upright)]
-  words = explain_chain(rules.map(rule => Link { seat, rule }), :lean(0, :across), clues)
+  [up, right, down, left] = clues.lattice().seats(at(1, 1)) else panic("an oxygen has four seats")
+  links = [
+    Link { seat: up, rule: :oxygen(at(1, 1)) },
+    Link { seat: left.opposite(), rule: :oxygen(at(1, 1)) },
+    Link { seat: down, rule: :lean(0, :upright) },
+  ]
+  words = explain_chain(right, links, :lean(0, :across), clues, clues.pinned)
   expect words.title == "Suppose, and see what breaks"
   expect words.links == [
     "Its oxygen has no other choice.",
     "The oxygen at the other end is full.",
-    "Patch A needs it for its lean.",
+    "Forced by patch A: up and down it has to total 0. With this hydrogen at its other end, it "
+      + "could total only 1 up.",
   ]
-  expect words.ending.starts_with("Then patch A, in the dashed line, would miss its lean.")
+  expect words.ending
+    == "Then patch A, in the dashed line, would break: left and right it has to total 0, and could "
+      + "total only 1 right. So it sits at the other end, in the ring."
 }
