@@ -25,7 +25,7 @@ pub table Tint | line: Literal | wash: Literal {
   lime         | "#c3e877"     | "#253a3b"
 }
 
-// A badge can overlap the patches next to its own, so it's the tint that says whose it is.
+// A badge can overlap the patches next to its own, so those never have its tint.
 pub fn tints(clues: Clues) -> List<Tint> {
   claim result.size == clues.patches.size and are_told_apart(result, clues.patches)
 

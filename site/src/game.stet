@@ -122,7 +122,7 @@ pub fn Game.finish_oxygen(edit self, oxygen: Oxygen) {
   proof includes_by_seats(@puzzle.answer, @marks)
 }
 
-fn Game.finishing_seats(self, oxygen: Oxygen) -> List<Seat> {
+pub fn Game.finishing_seats(self, oxygen: Oxygen) -> List<Seat> {
   require @marks.lattice.has(oxygen)
   spec own = @marks.lattice.seats(oxygen)
   claim every seat: Seat {
@@ -157,6 +157,8 @@ pub fn Game.start_over(edit self) {
 
   @marks = @puzzle.clues.pinned
 }
+
+pub fn Game.has_red(self) -> Bool { not @broken_rules().is_empty() }
 
 // The rules that the marks break for anyone to see. This gives away nothing about the answer.
 pub fn Game.broken_rules(self) -> List<Rule> {

@@ -4,7 +4,10 @@ import ./fact_check { follow_checked_hints }
 import ./game { Game }
 import ./gesture { nearest_oxygen, target_at }
 import ./lattice { Side }
-import ./layout { badge_points, badge_radius, center, letter_points, seat_point, spacing }
+import ./layout {
+  badge_points, badge_radius, center, direction, letter_points, seat_point, spacing, tag_points,
+  tag_radius,
+}
 import ./letters { letter_as_read, letters }
 import ./paint_atoms { hydrogen_radius, oxygen_radius }
 
@@ -55,6 +58,7 @@ fn check_sheet(name: SheetName) {
   expect Draft { level: name.level, ice: puzzle.answer, clues }.suits_level()
   check_legible(clues)
   check_letters(clues)
+  check_tags(clues)
 
   var game = Game(puzzle)
   _ = follow_checked_hints(edit game)
@@ -96,6 +100,29 @@ fn check_letters(clues: Clues) {
 
     // A badge's point reaches half as far again as its edge.
     expect badges.all(badge => (badge - at).length() > 1.5 * badge_radius + half_diagonal)
+  }
+}
+
+// A badge that touches two patches needs a tag. That has to be joined to it and inside its patch,
+// and leave its digits, its point and every atom in view.
+fn check_tags(clues: Clues) {
+  (lattice, badges) = (clues.lattice(), badge_points(clues))
+  for index, tag in tag_points(clues) {
+    badge = badges[index]
+    around = lattice.oxygens().filter(oxygen => (center(oxygen) - badge).length() < spacing)
+    expect (tag is none) == around.all(oxygen => (clues.patch_at(oxygen) else index) == index)
+    at = tag else continue
+    (oxygen, way, lean) = (nearest_oxygen(at), at - badge, clues.patches[index].lean)
+    expect clues.patch_at(oxygen) == index
+    expect badge_radius - 4.0 < way.length() - tag_radius < badge_radius
+    if direction(lean).length() > 0.0 {
+      expect (direction(lean).with_length(1.5 * badge_radius) - way).length() > 2.0 * tag_radius
+    }
+
+    expect (at - center(oxygen)).length() > oxygen_radius + tag_radius
+    for seat in lattice.seats(oxygen) {
+      expect (seat_point(lattice, seat) - at).length() > hydrogen_radius + tag_radius
+    }
   }
 }
 

@@ -6,12 +6,16 @@ import ./sheet { Lean }
 
 pub const spacing = 100.0
 pub const badge_radius = 25.0
+pub const tag_radius = 11.5
 
 // How far a hydrogen slides from the middle of its bond to a seat.
 const slide_length = 21.0
 
 // How far a badge is drawn toward its own patch from the middle of its square.
 const badge_nudge = 0.14
+
+// How far a tag is from the middle of its badge, so that it overlaps the edge but not the digits.
+const tag_distance = 33.5
 
 // How far a letter is from its oxygen, both across and up or down.
 const letter_offset = 23.0
@@ -70,15 +74,41 @@ fn corners(square: Oxygen) -> List<Oxygen> {
 
 // Each patch's badge gets a square of its own, as deep in that patch and as far from the others as
 // it can be.
-pub fn badge_points(clues: Clues) -> List<Point> {
-  var used = List<Oxygen>(), points = List<Point>()
+fn badge_squares(clues: Clues) -> List<Oxygen> {
+  var used = List<Oxygen>()
   for patch in clues.patches {
     squares = patch.oxygens.flat_map(oxygen => corners(oxygen.neighbor(:right).neighbor(:down)))
     square = squares.max_by(option => (not used.has(option), fitness(option, patch, clues)))
       else panic("a patch has oxygens")
     used.push(square)
-    own = corners(square).filter(oxygen => patch.oxygens.has(oxygen))
+  }
+
+  used
+}
+
+pub fn badge_points(clues: Clues) -> List<Point> {
+  var points = List<Point>()
+  for patch, square in badge_squares(clues) {
+    own = corners(square).filter(oxygen => clues.patch_at(oxygen) == patch)
     points.push(middle(corners(square)).toward(middle(own), badge_nudge))
+  }
+
+  points
+}
+
+// A badge that overlaps another patch has a tag with its own patch's letter. That lies over one of
+// its own patch's corners, as far from the badge's point as it can.
+pub fn tag_points(clues: Clues) -> List<Point?> {
+  badges = badge_points(clues)
+  var points = List<Point?>()
+  for patch, square in badge_squares(clues) {
+    (around, lean) = (corners(square), direction(clues.patches[patch].lean))
+    own = around.filter(oxygen => clues.patch_at(oxygen) == patch).map(center)
+    corner = own.max_by(at => (at - middle(around) - lean).length())
+      else panic("a badge is on its own patch")
+    is_shared = around.count(oxygen => clues.patch_at(oxygen) is not none) > own.size
+    way = corner.toward(middle(around), letter_offset / (spacing / 2.0)) - badges[patch]
+    points.push(if is_shared { badges[patch] + way.with_length(tag_distance) } else { none })
   }
 
   points

@@ -1,12 +1,12 @@
 // Draws a scene, from the back to the front.
 import browser
 import ./colors { tints }
-import ./layout { badge_points, center, letter_points, picture_width, seat_point }
+import ./layout { badge_points, center, letter_points, picture_width, seat_point, tag_points }
 import ./letters { letters }
 import ./paint_atoms { hydrogen_radius, oxygen_radius, paint_atoms }
 import ./paint_frost { frost_tile, paint_frost, spreading }
 import ./paint_hint { paint_hint }
-import ./paint_patches { paint_badge, paint_letter, paint_patch }
+import ./paint_patches { paint_badge, paint_letter, paint_patch, paint_tag }
 import ./pen { Pen, disc, ring, square_pen }
 import ./scene { Motion, Scene }
 import ./standing { standing }
@@ -40,15 +40,17 @@ fn paint_puzzle(pen: Pen, scene: Scene, motion: Motion) {
     paint_patch(pen, patch, patch_tints[index], standings[index], index == scene.studied_patch)
   }
 
-  spots = letter_points(clues)
-  for index, letter in letters(clues) {
-    paint_letter(pen, letter, spots[index], patch_tints[index])
-  }
+  (names, spots) = (letters(clues), letter_points(clues))
+  for index, letter in names { paint_letter(pen, letter, spots[index], patch_tints[index]) }
 
   paint_atoms(pen, scene.game, motion.slides, broken)
   if scene.hint is some(hint) { paint_hint(pen, hint, clues) }
   for index, patch in clues.patches {
     paint_badge(pen, patch.lean, badges[index], patch_tints[index], standings[index])
+  }
+
+  for index, tag in tag_points(clues) {
+    if tag is some(at) { paint_tag(pen, names[index], at, patch_tints[index]) }
   }
 
   if scene.cursor is some(oxygen) { ring(pen, center(oxygen), 41.0, colors.hydrogen, 2.5) }

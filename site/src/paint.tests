@@ -85,6 +85,9 @@ fn expect_patches(reader: Reader, game: Game) {
 
     // However a patch is doing, its tint is what ties its badge to it.
     expect reader.badge_tint(badges[index]) == tint
+    if tag_points(clues)[index] is some(at) {
+      expect reader.tag(at) == letter_as_read(clues, index)
+    }
   }
 }
 
@@ -171,4 +174,13 @@ test "a red badge still shows whose it is" {
   reader = open_to_read(named("glacier-499"), game)
   expect reader.badge_tint(Point { x: 147.7, y: 452.3 }) == some(:pink)
   expect reader.badge_tint(Point { x: 252.3, y: 447.7 }) == some(:peach)
+  expect reader.tag(Point { x: 173.3, y: 473.9 }) == "D"
+  expect reader.tag(Point { x: 273.9, y: 473.3 }) == "F"
+}
+
+test "the badge that overlaps Floe 1's patches E and G is tagged E" {
+  set_time_limit(180s)
+  reader = open_to_read(named("floe-1"), Game(generate(named("floe-1"))))
+  expect reader.badge(Point { x: 352.3, y: 552.3 }).says == "2 down"
+  expect reader.tag(Point { x: 373.9, y: 526.7 }) == "E"
 }

@@ -3,7 +3,7 @@ import browser
 import ./clues { Patch }
 import ./colors { Tint }
 import ./lattice { Oxygen }
-import ./layout { Point, badge_radius, center, direction, spacing }
+import ./layout { Point, badge_radius, center, direction, spacing, tag_radius }
 import ./pen { Pen, arrow, descent, disc, label, polygon }
 import ./sheet { Lean }
 import ./standing { Standing }
@@ -14,6 +14,7 @@ const thick_line = 3.6
 
 // The size of a patch's letter, and of the largest digit on a badge.
 const large_type = 26.0
+const tag_type = 18.0
 
 // A missed patch gets a red line, and keeps its own tint inside that.
 pub fn paint_patch(pen: Pen, patch: Patch, tint: Tint, standing: Standing, is_studied: Bool) {
@@ -46,10 +47,21 @@ fn fill_region(pen: Pen, oxygens: [Oxygen], reach: F64, color: Str) {
   pen.fill()
 }
 
-// In some fonts a J hangs below the line, so a letter is raised by half of what it hangs.
 pub fn paint_letter(pen: Pen, letter: u8, at: Point, tint: Tint) {
+  write_letter(pen, letter, at, large_type, tint.line)
+}
+
+// A dark edge parts a tag from its badge, so that the letter isn't read along with the digits.
+pub fn paint_tag(pen: Pen, letter: u8, at: Point, tint: Tint) {
+  disc(pen, at, tag_radius + 1.0, tint.wash)
+  disc(pen, at, tag_radius, tint.line)
+  write_letter(pen, letter, at, tag_type, colors.ink)
+}
+
+// In some fonts a J hangs below the line, so a letter is raised by half of what it hangs.
+fn write_letter(pen: Pen, letter: u8, at: Point, size: F64, color: Str) {
   text = "{Char(letter)}"
-  label(pen, text, at - Point { y: descent(pen, text, large_type) / 2.0 }, large_type, tint.line)
+  label(pen, text, at - Point { y: descent(pen, text, size) / 2.0 }, size, color)
 }
 
 // A badge points the way that its patch leans, and gives the steps across and the steps up or down.

@@ -151,19 +151,21 @@ pub fn Reader.token(self, spot: Place) -> Text {
 pub fn Reader.letter(self, at: Point, tint: Tint) -> Text {
   wash = codec.from_hex(tint.wash[1..]) else panic("not a color")
   face = Face { reader: self, middle: at, fill: TestColor { r: wash[0], g: wash[1], b: wash[2] } }
+  face.letter(26.0)
+}
 
-  // Just one place may tell an I from a J, or a C from a G.
-  shape = face.likest(letter_shapes, Point {}, Point { x: 3.2, y: 2.6 }, margin: 1) else return "?"
-  "ABCDEFGHIJKL"[shape..shape + 1]
+// The letter on a badge's tag. It's so small that only a pixel that's half covered counts as ink.
+pub fn Reader.tag(self, at: Point) -> Text {
+  Face { reader: self, middle: at, fill: @pixel(at + Point { x: -10.0 }), contrast: 260 }.letter(18.0)
 }
 
 // Places on a badge are measured from its middle.
-data Face { reader: Reader, middle: Point, fill: TestColor }
+data Face { reader: Reader, middle: Point, fill: TestColor, contrast: Int = 170 }
 
 // A badge is dark on light or light on dark, so ink is whatever differs enough from its fill.
 fn Face.has_ink(self, at: Point) -> Bool {
   color = @reader.pixel(@middle + at)
-  (color.r - @fill.r).abs() + (color.g - @fill.g).abs() + (color.b - @fill.b).abs() > 170
+  (color.r - @fill.r).abs() + (color.g - @fill.g).abs() + (color.b - @fill.b).abs() > @contrast
 }
 
 // A row is a digit, and then an arrow, which is known by the ends of its shaft and its barbs.
@@ -203,6 +205,13 @@ const letter_shapes = """
 fn Face.digit(self, at: Point, font_size: F64) -> Text {
   pitch = Point { x: 1.0, y: 1.0 } * (font_size / 9.3)
   @likest(digit_shapes, at, pitch).map(digit => "{digit}") else "?"
+}
+
+// Just one place may tell an I from a J, or a C from a G.
+fn Face.letter(self, font_size: F64) -> Text {
+  pitch = Point { x: 3.2, y: 2.6 } * (font_size / 26.0)
+  shape = @likest(letter_shapes, Point {}, pitch, margin: 1) else return "?"
+  "ABCDEFGHIJKL"[shape..shape + 1]
 }
 
 // Returns the position of the shape that the ink is most like, if it beats the others by `margin`.

@@ -1,0 +1,70 @@
+// These play Frost 1, which is drawn in board.tests.
+import ./generator { generate }
+import ./lattice { Lattice, Side }
+import ./level { SheetName }
+
+// A seat on Frost 1, by its place as a hint gives it.
+pub fn seat_at(row: Int, column: Int, side: Side) -> Seat {
+  Lattice { width: 4 }.seat(Oxygen { column: column - 1, row: row - 1 }, side)
+}
+
+pub fn inked(seats: [Seat]) -> Game {
+  var game = Game(generate(SheetName { level: :frost, number: 1 }))
+  game.place_all(seats)
+  game
+}
+
+pub fn penciled(seats: [Seat], ink: [Seat] = []) -> Trial {
+  var trial = Trial.start(inked(ink)) else panic("the ink is red or frozen")
+  trial.place_all(seats)
+  trial
+}
+
+// The first of these forces the other two, which turn patch A red.
+pub fn dead_end() -> List<Seat> {
+  [seat_at(1, 1, :down), seat_at(1, 2, :left), seat_at(2, 2, :up)]
+}
+
+test "a trial can start over wrong ink, but not on a red or a frozen sheet" {
+  answer = inked([]).puzzle.answer
+  whole = inked([]).marks.open_bonds().filter_map(bond => answer.seat_on(bond))
+  expect Trial.start(inked(dead_end()[..2])) is not none
+  expect Trial.start(inked(dead_end())) is none and Trial.start(inked(whole)) is none
+}
+
+test "pencil moves neither a pin nor ink" {
+  var trial = penciled([], ink: [seat_at(3, 1, :down)])
+  seat = each(seat_at(3, 1, :down), seat_at(4, 1, :up), seat_at(1, 1, :up), seat_at(1, 1, :left))
+  each(trial.place(seat), trial.toggle(seat), trial.cycle(seat))
+  expect trial.pencil.is_empty() and trial.shown() == inked([seat_at(3, 1, :down)])
+}
+
+test "lifting or moving a pencil hydrogen lifts all later ones, but sweeping it again doesn't" {
+  (seats, index) = (dead_end(), each(0..3))
+  var lifted = penciled(seats), moved = penciled(seats), swept = penciled(seats)
+  lifted.toggle(seats[index])
+  each(moved.toggle(seats[index].opposite()), moved.cycle(seats[index]))
+  swept.place_all([seats[index]])
+  expect lifted.pencil == seats[..index] and swept.pencil == seats
+  expect moved.pencil == seats[..index] + [seats[index].opposite()]
+}
+
+test "cycling visits both ends and the middle" {
+  var trial = penciled([])
+  seat = seat_at(2, 2, :right)
+  for end in [some(seat), some(seat.opposite()), none] {
+    trial.cycle(seat)
+    expect trial.shown().marks.seat_on(seat.bond) == end
+  }
+}
+
+test "finishing an oxygen counts the pencil, and adds to it" {
+  var trial = penciled([seat_at(1, 1, :right)])
+  trial.finish_oxygen(Oxygen { column: 0, row: 0 })
+  expect trial.pencil == [seat_at(1, 1, :right), seat_at(2, 1, :up)] and trial.ink.is_untouched()
+}
+
+test "Keep inks all of the pencil, unless something is red" {
+  expect penciled(dead_end()[..2]).kept() == inked(dead_end()[..2])
+  expect penciled(dead_end()).kept() is none
+}
