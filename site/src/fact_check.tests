@@ -13,6 +13,7 @@ import ./places { Place, places, read_places }
 import ./rule { Rule }
 import ./sheet { Sheet }
 import ./step { Link, Step }
+import ./trial { Trial }
 import ./wording { Explanation, run_oxygens }
 
 // The things that a hint can say, so that a test can tell that it has met them all.
@@ -73,6 +74,7 @@ fn check(advice: Advice, game: Game) -> Remark {
     :rule(:boundary(inside)) => check_boundary(words, seats, inside, marks)
     :chain(links, broken) => {
       expect seats.size == 1
+      check_redone(seats[0], links, game)
       check_chain(words, seats[0], links, broken, clues, marks)
     }
   }
@@ -340,6 +342,15 @@ fn check_link(line: Str, link: Link, clues: Clues, marks: Sheet) {
     expect line == "The oxygen at the other end is full."
     expect marks.held(marks.lattice.owner(link.seat.opposite())) == 2
   }
+}
+
+// Clicking a suppose hint's hydrogens in pencil has to offer the same conclusion.
+fn check_redone(seat: Seat, links: [Link], game: Game) {
+  var trial = Trial.start(game) else panic("Suppose is off"), followed = game
+  trial.toggle(seat.opposite())
+  for link in links { trial.toggle(link.seat) }
+  followed.place(seat)
+  expect trial.concluded() == followed and trial.first_guess() is none
 }
 
 test "every kind of hint is met, and all that each one says is true" {

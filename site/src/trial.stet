@@ -1,6 +1,7 @@
 // Hydrogens that are tried out in pencil, over a game that stays as it is.
 import ./game { Game }
-import ./lattice { Oxygen, Seat }
+import ./lattice { Axis, Oxygen, Seat }
+import ./rule { Rule }
 
 // The pencil is in the order that it was placed, so the first has the question mark.
 pub type Trial { pub readonly ink: Game, pub readonly pencil: List<Seat> = [] }
@@ -58,4 +59,53 @@ pub fn Trial.finish_oxygen(edit self, oxygen: Oxygen) {
 pub fn Trial.kept(self) -> Game? {
   shown = @shown()
   if shown.has_red() { none } else { shown }
+}
+
+// Why a pencil hydrogen is where it is.
+pub type Ground = supposed | forced(by: Rule) | guess
+
+pub fn Trial.grounds(self) -> List<Ground> { List.filled_by(@pencil.size, index => @ground(index)) }
+
+fn Trial.ground(self, index: Int) -> Ground {
+  require 0 <= index < @pencil.size
+
+  if index == 0 { return :supposed }
+  rule = turned_red(@after(index), @pencil[index].opposite()) else return :guess
+  :forced(rule)
+}
+
+// An oxygen that a hydrogen in this seat would turn red, or else a patch's lean.
+fn turned_red(game: Game, seat: Seat) -> Rule? {
+  var tried = game
+  tried.place(seat)
+  already = game.broken_rules()
+  turned = tried.broken_rules().filter(rule => not is_red(rule, already))
+  if turned.first_where(rule => rule is :oxygen(_)) is some(rule) { return rule }
+  turned.first()
+}
+
+// A patch is red if either of its leans is broken.
+fn is_red(rule: Rule, broken: [Rule]) -> Bool {
+  :lean(patch, _) = rule else return broken.has(rule)
+  Axis.all.any(axis => broken.has(:lean(patch, axis)))
+}
+
+// The number of the first guess.
+pub fn Trial.first_guess(self) -> Int? {
+  for index in 0..@pencil.size {
+    if @ground(index) is :guess { return index }
+  }
+
+  none
+}
+
+// The game with the ink, and the pencil as far as the first guess.
+pub fn Trial.before_guessing(self) -> Game { @after(@first_guess() else @pencil.size) }
+
+// The game that "So it's the other end" leads to, or none if that isn't offered.
+pub fn Trial.concluded(self) -> Game? {
+  if not @before_guessing().has_red() { return none }
+  var game = @ink
+  game.place(@pencil[0].opposite())
+  game
 }

@@ -68,3 +68,31 @@ test "Keep inks all of the pencil, unless something is red" {
   expect penciled(dead_end()[..2]).kept() == inked(dead_end()[..2])
   expect penciled(dead_end()).kept() is none
 }
+
+fn by_oxygen(row: Int, column: Int) -> Ground {
+  :forced(:oxygen(Oxygen { column: column - 1, row: row - 1 }))
+}
+
+test "forced hydrogens that end in red settle the question mark, and nothing else" {
+  trial = penciled(dead_end())
+  expect trial.grounds() == [:supposed, by_oxygen(1, 1), by_oxygen(1, 2)]
+  expect trial.concluded() == inked([seat_at(2, 1, :up)])
+  expect penciled(dead_end()[..each(0..3)]).concluded() is none
+}
+
+test "a guess spoils the red that comes with it or after it, but not the red before it" {
+  var seats = dead_end()
+  number = each(1..=3)
+  seats.insert(number, seat_at(3, 3, :right))
+  expect penciled(seats).first_guess() == number
+  expect (penciled(seats).concluded() is none) == (number < 3)
+
+  hasty = penciled([seat_at(1, 1, :right), seat_at(2, 2, :up)])
+  expect hasty.shown().has_red() and hasty.first_guess() == 1 and hasty.concluded() is none
+}
+
+test "the conclusion goes by the visible rules, even where wrong ink makes it wrong" {
+  (wrong, right) = (seat_at(1, 1, :down), seat_at(1, 1, :right))
+  expect inked([]).puzzle.answer.has(right)
+  expect penciled([right], ink: [wrong]).concluded() == inked([wrong, seat_at(1, 2, :left)])
+}
