@@ -145,7 +145,7 @@ fn check_mistakes(words: Explanation, ringed: [Seat], game: Game) -> Remark {
   :mistakes
 }
 
-fn lost(marks: Sheet, oxygen: Oxygen) -> Int {
+pub fn lost(marks: Sheet, oxygen: Oxygen) -> Int {
   marks.lattice.seats(oxygen).count(seat => marks.has(seat.opposite()))
 }
 
@@ -279,13 +279,13 @@ fn check_boundary(words: Explanation, seats: [Seat], inside: [Oxygen], marks: Sh
   :rest_go_inside
 }
 
-fn is_missed(index: Int, axis: Axis, clues: Clues, marks: Sheet) -> Bool {
+pub fn is_missed(index: Int, axis: Axis, clues: Clues, marks: Sheet) -> Bool {
   (least, most) = reach(clues.patches[index].oxygens, axis, marks)
   not (least <= clues.patches[index].lean.along(axis) <= most)
 }
 
 // What has to be said of the total that a patch needs, and of the range that it has left.
-fn figures(patch: Patch, axis: Axis, marks: Sheet) -> (Text, Text) {
+pub fn figures(patch: Patch, axis: Axis, marks: Sheet) -> (Text, Text) {
   (least, most) = reach(patch.oxygens, axis, marks)
   way = if axis == :across { "left and right" } else { "up and down" }
   from = if least < most { "between {spoken(least, axis)} and " } else { "" }

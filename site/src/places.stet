@@ -54,9 +54,9 @@ fn listed(items: [Text]) -> Text {
   "{items[..items.size - 1].join("; ")}; and {items[items.size - 1]}"
 }
 
-fn oxygen_place(oxygen: Oxygen) -> Text { "row {oxygen.row + 1}, column {oxygen.column + 1}" }
+pub fn oxygen_place(oxygen: Oxygen) -> Text { "row {oxygen.row + 1}, column {oxygen.column + 1}" }
 
-fn seat_place(seat: Seat, lattice: Lattice) -> Text {
+pub fn seat_place(seat: Seat, lattice: Lattice) -> Text {
   "{oxygen_place(lattice.owner(seat))}, {lattice.side(seat).name}"
 }
 

@@ -157,11 +157,11 @@ fn lean_range(patch: Int, axis: Axis, clues: Clues, marks: Sheet) -> (Int, Int) 
   (tally.taken(marks) + offset, tally.possible(marks) + offset)
 }
 
-fn need(patch: Int, axis: Axis, clues: Clues) -> Text {
+pub fn need(patch: Int, axis: Axis, clues: Clues) -> Text {
   "{way(axis)} it has to total {lean_along(clues.patches[patch].lean.along(axis), axis)}"
 }
 
-fn range_left(patch: Int, axis: Axis, clues: Clues, marks: Sheet) -> Text {
+pub fn range_left(patch: Int, axis: Axis, clues: Clues, marks: Sheet) -> Text {
   (least, most) = lean_range(patch, axis, clues, marks)
   range = if least == most { lean_along(least, axis) } else { between(least, most, axis) }
   "could total only {range}"
@@ -231,7 +231,7 @@ fn explain_link(link: Link, clues: Clues, marks: Sheet) -> Text {
   }
 }
 
-fn forced_by_patch(seat: Seat, patch: Int, axis: Axis, clues: Clues, marks: Sheet) -> Text {
+pub fn forced_by_patch(seat: Seat, patch: Int, axis: Axis, clues: Clues, marks: Sheet) -> Text {
   var swung = marks
   swung.put(seat.opposite())
   "Forced by patch {patch_letter(clues, patch)}: {need(patch, axis, clues)}. With this hydrogen at "

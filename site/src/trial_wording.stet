@@ -1,0 +1,62 @@
+// Puts a trial into words.
+import ./clues { Clues }
+import ./game { Game }
+import ./places { oxygen_place }
+import ./rule { Rule }
+import ./trial { Trial }
+import ./wording { forced_by_patch, need, patch_letter, range_left }
+
+// A line for each pencil hydrogen, which says why it's there.
+pub fn pencil_lines(trial: Trial) -> List<Text> {
+  clues = trial.ink.puzzle.clues
+  var lines = List<Text>()
+  for index, ground in trial.grounds() {
+    seat = trial.pencil[index]
+    lines.push(match ground {
+      :supposed => "Suppose that it sits at the question mark."
+      :guess => "A guess: its other end would turn nothing red."
+      :forced(:lean(patch, axis)) =>
+        forced_by_patch(seat, patch, axis, clues, trial.after(index).marks)
+      :forced(rule) if rule == :oxygen(clues.lattice().owner(seat)) =>
+        "Forced by {subject(rule, clues)}, which has no other choice."
+      :forced(rule) => "Forced by {subject(rule, clues)}, which is full."
+    })
+  }
+
+  lines
+}
+
+// A line for each thing that's red.
+pub fn red_lines(game: Game) -> List<Text> {
+  (clues, marks) = (game.puzzle.clues, game.marks)
+  game.broken_rules().map(rule => match rule {
+    :lean(patch, axis) => "Patch {patch_letter(clues, patch)} is red: {need(patch, axis, clues)}, "
+      + "and {range_left(patch, axis, clues, marks)}."
+    :oxygen(oxygen) => "The oxygen at {oxygen_place(oxygen)} is red: it "
+      + "{if marks.held(oxygen) > 2 { "holds" } else { "has lost" }} more than two hydrogens."
+    :boundary(_) => panic("a boundary is never red")
+  })
+}
+
+// What the red shows, if anything.
+pub fn verdict(trial: Trial) -> Text {
+  if trial.pencil.is_empty() {
+    return "Pencil a hydrogen at one end of its bond, and then the ones that it forces."
+  }
+
+  if not trial.shown().has_red() { return "Nothing is red so far." }
+  conclusion = "So if your ink is right, the question mark is wrong."
+  guess = trial.first_guess() else return "Nothing was guessed. {conclusion}"
+  early = trial.before_guessing().broken_rules().first()
+    else return "Hydrogen {guess} is the first guess, and the red may be its fault."
+  "Hydrogen {guess} is the first guess, but {subject(early, trial.ink.puzzle.clues)} was red before "
+    + "it. {conclusion}"
+}
+
+fn subject(rule: Rule, clues: Clues) -> Text {
+  match rule {
+    :oxygen(oxygen) => "the oxygen at {oxygen_place(oxygen)}"
+    :lean(patch, _) => "patch {patch_letter(clues, patch)}"
+    :boundary(_) => panic("a boundary is never red")
+  }
+}
