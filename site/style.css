@@ -42,6 +42,7 @@ h1 { margin: 0; font-size: 1.7rem }
 }
 
 .stage[aria-busy="true"] { opacity: 0.5 }
+.stage.supposing { outline: 3px dashed var(--supposed); outline-offset: 4px }
 
 #sheet {
   display: block;
@@ -75,6 +76,7 @@ h1 { margin: 0; font-size: 1.7rem }
 
 .toolbar { display: flex; gap: 0.4rem }
 .toolbar button { flex: 1; padding-inline: 0; min-height: 2.5rem }
+.toolbar.stacked button { flex-direction: column; gap: 0.1rem; height: auto; padding-block: 0.35rem 0.2rem; font-size: 0.85rem }
 
 .panel section {
   display: grid;
@@ -93,7 +95,11 @@ h1 { margin: 0; font-size: 1.7rem }
 .panel h2 { font-size: 1.02rem; color: #fff }
 .panel section.hinting { border-color: var(--hint) }
 .hinting h2 { color: var(--hint) }
-.hinting li::marker { color: var(--supposed); font-weight: 700 }
+.panel section.supposing { border-color: var(--supposed) }
+.supposing h2 { color: var(--supposed) }
+.supposing li:first-child { list-style-type: "? " }
+#red { display: contents; color: var(--alarm) }
+:is(.hinting, .supposing) li::marker { color: var(--supposed); font-weight: 700 }
 
 .help, dialog.confirm { border: 1px solid var(--edge); background: var(--water) }
 .help { width: min(42rem, 100vw - 1.5rem); max-width: none; color: #c3d6e8 }

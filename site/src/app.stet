@@ -30,7 +30,9 @@ view Page() {
         <Icon name={icons.circle_help}/>
       </button>
     </header>
-    <div class="stage" aria-busy={session.open.running}><Board/></div>
+    <div class="stage" class.supposing={session.is_supposing} aria-busy={session.open.running}>
+      <Board/>
+    </div>
     <div class="panel">
       <Picker/>
       <Toolbar/>
@@ -52,23 +54,33 @@ view StudiedPatch() {
     patch={@clues.patches[@index]}
     letter={patch_letter(@clues, @index)}
     tint={tints(@clues)[@index]}
-    marks={session.game.marks}
+    marks={session.shown_marks}
   />
 }
 
 view Toolbar() {
-  <div class="toolbar">
-    <button class="primary" disabled={session.game.is_frozen()} on.click={session.take_hint()}>
+  <div class="toolbar stacked">
+    <button
+      class="primary"
+      disabled={session.game.is_frozen() or session.is_supposing}
+      on.click={session.take_hint()}
+    >
       <Icon name={icons.lightbulb}/>
       if session.advice is none { "Hint" } else { "Do it" }
     </button>
-    <button disabled={not session.history.can_undo()} on.click={session.go_back()}>
+    <button disabled={not session.can_suppose} on.click={session.suppose()}>
+      <Icon name={icons.pencil}/>"Suppose"
+    </button>
+    <button disabled={not session.can_undo} on.click={session.go_back()}>
       <Icon name={icons.undo_2}/>"Undo"
     </button>
-    <button disabled={not session.history.can_redo()} on.click={session.go_forward()}>
+    <button disabled={not session.can_redo} on.click={session.go_forward()}>
       <Icon name={icons.redo_2}/>"Redo"
     </button>
-    <button disabled={session.game.is_untouched()} on.click={session.melt()}>
+    <button
+      disabled={session.game.is_untouched() or session.is_supposing}
+      on.click={session.melt()}
+    >
       <Icon name={icons.droplets}/>"Melt"
     </button>
   </div>

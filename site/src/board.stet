@@ -7,6 +7,7 @@ import ./layout { Point, badge_points, center, picture_width }
 import ./paint { Painter }
 import ./scene { Scene }
 import ./session
+import ./trial { Trial }
 import ./wording { describe }
 
 // How far a press has to move, in the screen's pixels, to become a drag.
@@ -26,8 +27,10 @@ live shown_cursor = if @has_focus { @cursor } else { none }
 live lattice = session.game.marks.lattice
 live badges = badge_points(session.game.puzzle.clues)
 
+live trial = trial_with_stroke()
+
 live scene = Scene {
-  game: game_with_stroke(),
+  game: @trial.map(it => it.shown()) else game_with_stroke(),
   hovered: @hovered,
   cursor: @shown_cursor,
   studied_patch: session.studied_patch,
@@ -40,6 +43,12 @@ fn game_with_stroke() -> Game {
   var game = session.game
   if @stroke is some(stroke) { game.place_all(stroke.swept) }
   game
+}
+
+fn trial_with_stroke() -> Trial? {
+  var drafted = try session.trial
+  if @stroke is some(stroke) { drafted.place_all(stroke.swept) }
+  drafted
 }
 
 fn units_per_pixel(event: PointerEvent) -> F64 { picture_width(@lattice) / event.width }
@@ -168,7 +177,7 @@ pub view Board() {
   ></canvas>
   <p id="cursor" class="sr-only" role="status">
     if @shown_cursor is some(oxygen) and @lattice.has(oxygen) {
-      {describe(oxygen, session.game.puzzle.clues, session.game.marks)}
+      {describe(oxygen, session.game.puzzle.clues, session.shown_marks, session.trial?.pencil else [])}
     }
   </p>
 }

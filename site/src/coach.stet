@@ -5,13 +5,16 @@ import ./places { places }
 import ./rule { Rule }
 import ./session
 import ./shelf
+import ./trial_card { TrialCard }
 import ./wording { Explanation, complaint }
 
 pub view Coach() {
   live broken = session.game.broken_rules()
 
-  <section id="coach" aria-live="polite" class.hinting={session.advice is not none}>
-    if session.game.is_frozen() {
+  <section id="coach" aria-live="polite" class.hinting={session.advice is not none} class.supposing={session.is_supposing}>
+    if session.trial is some(trial) {
+      <TrialCard trial={trial}/>
+    } else if session.game.is_frozen() {
       <FrozenCard/>
     } else if session.advice is some(advice) {
       <HintCard words={advice.explanation(session.game)}/>

@@ -2,11 +2,12 @@
 import widgets/shortcuts { Command, Listener }
 import ./session
 
-pub type Action = hint | hide_hint | undo | redo | help
+pub type Action = hint | suppose | cancel | undo | redo | help
 
 pub const commands: List<Command<Action>> = [
   Command { id: :hint, label: "Show a hint, and then carry it out", keys: "h" },
-  Command { id: :hide_hint, label: "Hide the hint", keys: "escape" },
+  Command { id: :suppose, label: "Suppose, in pencil", keys: "s" },
+  Command { id: :cancel, label: "Hide the hint, or rub out the pencil", keys: "escape" },
   Command { id: :undo, label: "Undo", keys: "mod+z" },
   Command { id: :redo, label: "Redo", keys: "mod+shift+z" },
   Command { id: :help, label: "How to play", keys: "?" },
@@ -21,7 +22,14 @@ pub fn press(event: KeyEvent) {
   chosen = @listener.press(event, commands) else return
   match chosen {
     :hint => session.take_hint()
-    :hide_hint => session.dismiss_hint()
+    :suppose => session.suppose()
+    :cancel if session.is_supposing => {
+      session.rub_out()
+
+      // The focus may have been on the trial's card, which goes.
+      if not event.in_text_field { Window.focus("sheet") }
+    }
+    :cancel => session.dismiss_hint()
     :undo => session.go_back()
     :redo => session.go_forward()
     :help => show_help(true)

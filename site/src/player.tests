@@ -1,6 +1,7 @@
 // Lets a page test play. Places are given as a column and a row, so (0.5, 0) is the middle of the
 // bond between the first two oxygens. These helpers don't use the page's own layout code.
 import test_tabs { BrowserTab, TestColor, css, open_tab, wait }
+import ./lattice { Side }
 
 pub data Player { tab: BrowserTab, width: Int = 4 }
 
@@ -26,6 +27,21 @@ pub fn Player.click(self, column: F64, row: F64) {
   @tab.pointer_down()
   @tab.pointer_up()
 }
+
+// Clicks hydrogens' places, which are given as hints give them: a row and a column from 1, and a side.
+pub fn Player.place(self, places: [(Int, Int, Side)]) {
+  for (row, column, side) in places {
+    @click(F64(column - 1) + 0.3 * F64(side.dx), F64(row - 1) + 0.3 * F64(side.dy))
+  }
+}
+
+// The same, after starting a trial if none is on.
+pub fn Player.pencil(self, places: [(Int, Int, Side)]) {
+  if not @is_supposing() { @tab.click("Suppose") }
+  @place(places)
+}
+
+pub fn Player.is_supposing(self) -> Bool { @tab.is_visible("Rub out") }
 
 // The canvas's color at a place, as CSS writes it, once the hydrogens have stopped sliding.
 pub fn Player.color(self, column: F64, row: F64) -> Text {

@@ -12,6 +12,7 @@ import ./lattice { Oxygen, Seat }
 import ./level { Level, SheetName }
 import ./notebook { Notebook }
 import ./sheet { Lean }
+import ./trial { Trial }
 
 // How many characters of a link that names no sheet are quoted.
 const longest_quote = 40
@@ -23,11 +24,18 @@ var linked = sheet_in(router.url)
 
 pub var name = SheetName.parse(@linked) else @notebook.value.last_opened()
 pub var game = saved_game(@name)
-pub var history = undo.History<Game>.new()
+var history = undo.History<Game>.new()
 pub var advice: Advice? = none
 
 // What's proved of "Do it" rests on this.
 tested claim if @advice is some(shown) { shown.still_applies(@game) }
+
+// The pencil is kept apart from `game`, which is all that's saved, and has an Undo of its own.
+pub var trial: Trial? = none
+var pencil_history = undo.History<Trial>.new()
+
+// What's proved of Keep and "So it's the other end" rests on this.
+tested claim if @trial is some(open) { open.ink == @game and @advice is none }
 
 // The sheet that was last asked for, which the next choice goes on from. It's ahead of `name` while
 // a sheet is opening.
@@ -42,6 +50,13 @@ var shows_molecules = false
 pub live hint = @advice.map(shown => shown.hint_in(@game))
 pub live finished = @notebook.value.finished()
 pub live is_frosted = @game.is_frozen() and not @shows_molecules
+pub live is_supposing = @trial is not none
+pub live can_suppose = not @is_supposing and Trial.start(@game) is not none
+pub live can_undo = if @is_supposing { @pencil_history.can_undo() } else { @history.can_undo() }
+pub live can_redo = if @is_supposing { @pencil_history.can_redo() } else { @history.can_redo() }
+
+// The hydrogens in ink and in pencil.
+pub live shown_marks = @trial.map(it => it.shown().marks) else @game.marks
 
 // What an address gives as its sheet, even if it has capitals in the word "sheet".
 fn sheet_in(address: Str) -> Text {
@@ -113,6 +128,7 @@ fn first_leaning_patch() -> Int {
 fn start_afresh() {
   melt.stop()  // Its question was about the game that has just gone.
   @history.clear()
+  @trial = none
   @advice = none
   @studied_patch = first_leaning_patch()
   @shows_molecules = false
@@ -128,7 +144,38 @@ pub type Move =
 
 // A frozen sheet takes no moves. It can only be melted.
 pub fn make(move: Move) {
+  if @is_supposing { return pencil(move) }
   if not @game.is_frozen() { play(move) }
+}
+
+fn pencil(move: Move) {
+  if edit @trial is some(trial) {
+    @pencil_history.change(edit trial, it => match move {
+      :toggle(seat) => it.toggle(seat)
+      :cycle(seat) => it.cycle(seat)
+      :sweep(seats) => it.place_all(seats)
+      :finish(oxygen) => it.finish_oxygen(oxygen)
+      :follow(_) | :start_over => {}  // Hint and Melt are off.
+    })
+  }
+}
+
+// Suppose is off during a trial, so the focus can't stay on it.
+pub fn suppose() {
+  if not @can_suppose { return }
+  @trial = Trial.start(@game)
+  @pencil_history.clear()
+  dismiss_hint()
+  Window.focus("sheet")
+}
+
+pub fn rub_out() { @trial = none }
+
+// Ends a trial by Keep or "So it's the other end", as one step for Undo.
+pub fn end_trial(outcome: Game) {
+  @trial = none
+  @history.change(edit @game, it => it = outcome)
+  after_change()
 }
 
 pub action melt() {
@@ -159,15 +206,24 @@ fn play(move: Move) {
 }
 
 pub fn go_back() {
-  if @history.undo(edit @game) { after_change() }
+  if edit @trial is some(trial) {
+    @pencil_history.undo(edit trial)
+  } else if @history.undo(edit @game) {
+    after_change()
+  }
 }
 
 pub fn go_forward() {
-  if @history.redo(edit @game) { after_change() }
+  if edit @trial is some(trial) {
+    @pencil_history.redo(edit trial)
+  } else if @history.redo(edit @game) {
+    after_change()
+  }
 }
 
 // The first call shows a hint, and the second carries it out.
 pub fn take_hint() {
+  if @is_supposing { return }
   if @advice is some(shown) { return make(:follow(copy shown)) }
   @advice = advise(@game)
   if @hint is some(shown) and shown.patch() is some(patch) { study(patch) }

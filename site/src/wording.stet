@@ -25,10 +25,11 @@ pub fn lean_in_words(lean: Lean) -> Text {
 pub fn patch_letter(clues: Clues, patch: Int) -> Char { Char(letters(clues)[patch]) }
 
 // Tells someone who can't see the picture all about one oxygen.
-pub fn describe(oxygen: Oxygen, clues: Clues, marks: Sheet) -> Text {
+pub fn describe(oxygen: Oxygen, clues: Clues, marks: Sheet, pencil: [Seat]) -> Text {
   bonds = Side.all.map(side => {
     seat = marks.lattice.seat(oxygen, side)
     place = if marks.has(seat) { "near" } else if marks.is_open(seat.bond) { "open" } else { "far" }
+    if pencil.any(it => it.bond == seat.bond) { return "{side.name} {place} in pencil" }
     "{side.name} {place}{if clues.pinned.is_open(seat.bond) { "" } else { " and fixed" }}"
   })
 

@@ -1,0 +1,40 @@
+// The card that lists a trial's pencil, and ends the trial.
+import ./game { Game }
+import ./places { seat_place }
+import ./session
+import ./trial { Trial }
+import ./trial_wording { pencil_lines, red_lines, verdict }
+
+// The button that was pressed goes with the card, so the sheet takes the focus.
+fn end(outcome: Game?) {
+  if outcome is some(game) { session.end_trial(game) } else { session.rub_out() }
+  Window.focus("sheet")
+}
+
+// The list comes last, so that a long one doesn't push the rest off the screen.
+pub view TrialCard(trial: Trial) {
+  live kept = trial.kept()
+  live concluded = trial.concluded()
+
+  <h2>"Supposing, in pencil"</h2>
+  <div class="toolbar">
+    <button on.click={end(none)}>"Rub out"</button>
+    <button disabled={@kept is none} on.click={end(@kept)}>"Keep"</button>
+  </div>
+  if @concluded is not none {
+    <button class="primary" on.click={end(@concluded)}>"So it's the other end"</button>
+  }
+  <div id="red">
+    for line in red_lines(trial.shown()) { <p>{line}</p> }
+  </div>
+  <p id="verdict">{verdict(trial)}</p>
+  if not trial.pencil.is_empty() {
+    <ol start="0">
+      for index, line in pencil_lines(trial) key index {
+        name = if index == 0 { "The question mark" } else { "Hydrogen {index}" }
+        place = seat_place(trial.pencil[index], trial.ink.marks.lattice)
+        <li><span class="sr-only">"{name} is at {place}. "</span>{line}</li>
+      }
+    </ol>
+  }
+}

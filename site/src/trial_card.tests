@@ -1,0 +1,171 @@
+// These play Frost 1, which is drawn in board.tests, unless they name another sheet.
+import test_tabs { css, role, wait }
+import ./lattice { Side }
+import ./player { Player, canvas, start_playing }
+import ./trial { inked }
+
+with test_tabs
+
+const conclusion = "So it's the other end"
+
+// The first of these forces the other two, which turn patch A red.
+const chain: List<(Int, Int, Side)> = [(1, 1, :down), (1, 2, :left), (2, 2, :up)]
+
+fn listed(player: Player) -> List<Text> { player.tab.texts(css("#coach li")) }
+
+fn to_place(player: Player) -> Text { player.text("#progress").replace(" to place", "") }
+
+test "pencil isn't counted until it's kept, and is then one step for Undo" {
+  player = start_playing()
+  tab = player.tab
+  for key in ["h", "s", "h"] { tab.press(key) }
+  player.place([(1, 1, :right)])
+  player.click(0.0, 0.0)
+  expect listed(player) == [
+    "The question mark is at row 1, column 1, right. Suppose that it sits at the question mark.",
+    "Hydrogen 1 is at row 2, column 1, up. Forced by the oxygen at row 1, column 1, which is full.",
+  ]
+  expect to_place(player) == "24" and tab.is_disabled("Hint") and tab.is_disabled("Melt")
+  expect not tab.is_visible(conclusion) and tab.count(css(".stage.supposing")) == 1
+  expect player.text("#lean dd") == "1 left, 1 down | no lean | 1 of 3"
+  for key in ["?", "escape", "s"] { tab.press(key) }
+  expect tab.count(role(:dialog)) == 0 and listed(player).size == 2
+  tab.click("Keep")
+  expect to_place(player) == "22" and tab.count(css(".supposing")) == 0 and tab.is_enabled("Hint")
+  tab.click("Undo")
+  expect to_place(player) == "24"
+}
+
+test "a forced chain that turns a patch red offers the other end, and inks that alone" {
+  player = start_playing()
+  player.pencil(chain)
+  expect listed(player)[1..] == [
+    "Hydrogen 1 is at row 1, column 2, left. Forced by the oxygen at row 1, column 1, which is full.",
+    "Hydrogen 2 is at row 2, column 2, up. Forced by the oxygen at row 1, column 2, which is full.",
+  ]
+  expect player.text("#coach p")
+    == "Patch A is red: up and down it has to total 1 down, and could total only between 1 up and "
+      + "0. | Nothing was guessed. So if your ink is right, the question mark is wrong."
+  expect player.tab.is_disabled("Keep")
+  player.tab.click(conclusion)
+  expect to_place(player) == "23" and player.sees_hydrogen(0.0, 0.71)
+  player.tab.click("Undo")
+  expect to_place(player) == "24" and not player.is_supposing()
+}
+
+test "the card names a guess that comes before the red, and offers no conclusion" {
+  player = start_playing()
+  blame = "Hydrogen 1 is the first guess, and the red may be its fault."
+  player.pencil([(1, 1, :right), (2, 2, :up)])
+  expect player.text("#red").starts_with("Patch A is red")
+  expect player.text("#verdict") == blame and not player.tab.is_visible(conclusion)
+  player.tab.click("Rub out")
+  player.pencil([chain[0], chain[1], chain[2], (3, 3, :right)])
+  expect listed(player)[3].contains("A guess") and player.tab.is_visible(conclusion)
+  player.tab.click("Rub out")
+  player.pencil([chain[0], (3, 3, :right), chain[1], chain[2]])
+  expect player.text("#verdict") == blame and not player.tab.is_visible(conclusion)
+}
+
+test "lifting or moving pencil lifts what came after it, and Undo and Redo step through that" {
+  player = start_playing()
+  player.pencil(chain + [chain[1]])
+  expect listed(player).size == 1 and player.text("#coach p") == "Nothing is red so far."
+  for (button, size) in [("Undo", 3), ("Redo", 1), ("Undo", 3)] {
+    player.tab.click(button)
+    expect listed(player).size == size
+  }
+
+  player.place([(1, 1, :right)])
+  expect listed(player)[1..]
+    == ["Hydrogen 1 is at row 1, column 1, right. A guess: its other end would turn nothing red."]
+  expect player.text("#red")
+    .starts_with("The oxygen at row 1, column 1 is red: it holds more than two hydrogens.")
+  expect not player.tab.is_visible(conclusion)
+}
+
+test "a trial that inks nothing leaves the ink, Undo and Redo as they were" {
+  player = start_playing()
+  tab = player.tab
+  player.place([(3, 1, :down), (4, 2, :left)])
+  tab.click("Undo")
+  for _ in 0..2 {
+    player.pencil([(4, 1, :up)])
+    tab.press("ctrl+z")
+    expect ["Undo", "Redo", "Melt"].all(button => tab.is_disabled(button))
+    expect listed(player).is_empty() and player.sees_hydrogen(0.0, 2.29)
+    player.place([(1, 1, :right)])
+    tab.press("escape")
+  }
+
+  for button in ["Suppose", "Keep", "Redo"] { tab.click(button) }
+  expect to_place(player) == "22"
+}
+
+test "wrong ink can lead to a wrong conclusion, and red ink turns Suppose off" {
+  player = start_playing()
+  player.place([(1, 1, :down)])
+  player.pencil([(1, 1, :right)])
+  player.tab.click(conclusion)
+  expect player.sees_hydrogen(0.71, 0.0) and player.tab.is_enabled("Suppose")
+  player.place([(4, 1, :up)])
+  player.tab.press("s")
+  expect player.tab.is_disabled("Suppose") and not player.is_supposing()
+}
+
+test "the whole answer in pencil isn't saved, and freezes the sheet only when it's kept" {
+  set_time_limit(120s)
+  (player, game) = (start_playing(), inked([]))
+  (tab, lattice) = (player.tab, game.marks.lattice)
+  answer = game.marks.open_bonds()
+    .filter_map(bond => game.puzzle.answer.seat_on(bond))
+    .map(seat => (lattice.owner(seat).row + 1, lattice.owner(seat).column + 1, lattice.side(seat)))
+  saved = tab.stored(:local, "notebook")
+  player.pencil(answer)
+  expect listed(player).size == 24 and to_place(player) == "24" and tab.count(css("#shelf")) == 0
+  expect tab.stored(:local, "notebook") == saved
+  tab.reload()
+  expect not player.is_supposing() and to_place(player) == "24"
+  player.pencil(answer)
+  tab.click("Keep")
+  expect to_place(player) == "Frozen" and player.text("#shelf h2") == "1 sheet frozen"
+  expect tab.is_disabled("Suppose")
+  tab.click("Undo")
+  expect to_place(player) == "24"
+}
+
+test "another sheet, or another tab's move on this one, ends a trial, but other moves don't" {
+  set_time_limit(120s)
+  player = start_playing()
+  player.pencil(chain)
+  start_playing(address: "/?sheet=frost-2").click(0.7, 1.0)
+  other = start_playing(address: "/?sheet=frost-1")
+  other.pencil([(3, 1, :down)])
+  wait(100ms)
+  expect listed(player).size == 3 and listed(other).size == 1
+  other.tab.click("Keep")
+  wait(100ms)
+  expect not player.is_supposing() and to_place(player) == "23"
+  player.pencil(chain)
+  for button in ["Following sheet", "Previous sheet"] {
+    player.open(button)
+    expect not player.is_supposing() and to_place(player) == "23"
+  }
+}
+
+test "a trial works by the keyboard alone, which is told what's in pencil" {
+  player = start_playing()
+  tab = player.tab
+  for key in "s down shift+down enter right enter".words() { tab.press(key) }
+  expect player.text("#cursor")
+    == "Row 1, column 2: up near and fixed, right far in pencil, down far in pencil, left near in "
+      + "pencil. It's in patch A: 1 left, 1 down."
+  for _ in 0..20 {
+    if not tab.is_focused(conclusion) { tab.press("tab") }
+  }
+
+  (key, left) = each(("enter", "23"), ("escape", "24"))
+  tab.press(key)
+  expect to_place(player) == left and tab.is_focused(canvas())
+  expect player.text("#cursor").contains("column 2: up near and fixed, right open, down open,")
+}
