@@ -5,7 +5,7 @@ import ./gesture { Stroke, Target, nearest_oxygen, target_at }
 import ./lattice { Oxygen, Side }
 import ./layout { Point, badge_points, center, picture_width }
 import ./paint { Painter }
-import ./scene { Scene }
+import ./scene { Scene, pencil_marks }
 import ./session
 import ./trial { Trial }
 import ./wording { describe }
@@ -28,10 +28,12 @@ live lattice = session.game.marks.lattice
 live badges = badge_points(session.game.puzzle.clues)
 
 live trial = trial_with_stroke()
+live pencil = @trial.map(pencil_marks) else []
 
 live scene = Scene {
   game: @trial.map(it => it.shown()) else game_with_stroke(),
-  hovered: @hovered,
+  pencil: @pencil,
+  hovered: if is_over_fixed_ink() { none } else { @hovered },
   cursor: @shown_cursor,
   studied_patch: session.studied_patch,
   hint: session.hint,
@@ -49,6 +51,10 @@ fn trial_with_stroke() -> Trial? {
   var drafted = try session.trial
   if @stroke is some(stroke) { drafted.place_all(stroke.swept) }
   drafted
+}
+
+fn is_over_fixed_ink() -> Bool {
+  session.is_supposing and @hovered is some(:seat(seat)) and not session.game.marks.is_open(seat.bond)
 }
 
 fn units_per_pixel(event: PointerEvent) -> F64 { picture_width(@lattice) / event.width }

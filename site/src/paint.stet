@@ -7,6 +7,7 @@ import ./paint_atoms { hydrogen_radius, oxygen_radius, paint_atoms }
 import ./paint_frost { frost_tile, paint_frost, spreading }
 import ./paint_hint { paint_hint }
 import ./paint_patches { paint_badge, paint_letter, paint_patch, paint_tag }
+import ./paint_pencil { paint_pencil }
 import ./pen { Pen, disc, ring, square_pen }
 import ./scene { Motion, Scene }
 import ./standing { standing }
@@ -53,6 +54,7 @@ fn paint_puzzle(pen: Pen, scene: Scene, motion: Motion) {
     if tag is some(at) { paint_tag(pen, names[index], at, patch_tints[index]) }
   }
 
+  paint_pencil(pen, clues.lattice(), scene.pencil, motion.slides)
   if scene.cursor is some(oxygen) { ring(pen, center(oxygen), 41.0, colors.hydrogen, 2.5) }
   paint_hover(pen, scene)
 }

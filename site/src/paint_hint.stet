@@ -11,6 +11,8 @@ import ./rule { Rule }
 import ./step { Link, Step }
 import ./wording { run_oxygens }
 
+pub const token_radius = 12.5
+
 pub fn paint_hint(pen: Pen, hint: Hint, clues: Clues) {
   match hint {
     :mistakes(seats) => for seat in seats {
@@ -47,9 +49,9 @@ fn paint_broken(pen: Pen, broken: Rule, clues: Clues) {
 }
 
 fn paint_chain(pen: Pen, lattice: Lattice, supposed: Seat, links: [Link]) {
-  paint_token(pen, "?", seat_point(lattice, supposed), 12.5, colors.supposed)
+  paint_token(pen, "?", seat_point(lattice, supposed), token_radius, colors.supposed)
   for index, link in links {
-    paint_token(pen, "{index + 1}", seat_point(lattice, link.seat), 12.5, colors.supposed)
+    paint_token(pen, "{index + 1}", seat_point(lattice, link.seat), token_radius, colors.supposed)
   }
 }
 

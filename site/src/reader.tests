@@ -115,9 +115,9 @@ pub fn Reader.badge_tint(self, at: Point) -> Tint? {
   Tint.all.first_where(tint => edges.has(tint.line))
 }
 
-// The number on one of a hint's discs.
-pub fn Reader.number(self, at: Point, radius: F64) -> Text {
-  face = Face { reader: self, middle: at, fill: @pixel(at + Point { x: 2.0 - radius }) }
+// The number on a disc or a square, whose own color is found `inset` from its edge.
+pub fn Reader.number(self, at: Point, radius: F64, inset: F64 = 2.0) -> Text {
+  face = Face { reader: self, middle: at, fill: @pixel(at + Point { x: inset - radius }) }
   face.digit(Point {}, radius * 1.4)
 }
 
@@ -145,6 +145,13 @@ pub fn Reader.token(self, spot: Place) -> Text {
   foot = [-0.8, 3.0].map(x => face.has_ink(Point { x, y: 5.2 }))
   if not is_oxygen and foot == [true, false] { return "question mark" }
   @number(at, radius)
+}
+
+// What's on the pencil hydrogen at this place, or "" if there's none.
+pub fn Reader.pencil(self, spot: Place) -> Text {
+  at = point_of(spot)
+  is_square = [-11.5, 11.5].all(x => @color(at + Point { x, y: x }) == colors.supposed)
+  if is_square { "square {@number(at, 12.5, inset: 4.0)}" } else { @token(spot) }
 }
 
 // The letter of a patch, if it's on that patch's wash and as large as the 0 on a badge.

@@ -5,6 +5,7 @@ import ./hint { Hint }
 import ./lattice { Oxygen }
 import ./layout { slide_of }
 import ./sheet { Sheet }
+import ./trial { Trial }
 
 // A hydrogen covers about two thirds of its remaining way in this time.
 const slide_seconds = 0.045
@@ -12,13 +13,26 @@ const slide_seconds = 0.045
 const freezing_seconds = 3.6
 const thawing_seconds = 0.8
 
+pub data PencilMark { bond: Int, is_guess: Bool }
+
+// In a trial, `game` has the pencil hydrogens too, and `pencil` says which they are, in order.
 pub data Scene {
   game: Game,
+  pencil: List<PencilMark> = [],
   hovered: Target? = none,
   cursor: Oxygen? = none,
   studied_patch: Int = 0,
   hint: Hint? = none,
   is_frosted: Bool = false,
+}
+
+pub fn pencil_marks(trial: Trial) -> List<PencilMark> {
+  var marks = List<PencilMark>()
+  for index, ground in trial.grounds() {
+    marks.push(PencilMark { bond: trial.pencil[index].bond, is_guess: ground is :guess })
+  }
+
+  marks
 }
 
 // Each slide is where a bond's hydrogen is drawn, from -1 at its first seat to 1 at its second. The

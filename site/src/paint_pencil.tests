@@ -1,0 +1,46 @@
+import test_tabs { wait }
+import ./drawn { at }
+import ./lattice { Side }
+import ./places { Place }
+import ./player { Player, start_playing }
+import ./reader { named, open_to_read }
+import ./trial { inked }
+
+with test_tabs
+
+test "pencil is numbered from its question mark, a guess is square, and red counts them" {
+  set_time_limit(180s)
+  reader = open_to_read(named("frost-1"), inked([]))
+  player = Player { tab: reader.tab }
+  player.place([(3, 1, :down)])
+  player.pencil([(1, 1, :down), (3, 3, :right), (1, 2, :left), (2, 2, :up)])
+  wait(300ms)
+  var seen = List<Text>()
+  for oxygen in (Lattice { width: 4 }).oxygens() {
+    for side in Side.all {
+      mark = reader.pencil(Place { oxygen, side })
+      if mark != "" {
+        seen.push("{oxygen.row + 1} {oxygen.column + 1} {side.name}: {mark}")
+      }
+    }
+  }
+
+  expect seen == ["1 1 down: question mark", "1 2 left: 2", "2 2 up: 3", "3 3 right: square 1"]
+  expect reader.hydrogens(at(0, 2), :down) == [:near]
+  expect reader.is_outlined(at(0, 0), :left, colors.alarm)
+  player.tab.press("escape")
+  wait(300ms)
+  expect reader.hydrogens(at(0, 0), :down) == [:waiting]
+  expect reader.pencil(Place { oxygen: at(0, 0), side: :down }) == ""
+  expect not reader.is_outlined(at(0, 0), :left, colors.alarm)
+}
+
+test "in a trial, pointing at an inked bond doesn't offer to move its hydrogen" {
+  player = start_playing()
+  player.click(0.3, 1.0)
+  player.point(0.7, 1.0)
+  expect player.color(0.71, 1.07) != player.color(0.71, 1.15)
+  player.tab.press("s")
+  player.point(0.69, 1.0)
+  expect player.color(0.71, 1.07) == player.color(0.71, 1.15)
+}
