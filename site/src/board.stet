@@ -54,7 +54,9 @@ fn trial_with_stroke() -> Trial? {
 }
 
 fn is_over_fixed_ink() -> Bool {
-  session.is_supposing and @hovered is some(:seat(seat)) and not session.game.marks.is_open(seat.bond)
+  session.is_supposing
+    and @hovered is some(:seat(seat))
+    and not session.game.marks.is_open(seat.bond)
 }
 
 fn units_per_pixel(event: PointerEvent) -> F64 { picture_width(@lattice) / event.width }
@@ -104,6 +106,13 @@ fn release(event: PointerEvent) {
 
 // A press that's interrupted, as by a menu or another window, may never be reported as ended.
 fn let_go() { (@stroke, @hovered) = (none, none) }
+
+// A press that began in pencil mustn't end in ink, or the other way round.
+task let_go_between_trials {
+  restart on session.is_supposing
+
+  @stroke = none
+}
 
 table side_for(key: Str) -> Side? {
   "ArrowUp"    => :up
@@ -183,7 +192,14 @@ pub view Board() {
   ></canvas>
   <p id="cursor" class="sr-only" role="status">
     if @shown_cursor is some(oxygen) and @lattice.has(oxygen) {
-      {describe(oxygen, session.game.puzzle.clues, session.shown_marks, session.trial?.pencil else [])}
+      {
+        describe(
+          oxygen,
+          session.game.puzzle.clues,
+          session.shown_marks,
+          session.trial?.pencil else [],
+        )
+      }
     }
   </p>
 }

@@ -155,6 +155,50 @@ test "a drag that's still held when another sheet opens doesn't touch the new on
   expect player.tab.value("Sheet") == "2" and player.text("#progress") == "24 to place"
 }
 
+test "a drag that turns back leaves the hydrogen where it was last pushed" {
+  player = start_playing()
+  drag(player, [(0.0, 1.0), (1.0, 1.0), (0.0, 1.0)])
+  player.tab.pointer_up()
+  expect player.sees_hydrogen(0.29, 1.0) and player.text("#progress") == "23 to place"
+}
+
+// Leaves the pointer down at the end of the path.
+fn drag(player: Player, path: [(F64, F64)]) {
+  player.point(path[0].0, path[0].1)
+  player.tab.pointer_down()
+  for (column, row) in path[1..] { player.point(column, row) }
+}
+
+test "a drag in pencil shows as it goes, keeps its order past a full loop, and is one step" {
+  player = start_playing()
+  player.tab.press("s")
+  drag(player, [(0.0, 1.0), (1.0, 1.0), (1.0, 2.0), (0.0, 2.0), (0.0, 1.0), (1.0, 1.0)])
+  expect player.color(0.81, 1.0) == colors.supposed
+  player.tab.pointer_up()
+  expect player.text("#coach li .sr-only")
+    == "The question mark is at row 2, column 2, left. | Hydrogen 1 is at row 3, column 2, up. | "
+      + "Hydrogen 2 is at row 3, column 1, right. | Hydrogen 3 is at row 2, column 1, down."
+  player.tab.click("Undo")
+  expect player.text("#coach li") == "" and player.is_supposing()
+}
+
+test "a drag in pencil that turns back lifts what it placed after the hydrogen that it moves" {
+  player = start_playing()
+  player.tab.press("s")
+  drag(player, [(0.0, 1.0), (2.0, 1.0), (0.0, 1.0)])
+  player.tab.pointer_up()
+  expect player.text("#coach li .sr-only") == "The question mark is at row 2, column 1, right."
+}
+
+test "a press that's still held when its trial ends inks nothing" {
+  player = start_playing()
+  player.tab.press("s")
+  drag(player, [(0.3, 1.0), (each(0.3, 2.0), 1.0)])
+  player.tab.press("escape")
+  player.tab.pointer_up()
+  expect player.text("#progress") == "24 to place" and not player.is_supposing()
+}
+
 test "a drag that a menu interrupts is dropped" {
   player = start_playing()
   player.point(0.0, 1.0)

@@ -38,7 +38,7 @@ fn main_side(offset: Point) -> Side {
 }
 
 // A press that hasn't ended. It's a tap until it has moved by a stride, and then it sweeps the
-// hydrogens that it passes along with it.
+// hydrogens that it passes along with it. `swept` has every push in turn, since pencil is numbered.
 pub type Stroke {
   pub readonly pointer: Int,
   pub readonly start: Point,
@@ -56,8 +56,8 @@ pub fn Stroke.new(pointer: Int, start: Point, stride: F64) -> Stroke {
 pub fn Stroke.move_to(edit self, lattice: Lattice, point: Point) {
   while (point - @reached).length() >= @stride {
     movement = (point - @reached).with_length(@stride)
-    if pushed_seat(lattice, @reached + movement / 2.0, movement) is some(seat) {
-      @swept.retain(earlier => earlier.bond != seat.bond)
+    if pushed_seat(lattice, @reached + movement / 2.0, movement) is some(seat)
+        and @swept.last() != seat {
       @swept.push(seat)
     }
 

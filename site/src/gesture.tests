@@ -27,9 +27,9 @@ test "a drag sweeps each hydrogen ahead of it, however fast, and round corners" 
     == [grid.seat(at(1, 0), :left), grid.seat(at(2, 0), :left), grid.seat(at(2, 1), :up)]
 }
 
-test "a drag that turns back leaves the hydrogen where it was last pushed" {
+test "a drag that turns back pushes the hydrogen one way and then the other" {
   expect swept_by([(150.0, 100.0), (175.0, 100.0), (125.0, 100.0)], 8.0)
-    == [grid.seat(at(0, 0), :right)]
+    == [grid.seat(at(1, 0), :left), grid.seat(at(0, 0), :right)]
 }
 
 test "a drag across bonds or along a diagonal moves nothing" {
