@@ -18,9 +18,13 @@ test "the help shows the six molecules and their leans, and keeps the keys from 
     css(".help"),
     "Nearly every Floe needs short chains, and nearly every Glacier",
   )
-  tab.press("h")
+  expect tab.has_text(
+    css(".help"),
+    "If something turns red before any guess, So it's the other end",
+  )
+  for key in ["h", "s"] { tab.press(key) }
   tab.click("Close")
-  expect tab.count(role(:dialog)) == 0 and tab.is_visible("Hint")
+  expect tab.count(role(:dialog)) == 0 and tab.is_visible("Hint") and tab.is_enabled("Suppose")
 }
 
 test "H shows a hint and carries it out, and Escape hides one" {
@@ -43,6 +47,23 @@ test "the page fits a phone either way up, and a finger places a hydrogen" {
   tab.finger_up()
   expect player.sees_hydrogen(0.71, 1.0)
   expect not tab.overflows_horizontally(css("html"))
+}
+
+test "a trial works by touch on a phone 375 pixels wide, and the sheet stays where it is" {
+  tab = open_blank_tab()
+  tab.add_touch_screen()
+  tab.resize(375, 667)
+  tab.visit("/")
+  (player, box) = (Player { tab }, tab.bounding_box(canvas()))
+  tab.tap("Suppose")
+  for (column, row) in [(0.0, 0.3), (0.7, 0.0), (1.0, 0.7)] {
+    tab.finger_down(canvas(), player.pixels(column), player.pixels(row))
+    tab.finger_up()
+    expect tab.bounding_box(canvas()) == box and not tab.overflows_horizontally(css("html"))
+  }
+
+  tab.tap("So it's the other end")
+  expect player.text("#progress") == "23 to place" and player.sees_hydrogen(0.0, 0.71)
 }
 
 test "no run of clicks, keys and reloads breaks the page" {

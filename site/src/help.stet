@@ -19,6 +19,7 @@ pub view Help(on.close) {
       </button>
     </header>
     <TheRules/>
+    <Pencil/>
     <Controls/>
     <Science/>
   </Dialog>
@@ -35,7 +36,8 @@ view TheRules() {
   <p>
     "A molecule leans one step toward each of its hydrogens. A patch's badge is the sum of its "
     "molecules' leans, and a direction that it leaves out sums to zero. Every sheet has just one "
-    "answer, and you never have to guess. A hint calls a patch by the letter inside its outline."
+    "answer, and you never have to guess. A hint calls a patch by the letter inside its outline, "
+    "and a badge that overlaps two patches is tagged with its own patch's letter."
   </p>
   <h3>"When you're stuck"</h3>
   <p>
@@ -47,6 +49,27 @@ view TheRules() {
     <b>"Suppose, and see what breaks. "</b>
     "Suppose that a hydrogen sits at one end, and see what that forces. If a rule breaks, it sits "
     "at the other. Nearly every Floe needs short chains, and nearly every Glacier longer ones."
+  </p>
+}
+
+view Pencil() {
+  <h3>"Supposing in pencil"</h3>
+  <p>
+    <b>"Suppose"</b>
+    " starts a trial, in which you place hydrogens in pencil, and those that you'd placed before, "
+    "the ink, don't move. The first has a question mark, and the rest are numbered. One is forced "
+    "if its other end would turn an oxygen or a patch red. Any other is a guess, and is drawn as a "
+    "square. Lifting or moving one lifts all later ones, and Undo takes back only pencil."
+  </p>
+  <p>
+    "If something turns red before any guess, "
+    <b>"So it's the other end"</b>
+    " drops the pencil, and inks the question mark's hydrogen at the other end of its bond. That's "
+    "right so long as your ink is. "
+    <b>"Keep"</b>
+    " inks all of the pencil if nothing is red, and "
+    <b>"Rub out"</b>
+    " drops it. Pencil is never saved."
   </p>
 }
 

@@ -169,3 +169,40 @@ test "a trial works by the keyboard alone, which is told what's in pencil" {
   expect to_place(player) == left and tab.is_focused(canvas())
   expect player.text("#cursor").contains("column 2: up near and fixed, right open, down open,")
 }
+
+test "Floe 1's first suppose hint gives patch B's figures, and so does the same in pencil" {
+  set_time_limit(120s)
+  player = start_playing(address: "/?sheet=floe-1", width: 7)
+  figures = "left and right it has to total 0, and could total only between 4 left and 1 left."
+  player.reach_hint("question mark")
+  expect to_place(player) == "66"
+  expect player.text("#coach p").contains("patch B, in the dashed line, would break: {figures}")
+  player.tab.press("s")
+  player.place([(1, 5, :left), (1, 6, :left)])
+  expect player.text("#red") == "Patch B is red: {figures}"
+  player.tab.click(conclusion)
+  expect to_place(player) == "65" and player.sees_hydrogen(3.29, 0.0)
+}
+
+test "on Glacier 12, a hint and a trial give the same figures for what patch E forces" {
+  set_time_limit(120s)
+  player = start_playing(address: "/?sheet=glacier-12", width: 8)
+  need = "left and right it has to total 0"
+  reasons = ["between 1 right and 3 right", "1 right"].map(range => {
+    "Forced by patch E: {need}. With this hydrogen at its other end, it could total only {range}."
+  })
+
+  while to_place(player) != "61" { player.tab.press("h") }
+  player.tab.press("h")
+  expect player.text("#places").starts_with("The question mark is at row 4, column 4, right.")
+  expect player.tab.texts(css("#coach li")) == reasons
+  expect player.text("#coach p").contains("would break: {need}, and could total only 1 left.")
+  player.pencil([(4, 4, :right), (4, 6, :left), (4, 7, :left)])
+  expect listed(player)[1..] == [
+    "Hydrogen 1 is at row 4, column 6, left. {reasons[0]}",
+    "Hydrogen 2 is at row 4, column 7, left. {reasons[1]}",
+  ]
+  expect player.text("#red") == "Patch E is red: {need}, and could total only 1 left."
+  player.tab.click(conclusion)
+  expect to_place(player) == "60" and player.sees_hydrogen(3.71, 3.0)
+}
