@@ -158,6 +158,8 @@ pub fn Game.start_over(edit self) {
   @marks = @puzzle.clues.pinned
 }
 
+pub fn Game.breaks(self, rule: Rule) -> Bool { rule.tally(@puzzle.clues).is_broken_by(@marks) }
+
 pub fn Game.has_red(self) -> Bool { not @broken_rules().is_empty() }
 
 // The rules that the marks break for anyone to see. This gives away nothing about the answer.

@@ -1,6 +1,6 @@
 // Hydrogens that are tried out in pencil, over a game that stays as it is.
 import ./game { Game }
-import ./lattice { Axis, Oxygen, Seat }
+import ./lattice { Oxygen, Seat }
 import ./rule { Rule }
 
 // The pencil is in the order that it was placed, so the first has the question mark.
@@ -74,20 +74,27 @@ fn Trial.ground(self, index: Int) -> Ground {
   :forced(rule)
 }
 
-// An oxygen that a hydrogen in this seat would turn red, or else a patch's lean.
+// An oxygen that a hydrogen in this seat would turn red, or else a patch's lean. This runs for all
+// of the pencil as a drag goes, so it looks only at the two ends of the bond.
 fn turned_red(game: Game, seat: Seat) -> Rule? {
   var tried = game
   tried.place(seat)
-  already = game.broken_rules()
-  turned = tried.broken_rules().filter(rule => not is_red(rule, already))
-  if turned.first_where(rule => rule is :oxygen(_)) is some(rule) { return rule }
-  turned.first()
-}
+  lattice = game.marks.lattice
+  (near, far) = (lattice.owner(seat), lattice.owner(seat.opposite()))
+  for oxygen in [near, far] {
+    rule = Rule.oxygen(oxygen)
+    if lattice.has(oxygen) and tried.breaks(rule) and not game.breaks(rule) { return rule }
+  }
 
-// A patch is red if either of its leans is broken.
-fn is_red(rule: Rule, broken: [Rule]) -> Bool {
-  :lean(patch, _) = rule else return broken.has(rule)
-  Axis.all.any(axis => broken.has(:lean(patch, axis)))
+  for index, patch in game.puzzle.clues.patches {
+    if not patch.oxygens.has(near) and not patch.oxygens.has(far) { continue }
+    (across, upright) = (Rule.lean(index, :across), Rule.lean(index, :upright))
+    if game.breaks(across) or game.breaks(upright) { continue }  // It's red already.
+    if tried.breaks(across) { return across }
+    if tried.breaks(upright) { return upright }
+  }
+
+  none
 }
 
 // The number of the first guess.
