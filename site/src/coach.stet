@@ -11,7 +11,12 @@ import ./wording { Explanation, complaint }
 pub view Coach() {
   live broken = session.game.broken_rules()
 
-  <section id="coach" aria-live="polite" class.hinting={session.advice is not none} class.supposing={session.is_supposing}>
+  <section
+    id="coach"
+    aria-live="polite"
+    class.hinting={session.advice is not none}
+    class.supposing={session.is_supposing}
+  >
     if session.trial is some(trial) {
       <TrialCard trial={trial}/>
     } else if session.game.is_frozen() {

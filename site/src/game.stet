@@ -50,6 +50,20 @@ pub fn Game.place(edit self, seat: Seat) {
   if @is_movable(seat.bond) { @marks.put(seat) }
 }
 
+// The game as it would be with this seat filled.
+pub fn Game.with_seat(self, seat: Seat) -> Game {
+  claim result.differs_only_at(seat.bond, self)
+  claim if @marks.is_open(seat.bond) {
+    every other: Seat {
+      result.marks.has(other) == (@marks.has(other) or other == seat)
+    }
+  }
+
+  var placed = self
+  placed.place(seat)
+  placed
+}
+
 // Places each of these seats, and touches no other bond.
 pub fn Game.place_all(edit self, seats: [Seat]) {
   claim @puzzle == old @puzzle
@@ -158,9 +172,40 @@ pub fn Game.start_over(edit self) {
   @marks = @puzzle.clues.pinned
 }
 
-pub fn Game.breaks(self, rule: Rule) -> Bool { rule.tally(@puzzle.clues).is_broken_by(@marks) }
+// Whether this is a rule that the puzzle states, and that can no longer be met.
+pub spec fn Game.misses(self, rule: Rule) -> Bool {
+  patches = @puzzle.clues.patches
+  match rule {
+    :oxygen(oxygen) =>
+      @marks.lattice.has(oxygen) and (@marks.held(oxygen) > 2 or @marks.lost(oxygen) > 2)
+    :lean(patch, axis) => 0 <= patch < patches.size and patches[patch].is_out_of_reach(@marks, axis)
+    :boundary(_) => false
+  }
+}
 
-pub fn Game.has_red(self) -> Bool { not @broken_rules().is_empty() }
+// Whether the oxygen or the patch that a rule is about is red.
+pub spec fn Game.is_red_at(self, rule: Rule) -> Bool {
+  match rule {
+    :lean(patch, _) => @misses(:lean(patch, :across)) or @misses(:lean(patch, :upright))
+    else => @misses(rule)
+  }
+}
+
+pub spec fn Game.is_red_anywhere(self) -> Bool {
+  any rule: Rule { @misses(rule) }
+}
+
+pub fn Game.breaks(self, rule: Rule) -> Bool {
+  claim if rule is not :boundary(_) { result == @misses(rule) }
+
+  rule.tally(@puzzle.clues).is_broken_by(@marks)
+}
+
+pub fn Game.has_red(self) -> Bool {
+  claim result == @is_red_anywhere()
+
+  not @broken_rules().is_empty()
+}
 
 // The rules that the marks break for anyone to see. This gives away nothing about the answer.
 pub fn Game.broken_rules(self) -> List<Rule> {

@@ -28,7 +28,8 @@ pub fn Player.click(self, column: F64, row: F64) {
   @tab.pointer_up()
 }
 
-// Clicks hydrogens' places, which are given as hints give them: a row and a column from 1, and a side.
+// Clicks hydrogens' places, which are given as hints give them: a row and a column from 1, and a
+// side.
 pub fn Player.place(self, places: [(Int, Int, Side)]) {
   for (row, column, side) in places {
     @click(F64(column - 1) + 0.3 * F64(side.dx), F64(row - 1) + 0.3 * F64(side.dy))

@@ -163,7 +163,9 @@ pub fn Reader.letter(self, at: Point, tint: Tint) -> Text {
 
 // The letter on a badge's tag. It's so small that only a pixel that's half covered counts as ink.
 pub fn Reader.tag(self, at: Point) -> Text {
-  Face { reader: self, middle: at, fill: @pixel(at + Point { x: -10.0 }), contrast: 260 }.letter(18.0)
+  Face { reader: self, middle: at, fill: @pixel(at + Point { x: -10.0 }), contrast: 260 }.letter(
+    18.0
+  )
 }
 
 // Places on a badge are measured from its middle.

@@ -144,7 +144,6 @@ pub type Move =
 
 // A frozen sheet takes no moves. It can only be melted.
 pub fn make(move: Move) {
-  if @is_supposing { return pencil(move) }
   if not @game.is_frozen() { play(move) }
 }
 
@@ -191,8 +190,9 @@ pub action melt() {
 // This is the one way round `make`'s refusal, and app.stet claims that it always follows a yes.
 pub fn melt_frozen() { play(:start_over) }
 
-// Makes a move as one step for Undo.
+// Makes a move as one step for Undo, in pencil if a trial is on.
 fn play(move: Move) {
+  if @is_supposing { return pencil(move) }
   @history.change(edit @game, it => match move {
     :toggle(seat) => it.toggle(seat)
     :cycle(seat) => it.cycle(seat)
@@ -235,7 +235,10 @@ pub fn study(patch: Int) { @studied_patch = patch }
 
 pub fn toggle_frost() { @shows_molecules = not @shows_molecules }
 
+// Every change to the ink ends here, and nothing else saves a game.
 fn after_change() {
+  proved require @trial is none
+
   (played, position) = (@name, @game)
   @notebook.change(it => it.write(played, position))
   @shows_molecules = false

@@ -1,12 +1,23 @@
 // Hydrogens that are tried out in pencil, over a game that stays as it is.
 import ./game { Game }
 import ./lattice { Oxygen, Seat }
+import ./red { red_means_a_mistake, red_stays, turned_red, turns_red }
 import ./rule { Rule }
+import ./sheet { includes_by_seats }
 
 // The pencil is in the order that it was placed, so the first has the question mark.
 pub type Trial { pub readonly ink: Game, pub readonly pencil: List<Seat> = [] }
+  // Pencil never lies over a pin or ink, and no bond has two.
+  claim every seat in @pencil { @ink.marks.is_open(seat.bond) }
+  claim every later, seat in @pencil {
+    every earlier in 0..later { @pencil[earlier].bond != seat.bond }
+  }
+  claim not @ink.is_red_anywhere()
 
 pub fn Trial.start(take ink: Game) -> Trial? {
+  claim (result is none) == (old ink.is_frozen() or old ink.is_red_anywhere())
+  claim if result is some(trial) { trial.ink == old ink and trial.pencil.is_empty() }
+
   if ink.is_frozen() or ink.has_red() { return none }
   Trial { ink }
 }
@@ -14,6 +25,10 @@ pub fn Trial.start(take ink: Game) -> Trial? {
 // The game with the ink and the first `count` pencil hydrogens.
 pub fn Trial.after(self, count: Int) -> Game {
   require 0 <= count <= @pencil.size
+  claim result.puzzle == @ink.puzzle
+  claim every seat: Seat {
+    result.marks.has(seat) == (@ink.marks.has(seat) or @pencil[..count].has(seat))
+  }
 
   var game = @ink
   game.place_all(@pencil[..count])
@@ -26,37 +41,66 @@ pub fn Trial.shown(self) -> Game { @after(@pencil.size) }
 // The position in the pencil of a bond's hydrogen.
 pub fn Trial.index_of(self, bond: Int) -> Int? { @pencil.find_where(seat => seat.bond == bond) }
 
+// How many pencil hydrogens come before this bond's, which is all of them if it has none.
+spec fn Trial.count_before(self, bond: Int) -> Int {
+  @pencil.find_where(seat => seat.bond == bond) else @pencil.size
+}
+
 // Lifts a pencil hydrogen, and all later ones, since they may rest on it.
 pub fn Trial.lift(edit self, bond: Int) {
+  claim @ink == old @ink and @pencil == (old @pencil)[..old @count_before(bond)]
+
   if @index_of(bond) is some(index) { @pencil.truncate(index) }
 }
 
 // Pencils a hydrogen into this seat, unless it's there already, or is pinned or in ink.
 pub fn Trial.place(edit self, seat: Seat) {
+  claim @ink == old @ink
+  claim if @ink.marks.is_open(seat.bond) and not old @pencil.has(seat) {
+    @pencil == (old @pencil)[..old @count_before(seat.bond)] + [seat]
+  } else {
+    @pencil == old @pencil
+  }
+
   if not @ink.marks.is_open(seat.bond) or @pencil.has(seat) { return }
   @lift(seat.bond)
   @pencil.push(seat)
 }
 
 pub fn Trial.place_all(edit self, seats: [Seat]) {
+  claim @ink == old @ink
+
   for seat in seats { @place(seat) }
 }
 
 pub fn Trial.toggle(edit self, seat: Seat) {
+  claim @ink == old @ink
+
   if @pencil.has(seat) { @lift(seat.bond) } else { @place(seat) }
 }
 
 // Takes a bond's hydrogen through its three places: this seat, the other end, and the middle.
 pub fn Trial.cycle(edit self, seat: Seat) {
+  claim @ink == old @ink
+
   if @index_of(seat.bond) is none { @place(seat) } else { @toggle(seat.opposite()) }
 }
 
 pub fn Trial.finish_oxygen(edit self, oxygen: Oxygen) {
+  claim @ink == old @ink
+
   @place_all(@shown().finishing_seats(oxygen))
 }
 
 // The game that Keep leads to, or none while it's off.
 pub fn Trial.kept(self) -> Game? {
+  claim (result is none) == @shown().is_red_anywhere()
+  claim if result is some(game) {
+    every seat: Seat {
+      game.marks.has(seat) == (@ink.marks.has(seat) or @pencil.has(seat))
+    }
+  }
+
   shown = @shown()
   if shown.has_red() { none } else { shown }
 }
@@ -64,41 +108,31 @@ pub fn Trial.kept(self) -> Game? {
 // Why a pencil hydrogen is where it is.
 pub type Ground = supposed | forced(by: Rule) | guess
 
+spec fn Trial.is_guess(self, index: Int) -> Bool {
+  require 0 <= index < @pencil.size
+
+  index > 0 and every rule: Rule {
+    not turns_red(@after(index), @pencil[index].opposite(), rule)
+  }
+}
+
 pub fn Trial.grounds(self) -> List<Ground> { List.filled_by(@pencil.size, index => @ground(index)) }
 
 fn Trial.ground(self, index: Int) -> Ground {
   require 0 <= index < @pencil.size
+  claim (result is :guess) == @is_guess(index)
+  claim if result is :forced(rule) { turns_red(@after(index), @pencil[index].opposite(), rule) }
 
   if index == 0 { return :supposed }
   rule = turned_red(@after(index), @pencil[index].opposite()) else return :guess
   :forced(rule)
 }
 
-// An oxygen that a hydrogen in this seat would turn red, or else a patch's lean. This runs for all
-// of the pencil as a drag goes, so it looks only at the two ends of the bond.
-fn turned_red(game: Game, seat: Seat) -> Rule? {
-  var tried = game
-  tried.place(seat)
-  lattice = game.marks.lattice
-  (near, far) = (lattice.owner(seat), lattice.owner(seat.opposite()))
-  for oxygen in [near, far] {
-    rule = Rule.oxygen(oxygen)
-    if lattice.has(oxygen) and tried.breaks(rule) and not game.breaks(rule) { return rule }
-  }
-
-  for index, patch in game.puzzle.clues.patches {
-    if not patch.oxygens.has(near) and not patch.oxygens.has(far) { continue }
-    (across, upright) = (Rule.lean(index, :across), Rule.lean(index, :upright))
-    if game.breaks(across) or game.breaks(upright) { continue }  // It's red already.
-    if tried.breaks(across) { return across }
-    if tried.breaks(upright) { return upright }
-  }
-
-  none
-}
-
 // The number of the first guess.
 pub fn Trial.first_guess(self) -> Int? {
+  claim if result is some(index) { 0 <= index < @pencil.size and @is_guess(index) }
+  claim every index in 0..(result else @pencil.size) { not @is_guess(index) }
+
   for index in 0..@pencil.size {
     if @ground(index) is :guess { return index }
   }
@@ -111,8 +145,64 @@ pub fn Trial.before_guessing(self) -> Game { @after(@first_guess() else @pencil.
 
 // The game that "So it's the other end" leads to, or none if that isn't offered.
 pub fn Trial.concluded(self) -> Game? {
+  // It's offered exactly when something turns red before any guess is placed.
+  claim (result is not none) == any count in 0..=@pencil.size {
+    @after(count).is_red_anywhere() and every index in 0..count { not @is_guess(index) }
+  }
+
+  // It inks the other end of the question mark's bond, and nothing else.
+  claim if result is some(game) {
+    every seat: Seat {
+      game.marks.has(seat) == (@ink.marks.has(seat) or seat == @pencil[0].opposite())
+    }
+  }
+
+  // If the ink is right, it never puts a hydrogen at the wrong end.
+  claim if result is some(game) and @ink.is_right_so_far() { game.is_right_so_far() }
+
+  spec unguessed = @first_guess() else @pencil.size
+  prove every count in 0..=unguessed {
+    if @after(count).is_red_anywhere() { @after(unguessed).is_red_anywhere() }
+  } by {
+    red_stays(@after(count), @after(unguessed))
+  }
+
   if not @before_guessing().has_red() { return none }
-  var game = @ink
-  game.place(@pencil[0].opposite())
-  game
+  proof red_stays(@after(0), @ink)
+  proof red_means_a_mistake(@after(unguessed))
+  proof forced_pencil_is_right(self, unguessed)
+  proof includes_by_seats(@ink.puzzle.answer, @ink.with_seat(@pencil[0].opposite()).marks)
+  @ink.with_seat(@pencil[0].opposite())
+}
+
+// If the ink and the question mark are right, so is all that they force.
+proof fn forced_pencil_is_right(trial: Trial, count: Int) {
+  require 0 <= count <= trial.pencil.size and not trial.pencil.is_empty()
+  require every index in 0..count { not trial.is_guess(index) }
+
+  spec answer = trial.ink.puzzle.answer
+  claim if trial.ink.is_right_so_far() and answer.has(trial.pencil[0]) {
+    trial.after(count).is_right_so_far()
+  }
+
+  includes_by_seats(answer, trial.ink.marks)
+  includes_by_seats(answer, trial.after(count).marks)
+  if count > 1 {
+    (before, seat) = (trial.after(count - 1), trial.pencil[count - 1])
+    forced_pencil_is_right(trial, count - 1)
+    prove not trial.is_guess(count - 1)
+    forced_seat_is_right(before, seat)
+    includes_by_seats(answer, before.marks)
+  }
+}
+
+proof fn forced_seat_is_right(game: Game, seat: Seat) {
+  require game.marks.is_open(seat.bond)
+  require any rule: Rule { turns_red(game, seat.opposite(), rule) }
+  claim if game.is_right_so_far() { game.puzzle.answer.has(seat) }
+
+  otherwise = game.with_seat(seat.opposite())
+  red_means_a_mistake(otherwise)
+  includes_by_seats(game.puzzle.answer, game.marks)
+  includes_by_seats(game.puzzle.answer, otherwise.marks)
 }
