@@ -92,10 +92,6 @@ proof fn stays_missed(earlier: Game, later: Game, rule: Rule) {
   } by {
     includes_by_seats(later.marks, earlier.marks)
   }
-
-  if rule is :lean(patch, _) {
-    reach_narrows(later.marks, earlier.marks, later.puzzle.clues.patches[patch].oxygens)
-  }
 }
 
 // Whether an oxygen holds and has lost on `whole` all that it does on `part`.

@@ -203,6 +203,5 @@ proof fn forced_seat_is_right(game: Game, seat: Seat) {
 
   otherwise = game.with_seat(seat.opposite())
   red_means_a_mistake(otherwise)
-  includes_by_seats(game.puzzle.answer, game.marks)
   includes_by_seats(game.puzzle.answer, otherwise.marks)
 }
