@@ -3,10 +3,19 @@ import ./game { Game }
 import ./lattice { Oxygen, Seat }
 import ./red { red_means_a_mistake, red_stays, turned_red, turns_red }
 import ./rule { Rule }
-import ./sheet { includes_by_seats }
+import ./sheet { Sheet, includes_by_seats }
 
-// The pencil is in the order that it was placed, so the first has the question mark.
-pub type Trial { pub readonly ink: Game, pub readonly pencil: List<Seat> = [] }
+// The rule that a guess led to breaking, and the hydrogens as they stood when it broke.
+pub data Refutation { rule: Rule, marks: Sheet }
+
+// The pencil is in the order that it was placed, so the first has the question mark. Each has an
+// entry in `refutations`, which is none unless it's settled.
+pub type Trial {
+  pub readonly ink: Game,
+  pub readonly pencil: List<Seat> = [],
+  refutations: List<Refutation?> = [],
+}
+  claim @refutations.size == @pencil.size
   // Pencil never lies over a pin or ink, and no bond has two.
   claim every seat in @pencil { @ink.marks.is_open(seat.bond) }
   claim every later, seat in @pencil {
@@ -50,7 +59,9 @@ spec fn Trial.count_before(self, bond: Int) -> Int {
 pub fn Trial.lift(edit self, bond: Int) {
   claim @ink == old @ink and @pencil == (old @pencil)[..old @count_before(bond)]
 
-  if @index_of(bond) is some(index) { @pencil.truncate(index) }
+  index = @index_of(bond) else return
+  @pencil.truncate(index)
+  @refutations.truncate(index)
 }
 
 // Pencils a hydrogen into this seat, unless it's there already, or is pinned or in ink.
@@ -65,6 +76,7 @@ pub fn Trial.place(edit self, seat: Seat) {
   if not @ink.marks.is_open(seat.bond) or @pencil.has(seat) { return }
   @lift(seat.bond)
   @pencil.push(seat)
+  @refutations.push(none)
 }
 
 pub fn Trial.place_all(edit self, seats: [Seat]) {
@@ -106,12 +118,12 @@ pub fn Trial.kept(self) -> Game? {
 }
 
 // Why a pencil hydrogen is where it is.
-pub type Ground = supposed | forced(by: Rule) | guess
+pub type Ground = supposed | forced(by: Rule) | settled(by: Refutation) | guess
 
 spec fn Trial.is_guess(self, index: Int) -> Bool {
   require 0 <= index < @pencil.size
 
-  index > 0 and every rule: Rule {
+  index > 0 and @refutations[index] is none and every rule: Rule {
     not turns_red(@after(index), @pencil[index].opposite(), rule)
   }
 }
@@ -124,8 +136,9 @@ fn Trial.ground(self, index: Int) -> Ground {
   claim if result is :forced(rule) { turns_red(@after(index), @pencil[index].opposite(), rule) }
 
   if index == 0 { return :supposed }
-  rule = turned_red(@after(index), @pencil[index].opposite()) else return :guess
-  :forced(rule)
+  if turned_red(@after(index), @pencil[index].opposite()) is some(rule) { return :forced(rule) }
+  refutation = @refutations[index] else return :guess
+  :settled(refutation)
 }
 
 // The number of the first guess.
@@ -173,6 +186,36 @@ pub fn Trial.concluded(self) -> Game? {
   proof forced_pencil_is_right(self, unguessed)
   proof includes_by_seats(@ink.puzzle.answer, @ink.with_seat(@pencil[0].opposite()).marks)
   @ink.with_seat(@pencil[0].opposite())
+}
+
+// The number of the guess that "So the guess is wrong" would turn, or none if that isn't offered.
+// It's the last that was made while nothing was red. An earlier one may well be right, and a later
+// one had no part in the red.
+pub fn Trial.refuted_guess(self) -> Int? {
+  if not @shown().has_red() { return none }
+  for index in reverse 0..@pencil.size {
+    if @ground(index) is :guess and not @after(index).has_red() { return index }
+  }
+
+  none
+}
+
+// Moves the refuted guess to its other end, where it's settled.
+pub fn Trial.turn_guess(edit self) {
+  index = @refuted_guess() else return
+  refutation = @first_red()
+  @place(@pencil[index].opposite())
+  @refutations[index] = refutation
+}
+
+// The first thing that the pencil turned red.
+fn Trial.first_red(self) -> Refutation? {
+  for count in 1..=@pencil.size {
+    game = @after(count)
+    if game.broken_rules().first() is some(rule) { return Refutation { rule, marks: game.marks } }
+  }
+
+  none
 }
 
 // If the ink and the question mark are right, so is all that they force.

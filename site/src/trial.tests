@@ -96,3 +96,46 @@ test "the conclusion goes by the visible rules, even where wrong ink makes it wr
   expect inked([]).puzzle.answer.has(right)
   expect penciled([right], ink: [wrong]).concluded() == inked([wrong, seat_at(1, 2, :left)])
 }
+
+// The second of these is a guess, and forces the third, which turns an oxygen red.
+pub fn bad_guess() -> List<Seat> {
+  [seat_at(1, 1, :right), seat_at(3, 1, :right), seat_at(3, 1, :down)]
+}
+
+fn turned(seats: [Seat]) -> Trial {
+  var trial = penciled(seats)
+  trial.turn_guess()
+  trial
+}
+
+test "a guess that led to red is settled at its other end, whatever was guessed after the red" {
+  trial = turned(bad_guess() + each([], [seat_at(3, 3, :right)]))
+  expect trial.pencil == [seat_at(1, 1, :right), seat_at(3, 2, :left)] and trial.ink.is_untouched()
+  rule = Rule.oxygen(Oxygen { column: 0, row: 2 })
+  expect trial.grounds()
+    == [:supposed, :settled(Refutation { rule, marks: inked(bad_guess()).marks })]
+  expect trial.first_guess() is none and not trial.shown().has_red()
+}
+
+test "no guess is turned while nothing is red, or if the red came before it" {
+  seats = each([], bad_guess()[..2].list(), dead_end(), dead_end() + [seat_at(3, 3, :right)])
+  expect penciled(seats).refuted_guess() is none and turned(seats) == penciled(seats)
+}
+
+test "of two guesses before the red, the later is turned, since the earlier may be right" {
+  (right, seats) = (seat_at(3, 4, :left), bad_guess())
+  trial = turned([seats[0], right, seats[1], seats[2]])
+  expect trial.ink.puzzle.answer.has(right)
+  expect trial.pencil == [seats[0], right, seats[1].opposite()] and trial.first_guess() == 1
+}
+
+test "a settled hydrogen stays so when it's swept again, but not once it's lifted or moved" {
+  (seat, settled) = (seat_at(3, 2, :left), turned(bad_guess()))
+  var swept = copy settled, redone = copy settled
+  swept.place_all([seat, seat_at(3, 3, :right)])
+  swept.toggle(seat_at(3, 3, :right))
+  each(redone.toggle(seat), redone.toggle(seat.opposite()))
+  redone.place(seat)
+  expect swept == settled
+  expect redone.pencil == settled.pencil and redone.grounds() == [:supposed, :guess]
+}

@@ -3,7 +3,7 @@ import ./clues { Clues }
 import ./game { Game }
 import ./places { oxygen_place }
 import ./rule { Rule }
-import ./trial { Trial }
+import ./trial { Refutation, Trial }
 import ./wording { forced_by_patch, need, patch_letter, range_left }
 
 // A line for each pencil hydrogen, which says why it's there.
@@ -20,10 +20,17 @@ pub fn pencil_lines(trial: Trial) -> List<Text> {
       :forced(rule) if rule == :oxygen(clues.lattice().owner(seat)) =>
         "Forced by {subject(rule, clues)}, which has no other choice."
       :forced(rule) => "Forced by {subject(rule, clues)}, which is full."
+      :settled(refutation) => settled_line(refutation, clues)
     })
   }
 
   lines
+}
+
+fn settled_line(refutation: Refutation, clues: Clues) -> Text {
+  reason = "Settled, since its other end led to {subject(refutation.rule, clues)} turning red"
+  :lean(patch, axis) = refutation.rule else return "{reason}."
+  "{reason}: {need(patch, axis, clues)}, and {range_left(patch, axis, clues, refutation.marks)}."
 }
 
 // A line for each thing that's red.
@@ -47,8 +54,14 @@ pub fn verdict(trial: Trial) -> Text {
   if not trial.shown().has_red() { return "Nothing is red so far." }
   conclusion = "So if your ink is right, the question mark is wrong."
   guess = trial.first_guess() else return "Nothing was guessed. {conclusion}"
-  early = trial.before_guessing().broken_rules().first()
-    else return "Hydrogen {guess} is the first guess, and the red may be its fault."
+  if trial.refuted_guess() is some(refuted) {
+    blame = "Hydrogen {guess} is the first guess, and the red may be its fault."
+    if refuted == guess { return blame }
+    return "{blame} The one to turn round is hydrogen {refuted}, the last guess made while nothing "
+      + "was red."
+  }
+
+  early = trial.before_guessing().broken_rules().first() else panic("no guess led to the red")
   "Hydrogen {guess} is the first guess, but {subject(early, trial.ink.puzzle.clues)} was red before "
     + "it. {conclusion}"
 }

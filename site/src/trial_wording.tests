@@ -64,35 +64,76 @@ fn model_reasons(seat: Seat, clues: Clues, marks: Sheet) -> List<Text> {
   reasons
 }
 
-// Takes the pencil in order, and checks all that's said and offered.
-fn check_trial(trial: Trial) {
+// What the card says of a hydrogen whose other end led to these marks, or none if nothing is red.
+fn model_settled(clues: Clues, marks: Sheet) -> Text? {
+  start = "Settled, since its other end led to"
+  if red_oxygens(marks).first() is some(oxygen) {
+    return "{start} the oxygen at row {oxygen.row + 1}, column {oxygen.column + 1} turning red."
+  }
+
+  for index, patch in clues.patches {
+    axis = missed_axes(index, clues, marks).first() else continue
+    (needed, left) = figures(patch, axis, marks)
+    return "{start} patch {letter_as_read(clues, index)} turning red: {needed}, and {left}."
+  }
+
+  none
+}
+
+// A guess that led to red, and what the card is to say once it's turned.
+data BadGuess { number: Int, line: Text }
+
+// Takes the pencil in order, and checks all that's said and offered, given the guesses that have
+// been turned. It returns the one that would be turned next.
+fn check_trial(trial: Trial, turned: [BadGuess]) -> BadGuess? {
   clues = trial.ink.puzzle.clues
-  var marks = trial.ink.marks, guesses = List<Int>(), is_settled = false
+  var marks = trial.ink.marks, guesses = List<Int>(), is_concluded = false
+  var bad: BadGuess? = none
   lines = pencil_lines(trial)
   expect lines.size == trial.pencil.size
   for number, seat in trial.pencil {
     reasons = model_reasons(seat, clues, marks)
     if number == 0 {
       expect lines[number].starts_with("Suppose")
-    } else if reasons.is_empty() {
+    } else if not reasons.is_empty() {
+      expect reasons.has(lines[number])
+    } else if turned.first_where(it => it.number == number) is some(settled) {
+      expect lines[number] == settled.line
+    } else {
       expect lines[number].starts_with("A guess")
       guesses.push(number)
-    } else {
-      expect reasons.has(lines[number])
     }
 
     marks.put(seat)
-    if guesses.is_empty() and not model_red(clues, marks).is_empty() { is_settled = true }
+    if is_concluded or bad is not none { continue }
+    line = model_settled(clues, marks) else continue
+    is_concluded = guesses.is_empty()
+    bad = guesses.last().map(last => BadGuess { number: last, line })
   }
 
   red = model_red(clues, marks)
   expect red_lines(trial.shown()) == red and (trial.kept() is not none) == red.is_empty()
-  expect (trial.concluded() is not none) == is_settled
-  expect verdict(trial).ends_with("the question mark is wrong.") == is_settled
-  if not is_settled and not red.is_empty() {
+  expect (trial.concluded() is not none) == is_concluded and trial.refuted_guess() == bad?.number
+  expect verdict(trial).ends_with("the question mark is wrong.") == is_concluded
+  if bad?.number is some(number) {
+    later =
+      " The one to turn round is hydrogen {number}, the last guess made while nothing was red."
     expect verdict(trial)
       == "Hydrogen {guesses[0]} is the first guess, and the red may be its fault."
+        + (if number == guesses[0] { "" } else { later })
   }
+
+  bad
+}
+
+// Most are forced, since random ones would nearly all be guesses.
+fn pencil_at_random(edit trial: Trial, edit rng: random.Rng, guessing: F64) {
+  (clues, marks) = (trial.ink.puzzle.clues, trial.shown().marks)
+  open =
+    marks.open_bonds().flat_map(bond => [Seat { bond, end: :first }, Seat { bond, end: :second }])
+  forced = open.filter(seat => not model_reasons(seat, clues, marks).is_empty())
+  is_free = trial.pencil.is_empty() or forced.is_empty() or rng.chance(guessing)
+  trial.place_all(rng.sample(if is_free { open } else { forced }, 1))
 }
 
 test "all that's said and offered in random trials agrees with the model" {
@@ -106,15 +147,8 @@ test "all that's said and offered in random trials agrees with the model" {
 
     var trial = Trial.start(game) else panic("the ink is right")
     for _ in 0..14 {
-      marks = trial.shown().marks
-      open = marks.open_bonds()
-        .flat_map(bond => [Seat { bond, end: :first }, Seat { bond, end: :second }])
-
-      // Most are forced, since random ones would nearly all be guesses.
-      forced = open.filter(seat => not model_reasons(seat, game.puzzle.clues, marks).is_empty())
-      is_free = trial.pencil.is_empty() or forced.is_empty() or rng.chance(0.1)
-      trial.place_all(rng.sample(if is_free { open } else { forced }, 1))
-      check_trial(trial)
+      pencil_at_random(edit trial, edit rng, 0.1)
+      _ = check_trial(trial, [])
       said.add(verdict(trial))
     }
 
@@ -125,6 +159,46 @@ test "all that's said and offered in random trials agrees with the model" {
     "is full", "no other choice", "by patch", "A guess", "holds more", "has lost", "Patch",
     "Nothing is red", "Nothing was guessed", "its fault", "was red before",
   ] {
+    expect said.contains(words)
+  }
+}
+
+test "random trials that turn their bad guesses agree with the model, and conclude rightly" {
+  set_time_limit(120s)
+  var rng = random.new(2), said = "", conclusions = 0
+  for number in 1..=30 {
+    game = Game(generate(SheetName { level: :frost, number }))
+    var trial = Trial.start(game) else panic("the ink is right"), turned = List<BadGuess>()
+    for _ in 0..30 {
+      if rng.chance(0.05) and rng.sample(trial.pencil, 1) is [seat] {
+        // Lifting or moving a hydrogen unsettles it, and all later ones.
+        turned.retain(it => not trial.pencil[..=it.number].has(seat))
+        trial.toggle(if rng.chance(0.5) { seat } else { seat.opposite() })
+      } else {
+        pencil_at_random(edit trial, edit rng, 0.3)
+      }
+
+      bad = check_trial(trial, turned)
+      said.add(verdict(trial))
+      if trial.concluded() is some(concluded) {
+        expect game.puzzle.answer.includes(concluded.marks)
+        if not turned.is_empty() { conclusions += 1 }
+        break
+      }
+
+      if bad is some(guess) and rng.chance(0.5) {
+        pencil = trial.pencil[..guess.number] + [trial.pencil[guess.number].opposite()]
+        trial.turn_guess()
+        expect trial.pencil == pencil and trial.ink == game
+        turned = turned.filter(it => it.number < guess.number) + [guess]
+        expect check_trial(trial, turned) is none
+        said.add(pencil_lines(trial)[guess.number])
+      }
+    }
+  }
+
+  expect conclusions > 0
+  for words in ["led to the oxygen", "led to patch", "Forced by", "The one to turn round"] {
     expect said.contains(words)
   }
 }
