@@ -35,6 +35,20 @@ test "pencil is numbered from its question mark, a guess is square, and red coun
   expect not reader.is_outlined(at(0, 0), :left, colors.alarm)
 }
 
+test "a settled hydrogen keeps its number, and is no longer square" {
+  set_time_limit(180s)
+  reader = open_to_read(named("frost-1"), inked([]))
+  (guessed, settled) =
+    (Place { oxygen: at(0, 2), side: :right }, Place { oxygen: at(1, 2), side: :left })
+  (Player { tab: reader.tab }).pencil([(1, 1, :right), (3, 1, :right), (3, 1, :down)])
+  wait(300ms)
+  expect reader.pencil(guessed) == "square 1"
+  reader.tab.click("So the guess is wrong")
+  wait(300ms)
+  expect reader.pencil(guessed) == "" and reader.pencil(settled) == "1"
+  expect reader.pencil(Place { oxygen: at(0, 2), side: :down }) == ""
+}
+
 test "in a trial, pointing at an inked bond doesn't offer to move its hydrogen" {
   player = start_playing()
   player.click(0.3, 1.0)

@@ -177,6 +177,14 @@ pub fn end_trial(outcome: Game) {
   after_change()
 }
 
+// "So the guess is wrong", as one step for the pencil's Undo.
+pub fn turn_guess() {
+  if edit @trial is some(trial) and trial.refuted_guess() is not none {
+    @pencil_history.change(edit trial, it => it.turn_guess())
+    Window.focus("sheet")
+  }
+}
+
 pub action melt() {
   skip if running
 

@@ -24,6 +24,9 @@ pub view TrialCard(trial: Trial) {
   if @concluded is not none {
     <button class="primary" on.click={end(@concluded)}>"So it's the other end"</button>
   }
+  if trial.refuted_guess() is not none {
+    <button class="primary" on.click={session.turn_guess()}>"So the guess is wrong"</button>
+  }
   <div id="red">
     for line in red_lines(trial.shown()) { <p>{line}</p> }
   </div>

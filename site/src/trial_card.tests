@@ -7,9 +7,16 @@ import ./trial { inked }
 with test_tabs
 
 const conclusion = "So it's the other end"
+const turning = "So the guess is wrong"
 
 // The first of these forces the other two, which turn patch A red.
 const chain: List<(Int, Int, Side)> = [(1, 1, :down), (1, 2, :left), (2, 2, :up)]
+
+// The second of these is a guess, and forces the third, which turns an oxygen red.
+const bad_guess: List<(Int, Int, Side)> = [(1, 1, :right), (3, 1, :right), (3, 1, :down)]
+
+const settled_one = "Hydrogen 1 is at row 3, column 2, left. Settled, since its other end led to "
+  + "the oxygen at row 3, column 1 turning red."
 
 fn listed(player: Player) -> List<Text> { player.tab.texts(css("#coach li")) }
 
@@ -205,4 +212,47 @@ test "on Glacier 12, a hint and a trial give the same figures for what patch E f
   expect player.text("#red") == "Patch E is red: {need}, and could total only 1 left."
   player.tab.click(conclusion)
   expect to_place(player) == "60" and player.sees_hydrogen(3.71, 3.0)
+}
+
+test "a guess that led to red is settled at its other end, and can then be kept" {
+  player = start_playing()
+  tab = player.tab
+  player.pencil(bad_guess)
+  expect player.text("#red").starts_with("The oxygen at row 3, column 1 is red")
+  expect not tab.is_visible(conclusion)
+  saved = tab.stored(:local, "notebook")
+  tab.click(turning)
+  expect listed(player)[1..] == [settled_one]
+    and player.text("#coach p") == "Nothing is red so far."
+  expect not tab.is_visible(conclusion) and not tab.is_visible(turning) and tab.is_focused(canvas())
+  expect to_place(player) == "24" and tab.stored(:local, "notebook") == saved
+  tab.click("Keep")
+  expect to_place(player) == "22" and player.sees_hydrogen(0.71, 2.0)
+}
+
+test "Undo and Redo step over a turned guess, which is a guess again if it's placed by hand" {
+  player = start_playing()
+  tab = player.tab
+  player.pencil(bad_guess)
+  card = player.text("#coach")
+  for button in [turning, "Undo"] { tab.click(button) }
+  expect player.text("#coach") == card and listed(player).size == 3 and tab.is_visible(turning)
+  tab.click("Redo")
+  expect listed(player)[1..] == [settled_one]
+  player.place([(3, 2, :left), (3, 2, :left)])
+  expect listed(player)[1..]
+    == ["Hydrogen 1 is at row 3, column 2, left. A guess: its other end would turn nothing red."]
+}
+
+test "with two guesses before the red, the card names the one that the button turns" {
+  player = start_playing()
+  player.pencil([bad_guess[0], (3, 4, :left), bad_guess[1], bad_guess[2]])
+  expect player.text("#verdict")
+    == "Hydrogen 1 is the first guess, and the red may be its fault. The one to turn round is "
+      + "hydrogen 2, the last guess made while nothing was red."
+  player.tab.click(turning)
+  expect listed(player)[1..] == [
+    "Hydrogen 1 is at row 3, column 4, left. A guess: its other end would turn nothing red.",
+    settled_one.replace("Hydrogen 1", "Hydrogen 2"),
+  ]
 }
