@@ -2,11 +2,14 @@
 import widgets/shortcuts { Command, Listener }
 import ./session
 
-pub type Action = hint | suppose | cancel | undo | redo | help
+pub type Action = hint | suppose | keep | conclude | turn_guess | cancel | undo | redo | help
 
 pub const commands: List<Command<Action>> = [
   Command { id: :hint, label: "Show a hint, and then carry it out", keys: "h" },
   Command { id: :suppose, label: "Suppose, in pencil", keys: "s" },
+  Command { id: :keep, label: "Keep the pencil", keys: "k" },
+  Command { id: :conclude, label: "So it's the other end", keys: "o" },
+  Command { id: :turn_guess, label: "So the guess is wrong", keys: "g" },
   Command { id: :cancel, label: "Hide the hint, or rub out the pencil", keys: "escape" },
   Command { id: :undo, label: "Undo", keys: "mod+z" },
   Command { id: :redo, label: "Redo", keys: "mod+shift+z" },
@@ -23,6 +26,9 @@ pub fn press(event: KeyEvent) {
   match chosen {
     :hint => session.take_hint()
     :suppose => session.suppose()
+    :keep => session.keep()
+    :conclude => session.conclude()
+    :turn_guess => session.turn_guess()
     :cancel if session.is_supposing => {
       session.rub_out()
 

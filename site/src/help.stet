@@ -71,6 +71,13 @@ view Pencil() {
     <b>"Rub out"</b>
     " drops it. Pencil is never saved."
   </p>
+  <p>
+    "If a guess leads to red, "
+    <b>"So the guess is wrong"</b>
+    " lifts it and all later pencil, and pencils it at the other end of its bond. There it's "
+    "settled, and no longer counts as a guess, until you lift or move it. Of several guesses, it "
+    "turns the last that you made while nothing was red."
+  </p>
 }
 
 view Controls() {

@@ -170,11 +170,21 @@ pub fn suppose() {
 
 pub fn rub_out() { @trial = none }
 
-// Ends a trial by Keep or "So it's the other end", as one step for Undo.
-pub fn end_trial(outcome: Game) {
+// These and `turn_guess` serve both a button and its key, so each does nothing unless it's offered.
+pub fn keep() {
+  if @trial?.kept() is some(outcome) { end_trial(outcome) }
+}
+
+pub fn conclude() {
+  if @trial?.concluded() is some(outcome) { end_trial(outcome) }
+}
+
+// Inks a trial's outcome as one step for Undo. Its card goes, so the sheet takes the focus.
+fn end_trial(outcome: Game) {
   @trial = none
   @history.change(edit @game, it => it = outcome)
   after_change()
+  Window.focus("sheet")
 }
 
 // "So the guess is wrong", as one step for the pencil's Undo.

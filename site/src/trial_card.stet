@@ -1,28 +1,24 @@
 // The card that lists a trial's pencil, and ends the trial.
-import ./game { Game }
 import ./places { seat_place }
 import ./session
 import ./trial { Trial }
 import ./trial_wording { pencil_lines, red_lines, verdict }
 
 // The button that was pressed goes with the card, so the sheet takes the focus.
-fn end(outcome: Game?) {
-  if outcome is some(game) { session.end_trial(game) } else { session.rub_out() }
+fn rub_out() {
+  session.rub_out()
   Window.focus("sheet")
 }
 
 // The list comes last, so that a long one doesn't push the rest off the screen.
 pub view TrialCard(trial: Trial) {
-  live kept = trial.kept()
-  live concluded = trial.concluded()
-
   <h2>"Supposing, in pencil"</h2>
   <div class="toolbar">
-    <button on.click={end(none)}>"Rub out"</button>
-    <button disabled={@kept is none} on.click={end(@kept)}>"Keep"</button>
+    <button on.click={rub_out()}>"Rub out"</button>
+    <button disabled={trial.kept() is none} on.click={session.keep()}>"Keep"</button>
   </div>
-  if @concluded is not none {
-    <button class="primary" on.click={end(@concluded)}>"So it's the other end"</button>
+  if trial.concluded() is not none {
+    <button class="primary" on.click={session.conclude()}>"So it's the other end"</button>
   }
   if trial.refuted_guess() is not none {
     <button class="primary" on.click={session.turn_guess()}>"So the guess is wrong"</button>

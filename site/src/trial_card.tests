@@ -226,7 +226,7 @@ test "a guess that led to red is settled at its other end, and can then be kept"
     and player.text("#coach p") == "Nothing is red so far."
   expect not tab.is_visible(conclusion) and not tab.is_visible(turning) and tab.is_focused(canvas())
   expect to_place(player) == "24" and tab.stored(:local, "notebook") == saved
-  tab.click("Keep")
+  each(tab.click("Keep"), tab.press("k"))
   expect to_place(player) == "22" and player.sees_hydrogen(0.71, 2.0)
 }
 
@@ -255,4 +255,98 @@ test "with two guesses before the red, the card names the one that the button tu
     "Hydrogen 1 is at row 3, column 4, left. A guess: its other end would turn nothing red.",
     settled_one.replace("Hydrogen 1", "Hydrogen 2"),
   ]
+}
+
+test "G settles a second guess, and leaves the first settled" {
+  player = start_playing()
+  player.pencil(bad_guess)
+  player.tab.click(turning)
+  player.place([(4, 2, :right), (3, 3, :down)])
+  expect listed(player)[2].contains("A guess") and listed(player)[3].contains("Forced by patch C")
+  expect player.text("#red").starts_with("The oxygen at row 4, column 3 is red")
+  expect player.text("#verdict") == "Hydrogen 2 is the first guess, and the red may be its fault."
+  player.tab.press("g")
+  expect listed(player)[1..] == [
+    settled_one,
+    "Hydrogen 2 is at row 4, column 3, left. Settled, since its other end led to the oxygen at row "
+      + "4, column 3 turning red.",
+  ]
+  expect player.text("#coach p") == "Nothing is red so far."
+  player.tab.press("escape")
+  expect to_place(player) == "24" and not player.is_supposing()
+}
+
+test "a guess that's red at once is simply forced when it's turned, and K and O don't touch it" {
+  player = start_playing()
+  player.pencil([(1, 1, :right), (2, 2, :up)])
+  card = player.text("#coach")
+  for key in ["k", "o"] { player.tab.press(key) }
+  expect player.text("#coach") == card and to_place(player) == "24"
+  player.tab.press("g")
+  expect listed(player)[1..] == [
+    "Hydrogen 1 is at row 1, column 2, down. Forced by patch A: up and down it has to total 1 down. "
+      + "With this hydrogen at its other end, it could total only between 2 up and 0.",
+  ]
+}
+
+test "on Floe 1, a guess that's tried both ways rules out the question mark" {
+  set_time_limit(120s)
+  player = start_playing(address: "/?sheet=floe-1", width: 7)
+  tab = player.tab
+  player.reach_hint("question mark")
+  expect to_place(player) == "66"
+  player.pencil([(3, 3, :left), (3, 2, :left), (4, 1, :right), (4, 2, :right)])
+  figures = "left and right it has to total 0, and could total only 1 right."
+  expect player.text("#red") == "Patch D is red: {figures}"
+  tab.press("g")
+  expect listed(player)[1..] == [
+    "Hydrogen 1 is at row 3, column 1, right. Settled, since its other end led to patch D turning "
+      + "red: {figures}",
+  ]
+  player.place([(4, 1, :up), (2, 2, :down)])
+  expect listed(player).size == 4 and listed(player)[2..].all(line => line.contains("Forced by"))
+  expect player.text("#red").starts_with("The oxygen at row 3, column 2 is red")
+  expect tab.is_visible(conclusion) and not tab.is_visible(turning)
+  tab.press("o")
+  expect to_place(player) == "65" and player.sees_hydrogen(1.29, 2.0)
+  tab.click("Undo")
+  expect to_place(player) == "66"
+}
+
+test "K, O and G do nothing with no trial on, nor G with no guess, nor O under the help" {
+  player = start_playing()
+  tab = player.tab
+  tab.focus("Hint")
+  screen = tab.screen()
+  for key in ["k", "o", "g"] { tab.press(key) }
+  expect tab.screen() == screen and tab.is_focused("Hint")
+  player.pencil(chain)
+  card = player.text("#coach")
+  tab.focus("Rub out")
+  for key in ["k", "g"] { tab.press(key) }
+  expect tab.is_focused("Rub out")
+  for key in ["?", "o", "escape"] { tab.press(key) }
+  expect player.text("#coach") == card and to_place(player) == "24"
+  tab.press("o")
+  expect to_place(player) == "23"
+}
+
+test "a key does just what its button does, but not in the sheet's number" {
+  (key, button, pencil) =
+    each(("k", "Keep", chain[..2].list()), ("o", conclusion, chain), ("g", turning, bad_guess))
+  player = start_playing()
+  tab = player.tab
+  player.pencil(pencil)
+  card = player.text("#coach")
+  tab.press_in("Sheet", key)
+  expect player.text("#coach") == card
+  tab.press("backspace")
+  tab.click(button)
+  clicked = (player.text("#coach, #progress"), tab.stored(:local, "notebook"))
+  tab.click("Undo")
+  if not player.is_supposing() { player.pencil(pencil) }
+  expect player.text("#coach") == card
+  tab.press_in("Rub out", key)
+  expect (player.text("#coach, #progress"), tab.stored(:local, "notebook")) == clicked
+  expect tab.is_focused(canvas())
 }
