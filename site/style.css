@@ -98,8 +98,17 @@ h1 { margin: 0; font-size: 1.7rem }
 .panel section.supposing { border-color: var(--supposed) }
 .supposing h2 { color: var(--supposed) }
 .supposing li:first-child { list-style-type: "? " }
-#red { display: contents; color: var(--alarm) }
+#red { display: grid; gap: 0.6rem; color: var(--alarm) }
 :is(.hinting, .supposing) li::marker { color: var(--supposed); font-weight: 700 }
+
+/* A trial's card leaves room for the lean card and all that's above, and its long parts scroll. */
+@media (min-height: 40rem) {
+  #coach.supposing { max-height: max(24rem, 100dvh - 26rem) }
+  #red, #pencil { position: relative; overflow-y: auto; scrollbar-color: var(--muted-ice) transparent }
+
+  /* This makes it scroll from the bottom, so that the latest line stays in view. */
+  #pencil { display: flex; flex-direction: column-reverse }
+}
 
 .help, dialog.confirm { border: 1px solid var(--edge); background: var(--water) }
 .help { width: min(42rem, 100vw - 1.5rem); max-width: none; color: #c3d6e8 }
@@ -132,5 +141,6 @@ h1 { margin: 0; font-size: 1.7rem }
   .panel { display: contents }
   .panel nav { order: -1 }
   .levels button { padding-block: 0.2rem }
+  #coach.supposing { max-height: none }
   .stage { position: static; width: 100%; border-radius: 0.8rem }
 }

@@ -10,8 +10,10 @@ fn rub_out() {
   Window.focus("sheet")
 }
 
-// The list comes last, so that a long one doesn't push the rest off the screen.
+// The red and the list may each be long enough to scroll, so the keyboard has to reach them.
 pub view TrialCard(trial: Trial) {
+  live red = red_lines(trial.shown())
+
   <h2>"Supposing, in pencil"</h2>
   <div class="toolbar">
     <button on.click={rub_out()}>"Rub out"</button>
@@ -23,17 +25,21 @@ pub view TrialCard(trial: Trial) {
   if trial.refuted_guess() is not none {
     <button class="primary" on.click={session.turn_guess()}>"So the guess is wrong"</button>
   }
-  <div id="red">
-    for line in red_lines(trial.shown()) { <p>{line}</p> }
-  </div>
+  if not @red.is_empty() {
+    <div id="red" role="group" aria-label="What's red" tabindex="0">
+      for line in @red { <p>{line}</p> }
+    </div>
+  }
   <p id="verdict">{verdict(trial)}</p>
   if not trial.pencil.is_empty() {
-    <ol start="0">
-      for index, line in pencil_lines(trial) key index {
-        name = if index == 0 { "The question mark" } else { "Hydrogen {index}" }
-        place = seat_place(trial.pencil[index], trial.ink.marks.lattice)
-        <li><span class="sr-only">"{name} is at {place}. "</span>{line}</li>
-      }
-    </ol>
+    <div id="pencil" role="group" aria-label="The pencil" tabindex="0">
+      <ol start="0">
+        for index, line in pencil_lines(trial) key index {
+          name = if index == 0 { "The question mark" } else { "Hydrogen {index}" }
+          place = seat_place(trial.pencil[index], trial.ink.marks.lattice)
+          <li><span class="sr-only">"{name} is at {place}. "</span>{line}</li>
+        }
+      </ol>
+    </div>
   }
 }

@@ -1,5 +1,5 @@
 // These play Frost 1, which is drawn in board.tests, unless they name another sheet.
-import test_tabs { css, role, wait }
+import test_tabs { BoundingBox, becomes_true, css, role, wait }
 import ./lattice { Side }
 import ./player { Player, canvas, start_playing }
 import ./trial { inked }
@@ -17,6 +17,14 @@ const bad_guess: List<(Int, Int, Side)> = [(1, 1, :right), (3, 1, :right), (3, 1
 
 const settled_one = "Hydrogen 1 is at row 3, column 2, left. Settled, since its other end led to "
   + "the oxygen at row 3, column 1 turning red."
+
+fn whole_answer() -> List<(Int, Int, Side)> {
+  game = inked([])
+  lattice = game.marks.lattice
+  game.marks.open_bonds()
+    .filter_map(bond => game.puzzle.answer.seat_on(bond))
+    .map(seat => (lattice.owner(seat).row + 1, lattice.owner(seat).column + 1, lattice.side(seat)))
+}
 
 fn listed(player: Player) -> List<Text> { player.tab.texts(css("#coach li")) }
 
@@ -122,11 +130,8 @@ test "wrong ink can lead to a wrong conclusion, and red ink turns Suppose off" {
 
 test "the whole answer in pencil isn't saved, and freezes the sheet only when it's kept" {
   set_time_limit(120s)
-  (player, game) = (start_playing(), inked([]))
-  (tab, lattice) = (player.tab, game.marks.lattice)
-  answer = game.marks.open_bonds()
-    .filter_map(bond => game.puzzle.answer.seat_on(bond))
-    .map(seat => (lattice.owner(seat).row + 1, lattice.owner(seat).column + 1, lattice.side(seat)))
+  (player, answer) = (start_playing(), whole_answer())
+  tab = player.tab
   saved = tab.stored(:local, "notebook")
   player.pencil(answer)
   expect listed(player).size == 24 and to_place(player) == "24" and tab.count(css("#shelf")) == 0
@@ -349,4 +354,56 @@ test "a key does just what its button does, but not in the sheet's number" {
   tab.press_in("Rub out", key)
   expect (player.text("#coach, #progress"), tab.stored(:local, "notebook")) == clicked
   expect tab.is_focused(canvas())
+}
+
+// A box that scrolls does so by whole pixels, so it can be up to one short.
+fn is_within(inner: BoundingBox, outer: BoundingBox) -> Bool {
+  inner.y > outer.y - 1.0 and inner.y + inner.height < outer.y + outer.height + 1.0
+}
+
+fn is_in_window(player: Player, target: Str) -> Bool {
+  window = BoundingBox { x: 0.0, y: 0.0, width: 1360.0, height: 860.0 }
+  is_within(player.tab.bounding_box(target), window)
+}
+
+// Tabs to a box that scrolls, and checks that Home and End show its first and last lines.
+fn scroll_by_keys(player: Player, box: Str, line: Str) {
+  tab = player.tab
+  for _ in 0..20 {
+    if not tab.is_focused(css(box)) { tab.press("tab") }
+  }
+
+  for (key, end) in [("home", "first"), ("end", "last")] {
+    tab.press(key)
+    target = css("{box} {line}:{end}-child")
+    expect becomes_true(2s, () => is_within(tab.bounding_box(target), tab.bounding_box(css(box))))
+  }
+}
+
+test "the whole answer in pencil leaves the buttons and the lean card in view, and scrolls" {
+  set_time_limit(120s)
+  player = start_playing()
+  tab = player.tab
+  player.pencil(whole_answer())
+  expect ["Rub out", "Keep", css("#lean")].all(target => is_in_window(player, target))
+  (lines, box) = (tab.bounding_boxes(css("#pencil li")), tab.bounding_box(css("#pencil")))
+  expect lines.size == 24 and is_within(lines[23], box) and not is_within(lines[0], box)
+  scroll_by_keys(player, "#pencil", "li")
+  expect ["Rub out", "Keep", css("#lean")].all(target => is_in_window(player, target))
+}
+
+test "many lines of red leave the buttons, the verdict and the lean card in view too" {
+  set_time_limit(120s)
+  player = start_playing()
+  for (row, column) in [(3, 3), (2, 2), (1, 3), (2, 4)] {
+    player.pencil(Side.all.map(side => (row, column, side)))
+  }
+
+  expect player.tab.count(css("#red p")) >= 8
+  for target in ["Rub out", "Keep", turning, css("#verdict"), css("#lean")] {
+    expect is_in_window(player, target)
+  }
+
+  scroll_by_keys(player, "#red", "p")
+  scroll_by_keys(player, "#pencil", "li")
 }
