@@ -23,6 +23,17 @@ pub type Trial {
   }
   claim not @ink.is_red_anywhere()
 
+  // A settled hydrogen is right if the ink and the pencil before it are.
+  claim every index, seat in @pencil {
+    if @refutations[index] is not none and are_right(@ink, @pencil[..index]) {
+      @ink.puzzle.answer.has(seat)
+    }
+  }
+
+spec fn are_right(ink: Game, pencil: [Seat]) -> Bool {
+  ink.is_right_so_far() and every seat in pencil { ink.puzzle.answer.has(seat) }
+}
+
 pub fn Trial.start(take ink: Game) -> Trial? {
   claim (result is none) == (old ink.is_frozen() or old ink.is_red_anywhere())
   claim if result is some(trial) { trial.ink == old ink and trial.pencil.is_empty() }
@@ -58,6 +69,7 @@ spec fn Trial.count_before(self, bond: Int) -> Int {
 // Lifts a pencil hydrogen, and all later ones, since they may rest on it.
 pub fn Trial.lift(edit self, bond: Int) {
   claim @ink == old @ink and @pencil == (old @pencil)[..old @count_before(bond)]
+  claim @refutations == (old @refutations)[..old @count_before(bond)]
 
   index = @index_of(bond) else return
   @pencil.truncate(index)
@@ -69,8 +81,9 @@ pub fn Trial.place(edit self, seat: Seat) {
   claim @ink == old @ink
   claim if @ink.marks.is_open(seat.bond) and not old @pencil.has(seat) {
     @pencil == (old @pencil)[..old @count_before(seat.bond)] + [seat]
+      and @refutations == (old @refutations)[..old @count_before(seat.bond)] + [none]
   } else {
-    @pencil == old @pencil
+    @pencil == old @pencil and @refutations == old @refutations
   }
 
   if not @ink.marks.is_open(seat.bond) or @pencil.has(seat) { return }
@@ -183,7 +196,7 @@ pub fn Trial.concluded(self) -> Game? {
   if not @before_guessing().has_red() { return none }
   proof red_stays(@after(0), @ink)
   proof red_means_a_mistake(@after(unguessed))
-  proof forced_pencil_is_right(self, unguessed)
+  proof unguessed_pencil_is_right(self, 0, unguessed)
   proof includes_by_seats(@ink.puzzle.answer, @ink.with_seat(@pencil[0].opposite()).marks)
   @ink.with_seat(@pencil[0].opposite())
 }
@@ -192,9 +205,25 @@ pub fn Trial.concluded(self) -> Game? {
 // It's the last that was made while nothing was red. An earlier one may well be right, and a later
 // one had no part in the red.
 pub fn Trial.refuted_guess(self) -> Int? {
+  claim (result is not none) == (@shown().is_red_anywhere() and @concluded() is none)
+  claim if result is some(index) {
+    0 <= index < @pencil.size
+      and @is_guess(index)
+      and not @after(index).is_red_anywhere()
+      and every later in index + 1..@pencil.size {
+        if @is_guess(later) { @after(later).is_red_anywhere() }
+      }
+  }
+
   if not @shown().has_red() { return none }
   for index in reverse 0..@pencil.size {
-    if @ground(index) is :guess and not @after(index).has_red() { return index }
+    if @ground(index) is :guess and not @after(index).has_red() {
+      prove every count in 0..=index { not @after(count).is_red_anywhere() } by {
+        red_stays(@after(count), @after(index))
+      }
+
+      return index
+    }
   }
 
   none
@@ -202,7 +231,17 @@ pub fn Trial.refuted_guess(self) -> Int? {
 
 // Moves the refuted guess to its other end, where it's settled.
 pub fn Trial.turn_guess(edit self) {
+  claim @ink == old @ink
+  claim if old @refuted_guess() is some(index) {
+    @pencil == (old @pencil)[..index] + [(old @pencil)[index].opposite()]
+      and @refutations[..index] == (old @refutations)[..index]
+      and not @is_guess(index)
+  } else {
+    self == old self
+  }
+
   index = @refuted_guess() else return
+  proof refuted_guess_is_wrong(self, index, @pencil.size)
   refutation = @first_red()
   @place(@pencil[index].opposite())
   @refutations[index] = refutation
@@ -210,33 +249,61 @@ pub fn Trial.turn_guess(edit self) {
 
 // The first thing that the pencil turned red.
 fn Trial.first_red(self) -> Refutation? {
-  for count in 1..=@pencil.size {
+  claim (result is not none) == @shown().is_red_anywhere()
+
+  for count in 0..=@pencil.size {
     game = @after(count)
+    proof red_stays(game, @shown())
     if game.broken_rules().first() is some(rule) { return Refutation { rule, marks: game.marks } }
   }
 
   none
 }
 
-// If the ink and the question mark are right, so is all that they force.
-proof fn forced_pencil_is_right(trial: Trial, count: Int) {
-  require 0 <= count <= trial.pencil.size and not trial.pencil.is_empty()
-  require every index in 0..count { not trial.is_guess(index) }
+// If the ink and the pencil up to `last` are right, so is all that follows without a guess.
+proof fn unguessed_pencil_is_right(trial: Trial, last: Int, count: Int) {
+  require 0 <= last < count <= trial.pencil.size
+  require every index in last + 1..count { not trial.is_guess(index) }
+  claim if are_right(trial.ink, trial.pencil[..last + 1]) { trial.after(count).is_right_so_far() }
 
-  spec answer = trial.ink.puzzle.answer
-  claim if trial.ink.is_right_so_far() and answer.has(trial.pencil[0]) {
-    trial.after(count).is_right_so_far()
-  }
-
-  includes_by_seats(answer, trial.ink.marks)
-  includes_by_seats(answer, trial.after(count).marks)
-  if count > 1 {
-    (before, seat) = (trial.after(count - 1), trial.pencil[count - 1])
-    forced_pencil_is_right(trial, count - 1)
+  right_by_seats(trial, count)
+  if count > last + 1 {
+    unguessed_pencil_is_right(trial, last, count - 1)
+    right_by_seats(trial, count - 1)
     prove not trial.is_guess(count - 1)
-    forced_seat_is_right(before, seat)
-    includes_by_seats(answer, before.marks)
+    if trial.refutations[count - 1] is none {
+      forced_seat_is_right(trial.after(count - 1), trial.pencil[count - 1])
+    }
   }
+}
+
+// The last guess before the red can't be right along with all that came before it.
+proof fn refuted_guess_is_wrong(trial: Trial, guess: Int, count: Int) {
+  require 0 <= guess < count <= trial.pencil.size and trial.after(count).is_red_anywhere()
+  require every later in guess + 1..count {
+    if trial.is_guess(later) { trial.after(later).is_red_anywhere() }
+  }
+
+  claim not are_right(trial.ink, trial.pencil[..guess + 1])
+
+  if count > guess + 1 and trial.after(count - 1).is_red_anywhere() {
+    refuted_guess_is_wrong(trial, guess, count - 1)
+  } else {
+    prove every later in guess + 1..count { not trial.is_guess(later) } by {
+      red_stays(trial.after(later), trial.after(count - 1))
+    }
+
+    unguessed_pencil_is_right(trial, guess, count)
+    red_means_a_mistake(trial.after(count))
+  }
+}
+
+proof fn right_by_seats(trial: Trial, count: Int) {
+  require 0 <= count <= trial.pencil.size
+  claim trial.after(count).is_right_so_far() == are_right(trial.ink, trial.pencil[..count])
+
+  includes_by_seats(trial.ink.puzzle.answer, trial.ink.marks)
+  includes_by_seats(trial.ink.puzzle.answer, trial.after(count).marks)
 }
 
 proof fn forced_seat_is_right(game: Game, seat: Seat) {
