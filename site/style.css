@@ -99,6 +99,7 @@ h1 { margin: 0; font-size: 1.7rem }
 .supposing h2 { color: var(--supposed) }
 .supposing li:first-child { list-style-type: "? " }
 #red { display: grid; gap: 0.6rem; color: var(--alarm) }
+#pencil { border-top: 1px solid var(--edge); padding-top: 0.4rem }
 :is(.hinting, .supposing) li::marker { color: var(--supposed); font-weight: 700 }
 
 /* A trial's card leaves room for the lean card and all that's above, and its long parts scroll. */
