@@ -12,7 +12,7 @@
 import random
 import test_tabs { wait }
 import ./colors
-import ./player { Player, canvas, start_playing }
+import ./player { Player, canvas, start_on_phone, start_playing }
 
 with test_tabs
 
@@ -167,6 +167,42 @@ fn drag(player: Player, path: [(F64, F64)]) {
   player.point(path[0].0, path[0].1)
   player.tab.pointer_down()
   for (column, row) in path[1..] { player.point(column, row) }
+}
+
+// Drags along row 2, and lets go.
+fn slide(player: Player, from: F64, to: F64, by_finger: Bool) {
+  if by_finger {
+    player.finger_down(from, 1.0)
+    player.finger_move(to, 1.0)
+    player.tab.finger_up()
+  } else {
+    drag(player, [(from, 1.0), ((from + to) / 2.0, 1.0), (to, 1.0)])
+    player.tab.pointer_up()
+  }
+}
+
+test "on a phone, a hydrogen that's dragged just as far as its place sits there" {
+  set_time_limit(120s)
+  (player, by_finger) = (start_on_phone(), each(false, true))
+  for (from, to, place) in [(1.52, 1.29, "column 2, right"), (1.48, 1.71, "column 3, left")] {
+    slide(player, from, to, by_finger)
+    expect player.sees_hydrogen(to, 1.0) and player.text("#progress") == "110 to place"
+    for key in ["ctrl+z", "s"] { player.tab.press(key) }
+    slide(player, from, to, by_finger)
+    expect player.text("#coach li .sr-only") == "The question mark is at row 2, {place}."
+    player.tab.press("escape")
+  }
+}
+
+test "on a phone, a click that slips two pixels still lifts a hydrogen" {
+  set_time_limit(120s)
+  player = start_on_phone()
+  for by_finger in [false, true] {
+    player.place([(2, 2, :right)])
+    expect player.text("#progress") == "110 to place"
+    slide(player, 1.29, 1.29 - 2.0 / player.pixels(0.0), by_finger)
+    expect player.text("#progress") == "111 to place"
+  }
 }
 
 test "a drag in pencil shows as it goes, keeps its order past a full loop, and is one step" {

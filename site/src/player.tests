@@ -14,6 +14,14 @@ pub fn start_playing(address: Str = "/", width: Int = 4) -> Player {
   Player { tab, width }
 }
 
+// Glacier 12 on a phone, where a hydrogen's place is 9 pixels from the middle of its bond.
+pub fn start_on_phone() -> Player {
+  player = start_playing(address: "/?sheet=glacier-12", width: 8)
+  player.tab.resize(390, 664)
+  wait(100ms)
+  player
+}
+
 pub fn Player.pixels(self, place: F64) -> F64 {
   (place + 1.0) / F64(@width + 1) * @tab.bounding_box(canvas()).width
 }
@@ -26,6 +34,14 @@ pub fn Player.click(self, column: F64, row: F64) {
   @point(column, row)
   @tab.pointer_down()
   @tab.pointer_up()
+}
+
+pub fn Player.finger_down(self, column: F64, row: F64, finger: Int = 1) {
+  @tab.finger_down(canvas(), @pixels(column), @pixels(row), finger: finger)
+}
+
+pub fn Player.finger_move(self, column: F64, row: F64, finger: Int = 1) {
+  @tab.finger_move(canvas(), @pixels(column), @pixels(row), finger: finger)
 }
 
 // Clicks hydrogens' places, which are given as hints give them: a row and a column from 1, and a
