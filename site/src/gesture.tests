@@ -1,3 +1,4 @@
+import random
 import ./drawn { at }
 
 const grid = Lattice { width: 3 }
@@ -35,4 +36,74 @@ test "a drag that turns back pushes the hydrogen one way and then the other" {
 test "a drag across bonds or along a diagonal moves nothing" {
   expect swept_by([(150.0, 50.0), (150.0, 350.0)], 8.0).is_empty()
   expect swept_by([(105.0, 100.0), (305.0, 300.0)], 8.0).is_empty()
+}
+
+// A bond of the middle oxygen, on a sheet that's drawn at some size. `pixel` is how many of the
+// picture's units one of the screen's covers, from Frost on a desk to Glacier on a small phone.
+data Setting { side: Side, pixel: F64 }
+
+fn between(edit rng: random.Rng, low: F64, high: F64) -> F64 { low + (high - low) * rng.float() }
+
+fn random_setting(edit rng: random.Rng) -> Setting {
+  Setting { side: Side.all[rng.below(4)], pixel: between(edit rng, 0.5, 4.3) }
+}
+
+// How far along the bond its hydrogen is drawn, at the near end, in the middle and at the far end.
+const near = 29.0
+const waiting = 50.0
+const far = 71.0
+
+fn Setting.point(self, along: F64) -> Point {
+  center(at(1, 1)) + Point { x: F64(@side.dx), y: F64(@side.dy) } * along
+}
+
+// A step in any direction, of up to this length.
+fn wobble(edit rng: random.Rng, length: F64) -> Point {
+  angle = between(edit rng, 0.0, 6.283)
+  Point { x: angle.cos(), y: angle.sin() } * between(edit rng, 0.0, length)
+}
+
+// Where a press that follows this path leaves the bond's hydrogen, as the board would have it.
+fn Setting.outcome(self, path: [Point], before: F64) -> F64 {
+  seat = grid.seat(at(1, 1), @side)
+  var stroke = Stroke(0, path[0], 10.0 * @pixel)
+  for point in path { stroke.move_to(grid, point) }
+  if stroke.is_tap {
+    some(:seat(pressed)) = target_at(grid, [], stroke.start) else panic("it began on the bond")
+    clicked = if pressed == seat { near } else { far }
+    return if clicked == before { waiting } else { clicked }
+  }
+
+  pushed = stroke.swept.last_where(it => it.bond == seat.bond) else return before
+  if pushed == seat { near } else { far }
+}
+
+test "a hydrogen that's dragged to a place sits there, at any size and by any detour" (seed: u32) {
+  var rng = random.new(seed)
+  for _ in 0..200 {
+    setting = random_setting(edit rng)
+    (before, place) = ([near, waiting, far][rng.below(3)], [near, far][rng.below(2)])
+    var path = [setting.point(before) + wobble(edit rng, 6.0)].list()
+
+    // One that's there already is first dragged away.
+    if before == place { path.push(setting.point(waiting)) }
+    for _ in 0..rng.below(3) {
+      path.push(setting.point(between(edit rng, -60.0, 160.0)) + wobble(edit rng, 20.0))
+    }
+
+    path.push(setting.point(place) + wobble(edit rng, 9.0))
+    expect setting.outcome(path, before) == place
+  }
+}
+
+test "a click that slips by two pixels or less within one end is a click, at any size" (seed: u32) {
+  var rng = random.new(seed)
+  for _ in 0..200 {
+    setting = random_setting(edit rng)
+    (before, place) = ([near, waiting, far][rng.below(3)], [near, far][rng.below(2)])
+    start = setting.point(place + (waiting - place) * between(edit rng, 0.0, 0.55))
+    var path = [start].list()
+    for _ in 0..rng.below(4) { path.push(start + wobble(edit rng, 2.0 * setting.pixel)) }
+    expect setting.outcome(path, before) == if before == place { waiting } else { place }
+  }
 }
