@@ -10,9 +10,6 @@ import ./session
 import ./trial { Trial }
 import ./wording { describe }
 
-// How far a press has to move, in the screen's pixels, to become a drag.
-const drag_pixels = 10.0
-
 var stroke: Stroke? = none
 var hovered: Target? = none
 var pixels = 0
@@ -43,13 +40,13 @@ live scene = Scene {
 // A drag shows as it goes, but it isn't a move until it ends.
 fn game_with_stroke() -> Game {
   var game = session.game
-  if @stroke is some(stroke) { game.place_all(stroke.swept) }
+  if @stroke is some(stroke) { game.place_all(stroke.pushes()) }
   game
 }
 
 fn trial_with_stroke() -> Trial? {
   var drafted = try session.trial
-  if @stroke is some(stroke) { drafted.place_all(stroke.swept) }
+  if @stroke is some(stroke) { drafted.place_all(stroke.pushes()) }
   drafted
 }
 
@@ -74,10 +71,11 @@ fn study_patch_at(point: Point) {
 }
 
 fn press(event: PointerEvent) {
+  point = point_of(event)
   @cursor = none
-  study_patch_at(point_of(event))
+  study_patch_at(point)
   if event.button != 0 or @stroke is not none or session.game.is_frozen() { return }
-  @stroke = Stroke(event.id, point_of(event), drag_pixels * units_per_pixel(event))
+  @stroke = Stroke(event.id, target_at(@lattice, @badges, point), point, units_per_pixel(event))
 }
 
 fn move(event: PointerEvent) {
@@ -87,7 +85,7 @@ fn move(event: PointerEvent) {
   }
 
   study_patch_at(point)
-  is_hovering = not event.touch and not session.game.is_frozen() and (@stroke?.is_tap else true)
+  is_hovering = not event.touch and not session.game.is_frozen() and (@stroke?.is_tap() else true)
   @hovered = if is_hovering { target_at(@lattice, @badges, point) } else { none }
 }
 
@@ -96,8 +94,8 @@ fn release(event: PointerEvent) {
   if ended.pointer != event.id { return }
   @stroke = none
   @hovered = none
-  if not ended.is_tap { return session.make(:sweep(ended.swept)) }
-  match target_at(@lattice, @badges, ended.start) {
+  if not ended.is_tap() { return session.make(:sweep(ended.pushes())) }
+  match ended.pressed {
     some(:seat(seat)) => session.make(:toggle(seat))
     some(:oxygen(oxygen)) => session.make(:finish(oxygen))
     else => {}

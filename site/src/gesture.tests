@@ -16,26 +16,51 @@ test "a tap finds an oxygen, the nearer end of a bond or a badge, and nothing in
   expect target(145.0, 145.0) is none and target(10.0, 100.0) is none
 }
 
-fn swept_by(path: [(F64, F64)], stride: F64) -> List<Seat> {
-  var stroke = Stroke(0, Point { x: path[0].0, y: path[0].1 }, stride)
-  for (x, y) in path { stroke.move_to(grid, Point { x, y }) }
-  stroke.swept
+fn stroke_along(path: [Point], pixel: F64) -> Stroke {
+  var stroke = Stroke(0, target(path[0].x, path[0].y), path[0], pixel)
+  for point in path { stroke.move_to(grid, point) }
+  stroke
+}
+
+fn swept_by(path: [(F64, F64)], pixel: F64) -> List<Seat> {
+  stroke_along(path.map(((x, y)) => Point { x, y }), pixel).pushes()
 }
 
 test "a drag sweeps each hydrogen ahead of it, however fast, and round corners" {
   path = [(100.0, 104.0), (310.0, 96.0), (300.0, 200.0)]
-  expect swept_by(path, each(1.0, 12.0, 500.0))
+  expect swept_by(path, each(0.1, 1.2, 50.0))
     == [grid.seat(at(1, 0), :left), grid.seat(at(2, 0), :left), grid.seat(at(2, 1), :up)]
 }
 
 test "a drag that turns back pushes the hydrogen one way and then the other" {
-  expect swept_by([(150.0, 100.0), (175.0, 100.0), (125.0, 100.0)], 8.0)
+  expect swept_by([(150.0, 100.0), (175.0, 100.0), (125.0, 100.0)], 0.8)
     == [grid.seat(at(1, 0), :left), grid.seat(at(0, 0), :right)]
 }
 
 test "a drag across bonds or along a diagonal moves nothing" {
-  expect swept_by([(150.0, 50.0), (150.0, 350.0)], 8.0).is_empty()
-  expect swept_by([(105.0, 100.0), (305.0, 300.0)], 8.0).is_empty()
+  expect swept_by([(150.0, 50.0), (150.0, 350.0)], 0.8).is_empty()
+  expect swept_by([(105.0, 100.0), (305.0, 300.0)], 0.8).is_empty()
+}
+
+test "a sweep still pushes a hydrogen onward if it stops short, or ends where its loop began" {
+  onward = grid.seat(at(1, 0), :left)
+  expect swept_by([(each(100.0, 129.0), 100.0), (138.0, 100.0)], 0.6) == [onward]
+  corners = [(200.0, 100.0), (200.0, 200.0), (100.0, 200.0), (100.0, 100.0)]
+  expect swept_by([(129.0, 100.0)] + corners + [(129.0, 100.0)], 0.6)
+    .filter(it => it.bond == onward.bond)
+    .all(it => it == onward)
+}
+
+test "a hydrogen that's dragged past either oxygen can come back to its place at a slant" {
+  (path, pixel) = each(
+    ([(124.0, 101.0), (150.0, 100.0), (127.0, 91.0), (38.0, 108.0), (129.0, 100.0)], 1.35),
+    ([(128.2, 98.8), (150.0, 100.0), (245.2, 100.1), (162.4, 81.0), (135.3, 106.3)], 1.884),
+  )
+  expect swept_by(path, pixel).last() == grid.seat(at(0, 0), :right)
+}
+
+test "a press on a badge that slips past the middle of a bond moves nothing" {
+  expect swept_by([(151.0, 221.0), (148.0, 221.0)], 2.4).is_empty()
 }
 
 // A bond of the middle oxygen, on a sheet that's drawn at some size. `pixel` is how many of the
@@ -66,15 +91,14 @@ fn wobble(edit rng: random.Rng, length: F64) -> Point {
 // Where a press that follows this path leaves the bond's hydrogen, as the board would have it.
 fn Setting.outcome(self, path: [Point], before: F64) -> F64 {
   seat = grid.seat(at(1, 1), @side)
-  var stroke = Stroke(0, path[0], 10.0 * @pixel)
-  for point in path { stroke.move_to(grid, point) }
-  if stroke.is_tap {
-    some(:seat(pressed)) = target_at(grid, [], stroke.start) else panic("it began on the bond")
+  stroke = stroke_along(path, @pixel)
+  if stroke.is_tap() {
+    some(:seat(pressed)) = stroke.pressed else panic("it began on the bond")
     clicked = if pressed == seat { near } else { far }
     return if clicked == before { waiting } else { clicked }
   }
 
-  pushed = stroke.swept.last_where(it => it.bond == seat.bond) else return before
+  pushed = stroke.pushes().last_where(it => it.bond == seat.bond) else return before
   if pushed == seat { near } else { far }
 }
 
