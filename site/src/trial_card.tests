@@ -235,6 +235,34 @@ test "a guess that led to red is settled at its other end, and can then be kept"
   expect to_place(player) == "22" and player.sees_hydrogen(0.71, 2.0)
 }
 
+test "a right guess that's turned isn't blamed for the red, and isn't forgotten by the verdict" {
+  player = start_playing()
+  player.pencil([chain[0], (3, 4, :left), chain[1], chain[2]])
+  player.tab.press("g")
+  expect listed(player)[1..] == [
+    "Hydrogen 1 is at row 3, column 3, right. Settled, if the ink and the pencil before it are "
+      + "right. With it at its other end, patch A turned red: up and down it has to total 1 down, "
+      + "and could total only between 1 up and 0.",
+  ]
+  player.place(chain[1..])
+  expect player.text("#verdict")
+    == "Every guess is settled. So if your ink is right, the question mark is wrong."
+  player.tab.press("o")
+  expect to_place(player) == "23" and player.sees_hydrogen(0.0, 0.71)
+}
+
+test "the verdict counts a turned guess that's simply forced, but not one that was rubbed out" {
+  player = start_playing()
+  player.pencil([chain[0], (4, 1, :up)])
+  player.tab.press("g")
+  player.place(chain[1..])
+  expect listed(player)[1].starts_with("Hydrogen 1 is at row 3, column 1, down. Forced by")
+  expect player.text("#verdict").starts_with("Every guess is settled.")
+  player.tab.click("Rub out")
+  player.pencil(chain)
+  expect player.text("#verdict").starts_with("Nothing was guessed.")
+}
+
 test "Undo and Redo step over a turned guess, which is a guess again if it's placed by hand" {
   player = start_playing()
   tab = player.tab
