@@ -133,7 +133,10 @@ pub fn Trial.kept(self) -> Game? {
 // Why a pencil hydrogen is where it is.
 pub type Ground = supposed | forced(by: Rule) | settled(by: Refutation) | guess
 
-spec fn Trial.is_guess(self, index: Int) -> Bool {
+// Whether any pencil hydrogen is a guess that was turned, even one that's simply forced as well.
+pub fn Trial.has_settled(self) -> Bool { @refutations.any(it => it is not none) }
+
+pub spec fn Trial.is_guess(self, index: Int) -> Bool {
   require 0 <= index < @pencil.size
 
   index > 0 and @refutations[index] is none and every rule: Rule {
@@ -236,6 +239,7 @@ pub fn Trial.turn_guess(edit self) {
     @pencil == (old @pencil)[..index] + [(old @pencil)[index].opposite()]
       and @refutations[..index] == (old @refutations)[..index]
       and not @is_guess(index)
+      and @has_settled()
   } else {
     self == old self
   }

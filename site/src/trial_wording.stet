@@ -47,6 +47,14 @@ pub fn red_lines(game: Game) -> List<Text> {
 
 // What the red shows, if anything.
 pub fn verdict(trial: Trial) -> Text {
+  spec is_red_with_no_guess = not trial.pencil.is_empty()
+    and trial.shown().is_red_anywhere()
+    and every index in 0..trial.pencil.size { not trial.is_guess(index) }
+  claim result.starts_with("Nothing was guessed")
+    == (is_red_with_no_guess and not trial.has_settled())
+  claim result.starts_with("Every guess is settled")
+    == (is_red_with_no_guess and trial.has_settled())
+
   if trial.pencil.is_empty() {
     return "Pencil a hydrogen at one end of its bond, and then the ones that it forces."
   }

@@ -64,17 +64,18 @@ fn model_reasons(seat: Seat, clues: Clues, marks: Sheet) -> List<Text> {
   reasons
 }
 
-// What the card says of a hydrogen whose other end led to these marks, or none if nothing is red.
+// What the card says of a hydrogen that was turned after these marks, or none if nothing is red.
+// It gives what was red, and no cause.
 fn model_settled(clues: Clues, marks: Sheet) -> Text? {
-  start = "Settled, since its other end led to"
+  start = "Settled, if the ink and the pencil before it are right. With it at its other end,"
   if red_oxygens(marks).first() is some(oxygen) {
-    return "{start} the oxygen at row {oxygen.row + 1}, column {oxygen.column + 1} turning red."
+    return "{start} the oxygen at row {oxygen.row + 1}, column {oxygen.column + 1} turned red."
   }
 
   for index, patch in clues.patches {
     axis = missed_axes(index, clues, marks).first() else continue
     (needed, left) = figures(patch, axis, marks)
-    return "{start} patch {letter_as_read(clues, index)} turning red: {needed}, and {left}."
+    return "{start} patch {letter_as_read(clues, index)} turned red: {needed}, and {left}."
   }
 
   none
@@ -115,6 +116,11 @@ fn check_trial(trial: Trial, turned: [BadGuess]) -> BadGuess? {
   expect red_lines(trial.shown()) == red and (trial.kept() is not none) == red.is_empty()
   expect (trial.concluded() is not none) == is_concluded and trial.refuted_guess() == bad?.number
   expect verdict(trial).ends_with("the question mark is wrong.") == is_concluded
+  if is_concluded and guesses.is_empty() {
+    start = if turned.is_empty() { "Nothing was guessed." } else { "Every guess is settled." }
+    expect verdict(trial) == "{start} So if your ink is right, the question mark is wrong."
+  }
+
   if bad?.number is some(number) {
     later =
       " The one to turn round is hydrogen {number}, the last guess made while nothing was red."
@@ -198,7 +204,13 @@ test "random trials that turn their bad guesses agree with the model, and conclu
   }
 
   expect conclusions > 0
-  for words in ["led to the oxygen", "led to patch", "Forced by", "The one to turn round"] {
+  for words in [
+    "end, the oxygen",
+    "end, patch",
+    "Forced by",
+    "The one to turn round",
+    "Every guess",
+  ] {
     expect said.contains(words)
   }
 }
