@@ -23,6 +23,7 @@ test "the help shows the six molecules and their leans, and keeps the keys from 
     "If something turns red before any guess, So it's the other end",
   )
   expect tab.has_text(css(".help"), "If a guess leads to red, So the guess is wrong lifts it")
+  expect tab.has_text(css(".help"), "a settled hydrogen can be wrong if something before it is.")
   expect tab.texts(css(".help dl > *"))[2..5]
     == ["Keep the pencil K", "So it's the other end O", "So the guess is wrong G"]
   for key in ["h", "s"] { tab.press(key) }

@@ -76,7 +76,8 @@ view Pencil() {
     <b>"So the guess is wrong"</b>
     " lifts it and all later pencil, and pencils it at the other end of its bond. There it's "
     "settled, and no longer counts as a guess, until you lift or move it. Of several guesses, it "
-    "turns the last that you made while nothing was red."
+    "turns the last that you made while nothing was red. That guess may have had no part in the "
+    "red, so a settled hydrogen can be wrong if something before it is."
   </p>
 }
 

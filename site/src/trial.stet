@@ -5,7 +5,7 @@ import ./red { red_means_a_mistake, red_stays, turned_red, turns_red }
 import ./rule { Rule }
 import ./sheet { Sheet, includes_by_seats }
 
-// The rule that a guess led to breaking, and the hydrogens as they stood when it broke.
+// The first rule to break after a guess, and the hydrogens as they stood when it broke.
 pub data Refutation { rule: Rule, marks: Sheet }
 
 // The pencil is in the order that it was placed, so the first has the question mark. Each has an

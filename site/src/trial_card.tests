@@ -15,8 +15,10 @@ const chain: List<(Int, Int, Side)> = [(1, 1, :down), (1, 2, :left), (2, 2, :up)
 // The second of these is a guess, and forces the third, which turns an oxygen red.
 const bad_guess: List<(Int, Int, Side)> = [(1, 1, :right), (3, 1, :right), (3, 1, :down)]
 
-const settled_one = "Hydrogen 1 is at row 3, column 2, left. Settled, since its other end led to "
-  + "the oxygen at row 3, column 1 turning red."
+const settled = "Settled, if the ink and the pencil before it are right. With it at its other end,"
+
+const settled_one =
+  "Hydrogen 1 is at row 3, column 2, left. {settled} the oxygen at row 3, column 1 turned red."
 
 fn whole_answer() -> List<(Int, Int, Side)> {
   game = inked([])
@@ -301,8 +303,7 @@ test "G settles a second guess, and leaves the first settled" {
   player.tab.press("g")
   expect listed(player)[1..] == [
     settled_one,
-    "Hydrogen 2 is at row 4, column 3, left. Settled, since its other end led to the oxygen at row "
-      + "4, column 3 turning red.",
+    "Hydrogen 2 is at row 4, column 3, left. {settled} the oxygen at row 4, column 3 turned red.",
   ]
   expect player.text("#coach p") == "Nothing is red so far."
   player.tab.press("escape")
@@ -332,10 +333,8 @@ test "on Floe 1, a guess that's tried both ways rules out the question mark" {
   figures = "left and right it has to total 0, and could total only 1 right."
   expect player.text("#red") == "Patch D is red: {figures}"
   tab.press("g")
-  expect listed(player)[1..] == [
-    "Hydrogen 1 is at row 3, column 1, right. Settled, since its other end led to patch D turning "
-      + "red: {figures}",
-  ]
+  expect listed(player)[1..]
+    == ["Hydrogen 1 is at row 3, column 1, right. {settled} patch D turned red: {figures}"]
   player.place([(4, 1, :up), (2, 2, :down)])
   expect listed(player).size == 4 and listed(player)[2..].all(line => line.contains("Forced by"))
   expect player.text("#red").starts_with("The oxygen at row 3, column 2 is red")

@@ -27,8 +27,10 @@ pub fn pencil_lines(trial: Trial) -> List<Text> {
   lines
 }
 
+// This names no cause, since the red may have come from the ink or the earlier pencil alone.
 fn settled_line(refutation: Refutation, clues: Clues) -> Text {
-  reason = "Settled, since its other end led to {subject(refutation.rule, clues)} turning red"
+  reason = "Settled, if the ink and the pencil before it are right. With it at its other end, "
+    + "{subject(refutation.rule, clues)} turned red"
   :lean(patch, axis) = refutation.rule else return "{reason}."
   "{reason}: {need(patch, axis, clues)}, and {range_left(patch, axis, clues, refutation.marks)}."
 }
@@ -61,7 +63,11 @@ pub fn verdict(trial: Trial) -> Text {
 
   if not trial.shown().has_red() { return "Nothing is red so far." }
   conclusion = "So if your ink is right, the question mark is wrong."
-  guess = trial.first_guess() else return "Nothing was guessed. {conclusion}"
+  guess = trial.first_guess() else {
+    if trial.has_settled() { return "Every guess is settled. {conclusion}" }
+    return "Nothing was guessed. {conclusion}"
+  }
+
   if trial.refuted_guess() is some(refuted) {
     blame = "Hydrogen {guess} is the first guess, and the red may be its fault."
     if refuted == guess { return blame }
