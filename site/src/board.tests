@@ -94,6 +94,29 @@ test "an interrupted drag leaves nothing behind, and a second finger is ignored"
   expect player.text("#progress") == "23 to place"
 }
 
+test "a pinch makes no move, even if the first finger has swept or goes on, but one finger does" {
+  set_time_limit(120s)
+  player = start_on_phone()
+  tab = player.tab
+  for (sweeps_first, goes_on) in [(false, false), (true, false), (false, true)] {
+    player.finger_down(3.0, 3.0)
+    if sweeps_first { player.finger_move(2.0, 3.0) }
+    player.finger_down(4.0, 3.0, finger: 2)
+    player.finger_move(1.0, 3.0)
+    player.finger_move(6.0, 3.0, finger: 2)
+    tab.finger_up(finger: 2)
+    if goes_on { player.finger_move(1.0, 5.0) }
+    tab.finger_up()
+    expect player.text("#progress") == "111 to place" and tab.is_disabled("Undo")
+    expect player.text("#coach h2") == "Give every oxygen two hydrogens"
+  }
+
+  player.finger_down(3.0, 3.0)
+  player.finger_move(1.0, 3.0)
+  tab.finger_up()
+  expect player.text("#progress") == "109 to place"
+}
+
 test "melting clears the sheet, and can be undone" {
   player = start_playing()
   expect player.tab.is_disabled("Melt")
