@@ -12,7 +12,7 @@
 import random
 import test_tabs { wait }
 import ./colors
-import ./player { Player, canvas, start_on_phone, start_playing }
+import ./player { Hand, Player, canvas, start_on_phone, start_playing }
 
 with test_tabs
 
@@ -97,24 +97,65 @@ test "an interrupted drag leaves nothing behind, and a second finger is ignored"
 test "a pinch makes no move, even if the first finger has swept or goes on, but one finger does" {
   set_time_limit(120s)
   player = start_on_phone()
-  tab = player.tab
+  (tab, hand) = (player.tab, player.hand())
   for (sweeps_first, goes_on) in [(false, false), (true, false), (false, true)] {
-    player.finger_down(3.0, 3.0)
-    if sweeps_first { player.finger_move(2.0, 3.0) }
-    player.finger_down(4.0, 3.0, finger: 2)
-    player.finger_move(1.0, 3.0)
-    player.finger_move(6.0, 3.0, finger: 2)
-    tab.finger_up(finger: 2)
-    if goes_on { player.finger_move(1.0, 5.0) }
-    tab.finger_up()
+    hand.land(3.0, 3.0)
+    if sweeps_first { hand.move(2.0, 3.0) }
+    hand.land(4.0, 3.0, finger: 2)
+    hand.move(1.0, 3.0)
+    hand.move(6.0, 3.0, finger: 2)
+    if not sweeps_first { expect hand.zoom() > 2.0 }
+
+    hand.lift(finger: 2)
+    if goes_on { hand.move(1.0, 5.0) }
+    hand.lift()
     expect player.text("#progress") == "111 to place" and tab.is_disabled("Undo")
     expect player.text("#coach h2") == "Give every oxygen two hydrogens"
   }
 
-  player.finger_down(3.0, 3.0)
-  player.finger_move(1.0, 3.0)
-  tab.finger_up()
+  hand.land(3.0, 3.0)
+  hand.move(1.0, 3.0)
+  hand.lift()
   expect player.text("#progress") == "109 to place"
+}
+
+// Lands, moves and lifts up to three fingers at random, on the sheet or beside it, until all have
+// lifted. The first stays down until there's a second.
+fn touch_with_several(hand: Hand, edit rng: random.Rng) {
+  var down = List<Int>(), landings = 0
+  while landings < 2 or not down.is_empty() {
+    finger = 1 + rng.below(3)
+    (column, row) = (F64(rng.below(10)) / 3.0, F64(rng.below(4)))
+    if down.has(finger) and (landings < 2 or rng.chance(0.5)) {
+      hand.move(column, row, finger: finger)
+    } else if down.has(finger) {
+      hand.lift(finger: finger)
+      down.retain(other => other != finger)
+    } else if landings < 4 {
+      hand.land(if rng.chance(0.25) { -1.2 } else { column }, row, finger: finger)
+      down.push(finger)
+      landings += 1
+    }
+  }
+}
+
+test "no touch in which two fingers were down makes a move, and one finger then does" {
+  set_time_limit(180s)
+  player = start_playing()
+  var rng = random.new(1)
+  for round in 0..12 {
+    if round == 6 { player.tab.click("Suppose") }
+    touch_with_several(player.hand(), edit rng)
+
+    // Chromium can lose track of a finger that lifts in mid-zoom, and then sends no page a press
+    // until that finger has tapped again. These taps are between the bonds.
+    hand = player.hand()
+    for finger in 1..=3 { hand.tap(0.5, 2.5, finger: finger) }
+    expect player.tab.is_disabled("Undo")
+    hand.tap(0.7, 1.0)
+    expect player.tab.is_enabled("Undo")
+    player.tab.click("Undo")
+  }
 }
 
 test "melting clears the sheet, and can be undone" {
@@ -195,9 +236,10 @@ fn drag(player: Player, path: [(F64, F64)]) {
 // Drags along row 2, and lets go.
 fn slide(player: Player, from: F64, to: F64, by_finger: Bool) {
   if by_finger {
-    player.finger_down(from, 1.0)
-    player.finger_move(to, 1.0)
-    player.tab.finger_up()
+    hand = player.hand()
+    hand.land(from, 1.0)
+    hand.move(to, 1.0)
+    hand.lift()
   } else {
     drag(player, [(from, 1.0), ((from + to) / 2.0, 1.0), (to, 1.0)])
     player.tab.pointer_up()

@@ -1,6 +1,6 @@
 // Lets a page test play. Places are given as a column and a row, so (0.5, 0) is the middle of the
 // bond between the first two oxygens. These helpers don't use the page's own layout code.
-import test_tabs { BrowserTab, TestColor, css, open_tab, wait }
+import test_tabs { BoundingBox, BrowserTab, TestColor, css, open_tab, wait }
 import ./lattice { Side }
 
 pub data Player { tab: BrowserTab, width: Int = 4 }
@@ -34,14 +34,6 @@ pub fn Player.click(self, column: F64, row: F64) {
   @point(column, row)
   @tab.pointer_down()
   @tab.pointer_up()
-}
-
-pub fn Player.finger_down(self, column: F64, row: F64, finger: Int = 1) {
-  @tab.finger_down(canvas(), @pixels(column), @pixels(row), finger: finger)
-}
-
-pub fn Player.finger_move(self, column: F64, row: F64, finger: Int = 1) {
-  @tab.finger_move(canvas(), @pixels(column), @pixels(row), finger: finger)
 }
 
 // Clicks hydrogens' places, which are given as hints give them: a row and a column from 1, and a
@@ -90,3 +82,33 @@ pub fn Player.follow_hints(self) {
 }
 
 pub fn Player.text(self, selector: Str) -> Text { @tab.texts(css(selector)).join(" | ") }
+
+// Fingers, which aim at where the sheet was on the screen before they zoomed the page.
+pub data Hand { player: Player, sheet: BoundingBox }
+
+pub fn Player.hand(self) -> Hand { Hand { player: self, sheet: @tab.bounding_box(canvas()) } }
+
+pub fn Hand.zoom(self) -> F64 { @player.tab.bounding_box(canvas()).width / @sheet.width }
+
+fn Hand.aim(self, column: F64, row: F64) -> (F64, F64) {
+  (page, step) = (@player.tab.bounding_box(css("body")), @sheet.width / F64(@player.width + 1))
+  (x, y) = (@sheet.x + (column + 1.0) * step, @sheet.y + (row + 1.0) * step)
+  ((x - page.x) / @zoom(), (y - page.y) / @zoom())
+}
+
+pub fn Hand.land(self, column: F64, row: F64, finger: Int = 1) {
+  (x, y) = @aim(column, row)
+  @player.tab.finger_down(css("body"), x, y, finger: finger)
+}
+
+pub fn Hand.move(self, column: F64, row: F64, finger: Int = 1) {
+  (x, y) = @aim(column, row)
+  @player.tab.finger_move(css("body"), x, y, finger: finger)
+}
+
+pub fn Hand.lift(self, finger: Int = 1) { @player.tab.finger_up(finger: finger) }
+
+pub fn Hand.tap(self, column: F64, row: F64, finger: Int = 1) {
+  @land(column, row, finger: finger)
+  @lift(finger: finger)
+}
