@@ -49,7 +49,7 @@ h1 { margin: 0; font-size: 1.7rem }
   width: 100%;
   aspect-ratio: 1;
   border-radius: inherit;
-  touch-action: none;
+  touch-action: pinch-zoom;
   cursor: pointer;
 }
 

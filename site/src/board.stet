@@ -105,6 +105,13 @@ fn release(event: PointerEvent) {
 // A press that's interrupted, as by a menu or another window, may never be reported as ended.
 fn let_go() { (@stroke, @hovered) = (none, none) }
 
+// Two fingers zoom the page. A touch is heard just after its press, and counts every finger that's
+// down, even one that's off the sheet or that the browser has taken over.
+task let_go_for_a_pinch {
+  document.on_touchstart(touch => if touch.touches.size > 1 { let_go() }, passive: true)
+  await until false
+}
+
 // A press that began in pencil mustn't end in ink, or the other way round.
 task let_go_between_trials {
   restart on session.is_supposing

@@ -80,14 +80,18 @@ test "a drag is one step to undo and redo" {
   expect [0.71, 1.71, 2.71].all(column => player.sees_hydrogen(column, 1.0))
 }
 
-test "an interrupted drag leaves nothing behind, and a second finger is ignored" {
+test "a drag that's interrupted, or joined by a second finger, leaves nothing behind" {
   player = start_playing()
-  tab = player.tab
-  tab.finger_down(canvas(), player.pixels(0.0), player.pixels(1.0))
-  tab.finger_move(canvas(), player.pixels(1.0), player.pixels(1.0))
-  tab.finger_down(canvas(), player.pixels(0.3), player.pixels(2.0), finger: 2)
-  tab.finger_up(finger: 2)
-  expect player.sees_hydrogen(0.71, 1.0) and not player.sees_hydrogen(0.29, 2.0)
+  (tab, hand) = (player.tab, player.hand())
+  hand.land(0.0, 1.0)
+  hand.move(1.0, 1.0)
+  expect player.sees_hydrogen(0.71, 1.0)
+  if each(false, true) {
+    hand.land(0.3, 2.0, finger: 2)
+    hand.lift(finger: 2)
+    expect not player.sees_hydrogen(0.71, 1.0) and not player.sees_hydrogen(0.29, 2.0)
+  }
+
   tab.cancel_touch()
   expect not player.sees_hydrogen(0.71, 1.0) and tab.is_disabled("Undo")
   player.click(0.3, 2.0)
