@@ -63,6 +63,13 @@ pub fn Player.sees_hydrogen(self, column: F64, row: F64) -> Bool {
   @color(column, row) == "#ffffff"
 }
 
+// Holds a key down until it has repeated this many times.
+pub fn Player.hold(self, key: Str, repeats: Int) {
+  @tab.key_down(key)
+  for _ in 0..repeats { @tab.key_repeat(key) }
+  @tab.key_up(key)
+}
+
 // Presses a button that opens another sheet, and waits for that.
 pub fn Player.open(self, button: Str) {
   @tab.click(button)
