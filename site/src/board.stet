@@ -132,6 +132,9 @@ fn press_key(event: KeyEvent) {
   if event.ctrl or event.alt or event.meta { return }
   if side is none and event.key is not ("Enter" | " ") { return }
   event.prevent_default()
+
+  // Only the arrows repeat, since Enter may still be held from a button that gave up the focus.
+  if event.repeat and side is none { return }
   oxygen = @cursor else return move_cursor(Oxygen { column: 0, row: 0 })
   match side {
     none => session.make(:finish(oxygen))

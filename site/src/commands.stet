@@ -1,4 +1,5 @@
 // The keys that work anywhere on the page. The sheet's own keys are in board.stet.
+import browser
 import widgets/shortcuts { Command, Listener }
 import ./session
 
@@ -23,6 +24,7 @@ pub fn show_help(is_shown: Bool) { @shows_help = is_shown }
 
 pub fn press(event: KeyEvent) {
   chosen = @listener.press(event, commands) else return
+  if event.repeat and chosen is not (:undo | :redo) { return }
   match chosen {
     :hint => session.take_hint()
     :suppose => session.suppose()
@@ -40,4 +42,13 @@ pub fn press(event: KeyEvent) {
     :redo => session.go_forward()
     :help => show_help(true)
   }
+}
+
+// A dialog's keys never reach `press`, and the browser would close it at any repeat of Escape.
+task keep_dialogs_from_held_escape {
+  window.on_keydown(
+    key => if key.repeat and key.key == "Escape" { key.prevent_default() },
+    capture: true,
+  )
+  await until false
 }

@@ -21,6 +21,13 @@ test "a held H shows one hint and no more, but a held Undo or Redo repeats" {
   }
 }
 
+test "a held arrow key repeats" {
+  player = start_playing()
+  player.tab.focus(canvas())
+  player.hold("right", 2)
+  expect player.text("#cursor").starts_with("Row 1, column 3:")
+}
+
 test "a held Escape closes the help, and leaves the trial under it" {
   player = start_playing()
   tab = player.tab
