@@ -434,3 +434,36 @@ test "many lines of red leave the buttons, the verdict and the lean card in view
   scroll_by_keys(player, "#red", "p")
   scroll_by_keys(player, "#pencil", "li")
 }
+
+const fourteen: List<(Int, Int, Side)> = [
+  (1, 1, :right), (1, 3, :left), (1, 3, :right), (2, 2, :left), (2, 3, :left), (2, 4, :left),
+  (3, 2, :left), (3, 2, :right), (3, 4, :left), (4, 2, :left), (4, 3, :left), (4, 3, :right),
+  (2, 1, :up), (2, 1, :down),
+]
+
+// The question mark's line is number 0.
+fn shows_line(player: Player, number: Int) -> Bool {
+  tab = player.tab
+  wait(100ms)
+  is_within(tab.bounding_boxes(css("#pencil li"))[number], tab.bounding_box(css("#pencil")))
+}
+
+fn turn_wheel(player: Player, pixels: F64) {
+  player.tab.scroll_by(css("#pencil"), 0.0, pixels)
+  wait(500ms)
+}
+
+test "a list that's scrolled to its end shows each new line, and one that's scrolled back stays" {
+  set_time_limit(120s)
+  player = start_playing()
+  player.pencil(fourteen)
+  each(turn_wheel(player, 120.0), scroll_by_keys(player, "#pencil", "li"))
+  player.place([(3, 1, :down), (1, 2, :down), (2, 2, :down)])
+  expect shows_line(player, 16)
+  turn_wheel(player, -2000.0)
+  player.place([(2, 3, :up)])
+  expect shows_line(player, 0) and not shows_line(player, 17)
+  turn_wheel(player, 2000.0)
+  player.place([(3, 3, :up)])
+  expect shows_line(player, 18)
+}
