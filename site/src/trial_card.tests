@@ -1,4 +1,5 @@
 // These play Frost 1, which is drawn in board.tests, unless they name another sheet.
+import random
 import test_tabs { BoundingBox, becomes_true, css, role, wait }
 import ./lattice { Side }
 import ./player { Player, canvas, start_playing }
@@ -466,4 +467,54 @@ test "a list that's scrolled to its end shows each new line, and one that's scro
   turn_wheel(player, 2000.0)
   player.place([(3, 3, :up)])
   expect shows_line(player, 18)
+}
+
+// How far the question mark's line has been scrolled out of the list's box.
+fn scrolled(player: Player) -> F64 {
+  tab = player.tab
+  tab.bounding_box(css("#pencil")).y - tab.bounding_box(css("#pencil li:first-child")).y
+}
+
+type ListStep = wheel | key | lift | resize
+
+// The list comes to its end by being scrolled there, by losing lines, or by being given room.
+test "a new line is shown if the list was at its end, however it got there, and else moves nothing" {
+  set_time_limit(240s)
+  (player, ratio) = (start_playing(), each(1.0, 1.25))
+  (tab, places) =
+    (player.tab, fourteen + [(3, 1, :down), (1, 2, :down), (2, 2, :down), (2, 3, :up)])
+  tab.resize(1360, 860, pixel_ratio: ratio)
+  tab.set_reduced_motion(true)
+  player.pencil(places[..12])
+  var rng = random.new(1), count = 12, seen = Set<Bool>()
+  for _ in 0..5 {
+    for step in rng.sample(ListStep.all, ListStep.all.size) {
+      match step {
+        :wheel => turn_wheel(player, [-2000.0, -120.0, -8.0, 120.0, 2000.0][rng.below(5)])
+        :key => {
+          tab.press_in(css("#pencil"), ["home", "end"][rng.below(2)])
+          wait(500ms)
+        }
+        :lift => {
+          count -= 1 + rng.below(min(count - 1, 6))
+          player.place([places[count]])
+        }
+        :resize => tab.resize(1360, [800, 860, 1100][rng.below(3)], pixel_ratio: ratio)
+      }
+
+      if count == places.size { continue }
+      (was_at_end, before) = (shows_line(player, count - 1), scrolled(player))
+      player.place([places[count]])
+      expect if was_at_end {
+        shows_line(player, count)
+      } else {
+        (scrolled(player) - before).abs() < 1.0
+      }
+
+      seen.add(was_at_end)
+      count += 1
+    }
+  }
+
+  expect seen.size == 2
 }
