@@ -106,9 +106,6 @@ h1 { margin: 0; font-size: 1.7rem }
 @media (min-height: 40rem) {
   #coach.supposing { max-height: max(24rem, 100dvh - 26rem) }
   #red, #pencil { position: relative; overflow-y: auto; scrollbar-color: var(--muted-ice) transparent }
-
-  /* This makes it scroll from the bottom, so that the latest line stays in view. */
-  #pencil { display: flex; flex-direction: column-reverse }
 }
 
 .help, dialog.confirm { border: 1px solid var(--edge); background: var(--water) }

@@ -1,4 +1,5 @@
 // The card that lists a trial's pencil, and ends the trial.
+import browser
 import ./places { seat_place }
 import ./session
 import ./trial { Trial }
@@ -31,15 +32,37 @@ pub view TrialCard(trial: Trial) {
     </div>
   }
   <p id="verdict">{verdict(trial)}</p>
-  if not trial.pencil.is_empty() {
-    <div id="pencil" role="group" aria-label="The pencil" tabindex="0">
-      <ol start="0">
-        for index, line in pencil_lines(trial) key index {
-          name = if index == 0 { "The question mark" } else { "Hydrogen {index}" }
-          place = seat_place(trial.pencil[index], trial.ink.marks.lattice)
-          <li><span class="sr-only">"{name} is at {place}. "</span>{line}</li>
-        }
-      </ol>
-    </div>
+  if not trial.pencil.is_empty() { <PencilList trial={trial}/> }
+}
+
+// `follow` keeps the list at its end until it's scrolled back. It doesn't notice if the list comes
+// to its end again by losing lines or gaining room, but it starts afresh when its value changes.
+view PencilList(trial: Trial) {
+  var resizes_at_end = 0
+
+  fn watch_size(box: HTMLElement) {
+    observer = ResizeObserver(_ => {
+      if F64(box.scroll_height - box.client_height) - box.scroll_top <= 1.0 { @resizes_at_end += 1 }
+    })
+
+    observer.observe(box)
+    observer.observe(box.first_element_child else panic("the box holds the list"))
   }
+
+  <div
+    id="pencil"
+    role="group"
+    aria-label="The pencil"
+    tabindex="0"
+    follow={@resizes_at_end}
+    on.mount={watch_size(element)}
+  >
+    <ol start="0">
+      for index, line in pencil_lines(trial) key index {
+        name = if index == 0 { "The question mark" } else { "Hydrogen {index}" }
+        place = seat_place(trial.pencil[index], trial.ink.marks.lattice)
+        <li><span class="sr-only">"{name} is at {place}. "</span>{line}</li>
+      }
+    </ol>
+  </div>
 }
