@@ -6,6 +6,8 @@ import ./rule { Rule }
 import ./trial { Refutation, Trial }
 import ./wording { forced_by_patch, need, patch_letter, range_left }
 
+const conclusion = "So if your ink is right, the question mark is wrong."
+
 // A line for each pencil hydrogen, which says why it's there.
 pub fn pencil_lines(trial: Trial) -> List<Text> {
   clues = trial.ink.puzzle.clues
@@ -62,22 +64,27 @@ pub fn verdict(trial: Trial) -> Text {
   }
 
   if not trial.shown().has_red() { return "Nothing is red so far." }
-  conclusion = "So if your ink is right, the question mark is wrong."
-  guess = trial.first_guess() else {
-    if trial.has_settled() { return "Every guess is settled. {conclusion}" }
-    return "Nothing was guessed. {conclusion}"
+  if trial.first_guess() is some(guess) {
+    words = "Hydrogen {guess} is the first guess, {bearing_of(guess, trial)}"
+    prove words[0] == 'H'  // So neither claim's words begin it.
+    return words
   }
 
+  if trial.has_settled() { return "Every guess is settled. {conclusion}" }
+  "Nothing was guessed. {conclusion}"
+}
+
+// What the first guess has to do with the red.
+fn bearing_of(guess: Int, trial: Trial) -> Text {
   if trial.refuted_guess() is some(refuted) {
-    blame = "Hydrogen {guess} is the first guess, and the red may be its fault."
+    blame = "and the red may be its fault."
     if refuted == guess { return blame }
     return "{blame} The one to turn round is hydrogen {refuted}, the last guess made while nothing "
       + "was red."
   }
 
   early = trial.before_guessing().broken_rules().first() else panic("no guess led to the red")
-  "Hydrogen {guess} is the first guess, but {subject(early, trial.ink.puzzle.clues)} was red before "
-    + "it. {conclusion}"
+  "but {subject(early, trial.ink.puzzle.clues)} was red before it. {conclusion}"
 }
 
 fn subject(rule: Rule, clues: Clues) -> Text {
