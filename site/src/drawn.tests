@@ -34,3 +34,14 @@ pub fn pinwheel() -> Sheet {
       v   ^
     """)
 }
+
+// With only the pinwheel's rim, the four inner bonds can turn either way.
+pub fn pinwheel_rim() -> Sheet {
+  sheet_from("""
+    + v   ^
+    < O . O <
+      .   .
+    > O . O >
+      v   ^
+    """)
+}

@@ -1,16 +1,12 @@
 import ./clues { Clues, Patch }
-import ./drawn { at, pinwheel }
+import ./drawn { at, pinwheel, pinwheel_rim }
 import ./lattice { End }
 import ./sheet { Lean }
 import ./solver { Skill, solve }
 
 // The pinwheel's rim is pinned, and its top two molecules don't lean.
 fn small_game() -> Game {
-  var pinned = pinwheel()
-  for bond in 0..12 {
-    if not pinned.lattice.is_on_rim(bond) { pinned.open(bond) }
-  }
-
+  pinned = pinwheel_rim()
   clues = Clues { pinned, patches: [Patch { oxygens: [at(0, 0), at(1, 0)], lean: Lean {} }] }
   steps = solve(clues, pinned, pinwheel(), Skill {}).steps
   Game(Puzzle.solved_by(clues, steps) else panic("the patch settles the loop"))

@@ -1,20 +1,9 @@
-import ./drawn { at, pinwheel, sheet_from }
+import ./drawn { at, pinwheel, pinwheel_rim }
 import ./lattice { Oxygen, Side }
 import ./step { Link }
 
-// With only the rim pinned, the four inner bonds can turn either way.
-fn rim() -> Sheet {
-  sheet_from("""
-    + v   ^
-    < O . O <
-      .   .
-    > O . O >
-      v   ^
-    """)
-}
-
 fn by_oxygen(oxygen: Oxygen, side: Side) -> Step {
-  Step { seat: rim().lattice.seat(oxygen, side), reason: :rule(:oxygen(oxygen)) }
+  Step { seat: pinwheel_rim().lattice.seat(oxygen, side), reason: :rule(:oxygen(oxygen)) }
 }
 
 fn round_the_loop() -> List<Step> {
@@ -22,7 +11,7 @@ fn round_the_loop() -> List<Step> {
 }
 
 test "clues become a puzzle when the steps lead all the way to an answer" {
-  var pinned = rim()
+  var pinned = pinwheel_rim()
   pinned.put(pinned.lattice.seat(at(1, 0), :left))
   steps = round_the_loop()
   expect Puzzle.solved_by(Clues { pinned }, steps)?.answer == pinwheel()
@@ -32,11 +21,11 @@ test "clues become a puzzle when the steps lead all the way to an answer" {
 
 test "a lucky guess doesn't make a puzzle of clues that have two answers" {
   steps = [by_oxygen(at(1, 0), :left)] + round_the_loop()
-  expect Puzzle.solved_by(Clues { pinned: rim() }, steps) is none
+  expect Puzzle.solved_by(Clues { pinned: pinwheel_rim() }, steps) is none
 }
 
 test "a chain follows only if each link is forced and it ends at a broken rule" {
-  var pinned = rim()
+  var pinned = pinwheel_rim()
   lattice = pinned.lattice
   pinned.put(lattice.seat(at(1, 1), :up))
   clues = Clues { pinned }

@@ -1,26 +1,17 @@
 import ./clues { Patch }
-import ./drawn { at, pinwheel, sheet_from }
+import ./drawn { at, pinwheel, pinwheel_rim, sheet_from }
 import ./puzzle { Puzzle }
 import ./sheet { Lean }
 
-fn without_inner_bonds(ice: Sheet) -> Sheet {
-  var rim = ice
-  for bond in 0..ice.ends.size {
-    if not ice.lattice.is_on_rim(bond) { rim.open(bond) }
-  }
-
-  rim
-}
-
 test "a loop that no clue settles is left open, however skilled the solver" {
-  clues = Clues { pinned: without_inner_bonds(pinwheel()) }
+  clues = Clues { pinned: pinwheel_rim() }
   skill = Skill { largest_boundary: 99, longest_chain: 99 }
   expect solve(clues, clues.pinned, pinwheel(), skill).steps.is_empty()
 }
 
 test "a patch's lean settles a loop, and the oxygens pass that on" {
   top = Patch { oxygens: [at(0, 0), at(1, 0)], lean: Lean {} }
-  clues = Clues { pinned: without_inner_bonds(pinwheel()), patches: [top] }
+  clues = Clues { pinned: pinwheel_rim(), patches: [top] }
   progress = solve(clues, clues.pinned, pinwheel(), Skill {})
   expect Puzzle.solved_by(clues, progress.steps)?.answer == pinwheel()
 }
