@@ -1,8 +1,9 @@
-// Lets a test draw a sheet as text.
+// Lets a test draw a sheet as text, and name places on it.
 import ./lattice { Lattice, Oxygen, Seat, Side }
 import ./sheet { Sheet }
 
-pub fn at(column: Int, row: Int) -> Oxygen { Oxygen { column, row } }
+// Tests give every place as the page's words do: the row and then the column, counting from 1.
+pub fn at(row: Int, column: Int) -> Oxygen { Oxygen { column: column - 1, row: row - 1 } }
 
 // Each oxygen is an O. Each bond is an arrow that points to the end where its hydrogen sits, or a
 // dot if it's open.

@@ -8,10 +8,10 @@ fn target(x: F64, y: F64) -> Target? {
 }
 
 test "a tap finds an oxygen, the nearer end of a bond or a badge, and nothing in between" {
-  expect target(205.0, 95.0) == some(:oxygen(at(1, 0)))
-  expect target(148.0, 110.0) == some(:seat(grid.seat(at(0, 0), :right)))
-  expect target(152.0, 110.0) == some(:seat(grid.seat(at(1, 0), :left)))
-  expect target(290.0, 165.0) == some(:seat(grid.seat(at(2, 1), :up)))
+  expect target(205.0, 95.0) == some(:oxygen(at(1, 2)))
+  expect target(148.0, 110.0) == some(:seat(grid.seat(at(1, 1), :right)))
+  expect target(152.0, 110.0) == some(:seat(grid.seat(at(1, 2), :left)))
+  expect target(290.0, 165.0) == some(:seat(grid.seat(at(2, 3), :up)))
   expect target(150.0, 222.0) == some(:badge(0))
   expect target(145.0, 145.0) is none and target(10.0, 100.0) is none
 }
@@ -29,12 +29,12 @@ fn swept_by(path: [(F64, F64)], pixel: F64) -> List<Seat> {
 test "a drag sweeps each hydrogen ahead of it, however fast, and round corners" {
   path = [(100.0, 104.0), (310.0, 96.0), (300.0, 200.0)]
   expect swept_by(path, each(0.1, 1.2, 50.0))
-    == [grid.seat(at(1, 0), :left), grid.seat(at(2, 0), :left), grid.seat(at(2, 1), :up)]
+    == [grid.seat(at(1, 2), :left), grid.seat(at(1, 3), :left), grid.seat(at(2, 3), :up)]
 }
 
 test "a drag that turns back pushes the hydrogen one way and then the other" {
   expect swept_by([(150.0, 100.0), (175.0, 100.0), (125.0, 100.0)], 0.8)
-    == [grid.seat(at(1, 0), :left), grid.seat(at(0, 0), :right)]
+    == [grid.seat(at(1, 2), :left), grid.seat(at(1, 1), :right)]
 }
 
 test "a drag across bonds or along a diagonal moves nothing" {
@@ -43,7 +43,7 @@ test "a drag across bonds or along a diagonal moves nothing" {
 }
 
 test "a sweep still pushes a hydrogen onward if it stops short, or ends where its loop began" {
-  onward = grid.seat(at(1, 0), :left)
+  onward = grid.seat(at(1, 2), :left)
   expect swept_by([(each(100.0, 129.0), 100.0), (138.0, 100.0)], 0.6) == [onward]
   corners = [(200.0, 100.0), (200.0, 200.0), (100.0, 200.0), (100.0, 100.0)]
   expect swept_by([(129.0, 100.0)] + corners + [(129.0, 100.0)], 0.6)
@@ -56,7 +56,7 @@ test "a hydrogen that's dragged past either oxygen can come back to its place at
     ([(124.0, 101.0), (150.0, 100.0), (127.0, 91.0), (38.0, 108.0), (129.0, 100.0)], 1.35),
     ([(128.2, 98.8), (150.0, 100.0), (245.2, 100.1), (162.4, 81.0), (135.3, 106.3)], 1.884),
   )
-  expect swept_by(path, pixel).last() == grid.seat(at(0, 0), :right)
+  expect swept_by(path, pixel).last() == grid.seat(at(1, 1), :right)
 }
 
 test "a press on a badge that slips past the middle of a bond moves nothing" {
@@ -79,7 +79,7 @@ const waiting = 50.0
 const far = 71.0
 
 fn Setting.point(self, along: F64) -> Point {
-  center(at(1, 1)) + Point { x: F64(@side.dx), y: F64(@side.dy) } * along
+  center(at(2, 2)) + Point { x: F64(@side.dx), y: F64(@side.dy) } * along
 }
 
 // A step in any direction, of up to this length.
@@ -90,7 +90,7 @@ fn wobble(edit rng: random.Rng, length: F64) -> Point {
 
 // Where a press that follows this path leaves the bond's hydrogen, as the board would have it.
 fn Setting.outcome(self, path: [Point], before: F64) -> F64 {
-  seat = grid.seat(at(1, 1), @side)
+  seat = grid.seat(at(2, 2), @side)
   stroke = stroke_along(path, @pixel)
   if stroke.is_tap() {
     some(:seat(pressed)) = stroke.pressed else panic("it began on the bond")

@@ -2,7 +2,7 @@ import ./drawn { at, pinwheel }
 
 fn loop_with(patches: [Patch], marks: Sheet) -> Loop? {
   ice = pinwheel()
-  LoopSearch { ice, marks, patches }.shortest([ice.lattice.seat(at(0, 0), :right).bond])
+  LoopSearch { ice, marks, patches }.shortest([ice.lattice.seat(at(1, 1), :right).bond])
 }
 
 fn patch_of(take oxygens: List<Oxygen>) -> Patch {
@@ -17,8 +17,8 @@ test "reversing a loop gives other ice" {
 
 test "a pin settles a loop, and so does a patch that has part of it, but not one that has it all" {
   var marks = Sheet(pinwheel().lattice)
-  expect loop_with([patch_of([at(0, 0), at(1, 0)])], marks) is none
+  expect loop_with([patch_of([at(1, 1), at(1, 2)])], marks) is none
   expect loop_with([patch_of(marks.lattice.oxygens())], marks) is not none
-  marks.put(marks.lattice.seat(at(0, 1), :right))
+  marks.put(marks.lattice.seat(at(2, 1), :right))
   expect loop_with([], marks) is none
 }

@@ -1,6 +1,7 @@
 // A puzzle's one answer follows from all of its clues, so each has to be in the picture. These read
 // whole sheets back from the canvas.
 import test_tabs
+import ./drawn { at }
 import ./game { Game }
 import ./generator { generate }
 import ./lattice { Oxygen, Seat, Side }
@@ -85,8 +86,8 @@ fn expect_patches(reader: Reader, game: Game) {
 
     // However a patch is doing, its tint is what ties its badge to it.
     expect reader.badge_tint(badges[index]) == tint
-    if tag_points(clues)[index] is some(at) {
-      expect reader.tag(at) == letter_as_read(clues, index)
+    if tag_points(clues)[index] is some(tag) {
+      expect reader.tag(tag) == letter_as_read(clues, index)
     }
   }
 }
@@ -95,8 +96,8 @@ test "Glacier 12's badges say what was read from a picture of it by eye" {
   set_time_limit(180s)
   game = Game(generate(named("glacier-12")))
   reader = open_to_read(named("glacier-12"), game)
-  badges = badge_points(game.puzzle.clues).sorted_by(at => (at.y, at.x))
-  expect badges.map(at => reader.badge(at).says) == [
+  badges = badge_points(game.puzzle.clues).sorted_by(point => (point.y, point.x))
+  expect badges.map(point => reader.badge(point).says) == [
     "0", "1 right, 1 up", "2 left, 2 down", "0", "1 right, 3 down", "4 down", "1 left, 1 up",
     "1 left, 3 up",
   ]
@@ -156,7 +157,7 @@ test "Glacier 499's letters are at its patches' first oxygens, in reading order"
   for (row, column) in [
     (1, 2), (1, 4), (2, 8), (3, 1), (3, 3), (4, 2), (4, 6), (6, 4), (7, 2), (7, 4),
   ] {
-    tint = reader.tint(Oxygen { column: column - 1, row: row - 1 }) else panic("no patch")
+    tint = reader.tint(at(row, column)) else panic("no patch")
     letter = reader.letter(Point { x: F64(100 * column - 23), y: F64(100 * row - 23) }, tint)
     seen.add(letter)
     if tint == :mint { mint.add(letter) }

@@ -1,6 +1,7 @@
 // A hint's words speak of rings, numbers and dashed lines, so these read them back from the canvas.
 import test_tabs { css, wait }
 import ./advice { advise }
+import ./drawn { at }
 import ./game { Game }
 import ./generator { generate }
 import ./places { Place, read_places }
@@ -158,7 +159,7 @@ test "a mistake's place goes with its ring when it's lifted by hand" {
   set_time_limit(180s)
   var game = Game(generate(named("frost-1")))
   lattice = game.marks.lattice
-  game.place_all([1, 2].map(column => lattice.seat(Oxygen { column, row: 1 }, :right)))
+  game.place_all([2, 3].map(column => lattice.seat(at(2, column), :right)))
   reader = open_to_read(named("frost-1"), game)
   reader.tab.press("h")
   wait(100ms)

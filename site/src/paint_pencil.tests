@@ -26,27 +26,27 @@ test "pencil is numbered from its question mark, a guess is square, and red coun
   }
 
   expect seen == ["1 1 down: question mark", "1 2 left: 2", "2 2 up: 3", "3 3 right: square 1"]
-  expect reader.hydrogens(at(0, 2), :down) == [:near]
-  expect reader.is_outlined(at(0, 0), :left, colors.alarm)
+  expect reader.hydrogens(at(3, 1), :down) == [:near]
+  expect reader.is_outlined(at(1, 1), :left, colors.alarm)
   player.tab.press("escape")
   wait(300ms)
-  expect reader.hydrogens(at(0, 0), :down) == [:waiting]
-  expect reader.pencil(Place { oxygen: at(0, 0), side: :down }) == ""
-  expect not reader.is_outlined(at(0, 0), :left, colors.alarm)
+  expect reader.hydrogens(at(1, 1), :down) == [:waiting]
+  expect reader.pencil(Place { oxygen: at(1, 1), side: :down }) == ""
+  expect not reader.is_outlined(at(1, 1), :left, colors.alarm)
 }
 
 test "a settled hydrogen keeps its number, and is no longer square" {
   set_time_limit(180s)
   reader = open_to_read(named("frost-1"), inked([]))
   (guessed, settled) =
-    (Place { oxygen: at(0, 2), side: :right }, Place { oxygen: at(1, 2), side: :left })
+    (Place { oxygen: at(3, 1), side: :right }, Place { oxygen: at(3, 2), side: :left })
   (Player { tab: reader.tab }).pencil([(1, 1, :right), (3, 1, :right), (3, 1, :down)])
   wait(300ms)
   expect reader.pencil(guessed) == "square 1"
   reader.tab.click("So the guess is wrong")
   wait(300ms)
   expect reader.pencil(guessed) == "" and reader.pencil(settled) == "1"
-  expect reader.pencil(Place { oxygen: at(0, 2), side: :down }) == ""
+  expect reader.pencil(Place { oxygen: at(3, 1), side: :down }) == ""
 }
 
 test "in a trial, pointing at an inked bond doesn't offer to move its hydrogen" {

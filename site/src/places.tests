@@ -23,14 +23,14 @@ fn read_place(text: Str) -> Place? {
   plain = text.replace(",", "")
   words = plain.words().list()
   ["row", row, "column", column, ..] = words else return none
-  oxygen = at(try column.to_int() - 1, try row.to_int() - 1)
+  oxygen = at(try row.to_int(), try column.to_int())
   Place { oxygen, side: if words.size == 4 { none } else { some(try Side.from_name(words[4])) } }
 }
 
 test "a place gives the row and then the column, and reads back" {
   lattice = Lattice { width: 3 }
-  words = ring_places([lattice.seat(at(2, 0), :down), lattice.seat(at(0, 1), :right)], lattice)
+  words = ring_places([lattice.seat(at(1, 3), :down), lattice.seat(at(2, 1), :right)], lattice)
   expect words == "The 2 rings are at row 1, column 3, down; and row 2, column 1, right."
   expect read_places(words)["The 2 rings are"]
-    == [Place { oxygen: at(2, 0), side: :down }, Place { oxygen: at(0, 1), side: :right }]
+    == [Place { oxygen: at(1, 3), side: :down }, Place { oxygen: at(2, 1), side: :right }]
 }

@@ -23,18 +23,18 @@ test "an oxygen that has two turns the rest away, and one that has lost two take
       .   v
     """)
   (clues, lattice) = (Clues { pinned }, pinned.lattice)
-  expect forced(:oxygen(at(0, 0)), clues)
-    == [lattice.seat(at(1, 0), :left), lattice.seat(at(0, 1), :up)]
   expect forced(:oxygen(at(1, 1)), clues)
-    == [lattice.seat(at(1, 1), :left), lattice.seat(at(1, 1), :up)]
-  expect forced(:oxygen(at(1, 0)), clues).is_empty()
+    == [lattice.seat(at(1, 2), :left), lattice.seat(at(2, 1), :up)]
+  expect forced(:oxygen(at(2, 2)), clues)
+    == [lattice.seat(at(2, 2), :left), lattice.seat(at(2, 2), :up)]
+  expect forced(:oxygen(at(1, 2)), clues).is_empty()
 }
 
 test "a bond inside a patch counts twice toward its lean" {
   lattice = Lattice { width: 2 }
-  patch = Patch { oxygens: [at(0, 0), at(1, 0)], lean: Lean { right: 1, down: 1 } }
+  patch = Patch { oxygens: [at(1, 1), at(1, 2)], lean: Lean { right: 1, down: 1 } }
   clues = Clues { pinned: Sheet(lattice), patches: [patch] }
-  expect forced(:lean(0, :across), clues) == [lattice.seat(at(0, 0), :right)]
+  expect forced(:lean(0, :across), clues) == [lattice.seat(at(1, 1), :right)]
 }
 
 test "half of the bonds across a boundary have their hydrogens inside" {
@@ -46,7 +46,7 @@ test "half of the bonds across a boundary have their hydrogens inside" {
       .   .
     """)
   (clues, lattice) = (Clues { pinned }, pinned.lattice)
-  rule = Rule.boundary([at(0, 0), at(1, 0)])
+  rule = Rule.boundary([at(1, 1), at(1, 2)])
   expect rule.tally(clues).seats.size == 6 and rule.tally(clues).wanted == 3
-  expect forced(rule, clues) == [lattice.seat(at(0, 1), :up), lattice.seat(at(1, 1), :up)]
+  expect forced(rule, clues) == [lattice.seat(at(2, 1), :up), lattice.seat(at(2, 2), :up)]
 }

@@ -8,10 +8,10 @@ test "a bent molecule leans toward its hydrogens, and a straight one doesn't lea
     < O > O <
       v   v
     """)
-  expect sheet.lean(at(0, 0)) == Lean { right: 1, down: -1 }
-  expect pinwheel().lean(at(0, 0)) == Lean {}
-  expect pinwheel().lean(at(1, 0)) == Lean {}
-  expect sheet.total_lean([at(0, 0), at(1, 0), at(0, 1)]) == Lean { right: 1, down: -1 }
+  expect sheet.lean(at(1, 1)) == Lean { right: 1, down: -1 }
+  expect pinwheel().lean(at(1, 1)) == Lean {}
+  expect pinwheel().lean(at(1, 2)) == Lean {}
+  expect sheet.total_lean([at(1, 1), at(1, 2), at(2, 1)]) == Lean { right: 1, down: -1 }
 }
 
 test "a sheet is ice only while every oxygen holds two and no bond is open" {

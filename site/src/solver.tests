@@ -10,7 +10,7 @@ test "a loop that no clue settles is left open, however skilled the solver" {
 }
 
 test "a patch's lean settles a loop, and the oxygens pass that on" {
-  top = Patch { oxygens: [at(0, 0), at(1, 0)], lean: Lean {} }
+  top = Patch { oxygens: [at(1, 1), at(1, 2)], lean: Lean {} }
   clues = Clues { pinned: pinwheel_rim(), patches: [top] }
   progress = solve(clues, clues.pinned, pinwheel(), Skill {})
   expect Puzzle.solved_by(clues, progress.steps)?.answer == pinwheel()
@@ -50,7 +50,7 @@ test "counting across a boundary settles the bond between two loops" {
   expect solve(clues, pinned, answer, Skill { largest_boundary: 3 }).steps.is_empty()
   [step] =
     solve(clues, pinned, answer, Skill { largest_boundary: 4 }).steps else panic("not one step")
-  expect step.seat == pinned.lattice.seat(at(2, 0), :left) and step.follows(clues, pinned)
+  expect step.seat == pinned.lattice.seat(at(1, 3), :left) and step.follows(clues, pinned)
 }
 
 test "a chain settles the same bond, if it may be long enough" {
@@ -58,5 +58,5 @@ test "a chain settles the same bond, if it may be long enough" {
   clues = Clues { pinned }
   expect solve(clues, pinned, answer, Skill { longest_chain: 2 }).steps.is_empty()
   [step] = solve(clues, pinned, answer, Skill { longest_chain: 4 }).steps else panic("not one step")
-  expect step.seat == pinned.lattice.seat(at(2, 0), :left) and step.follows(clues, pinned)
+  expect step.seat == pinned.lattice.seat(at(1, 3), :left) and step.follows(clues, pinned)
 }

@@ -1,11 +1,12 @@
 // These play Frost 1, which is drawn in board.tests.
+import ./drawn { at }
 import ./generator { generate }
 import ./lattice { Lattice, Side }
 import ./level { SheetName }
 
 // A seat on Frost 1, by its place as a hint gives it.
 pub fn seat_at(row: Int, column: Int, side: Side) -> Seat {
-  Lattice { width: 4 }.seat(Oxygen { column: column - 1, row: row - 1 }, side)
+  Lattice { width: 4 }.seat(at(row, column), side)
 }
 
 pub fn inked(seats: [Seat]) -> Game {
@@ -60,7 +61,7 @@ test "cycling visits both ends and the middle" {
 
 test "finishing an oxygen counts the pencil, and adds to it" {
   var trial = penciled([seat_at(1, 1, :right)])
-  trial.finish_oxygen(Oxygen { column: 0, row: 0 })
+  trial.finish_oxygen(at(1, 1))
   expect trial.pencil == [seat_at(1, 1, :right), seat_at(2, 1, :up)] and trial.ink.is_untouched()
 }
 
@@ -69,9 +70,7 @@ test "Keep inks all of the pencil, unless something is red" {
   expect penciled(dead_end()).kept() is none
 }
 
-fn by_oxygen(row: Int, column: Int) -> Ground {
-  :forced(:oxygen(Oxygen { column: column - 1, row: row - 1 }))
-}
+fn by_oxygen(row: Int, column: Int) -> Ground { :forced(:oxygen(at(row, column))) }
 
 test "forced hydrogens that end in red settle the question mark, and nothing else" {
   trial = penciled(dead_end())
@@ -111,7 +110,7 @@ fn turned(seats: [Seat]) -> Trial {
 test "a guess that led to red is settled at its other end, whatever was guessed after the red" {
   trial = turned(bad_guess() + each([], [seat_at(3, 3, :right)]))
   expect trial.pencil == [seat_at(1, 1, :right), seat_at(3, 2, :left)] and trial.ink.is_untouched()
-  rule = Rule.oxygen(Oxygen { column: 0, row: 2 })
+  rule = Rule.oxygen(at(3, 1))
   expect trial.grounds()
     == [:supposed, :settled(Refutation { rule, marks: inked(bad_guess()).marks })]
   expect trial.first_guess() is none and not trial.shown().has_red()
