@@ -1,14 +1,4 @@
-// These play Frost 1, whose answer is below. Each arrow points to where a hydrogen sits.
-//
-//       ^   v   ^   ^
-//     > O < O > O < O <
-//       v   ^   v   ^
-//     < O > O > O > O <
-//       ^   ^   v   v
-//     > O > O < O > O >
-//       ^   v   ^   v
-//     > O > O > O < O <
-//       ^   v   v   v
+// These play Frost 1, which is drawn in frost_one.tests.
 import random
 import test_tabs { wait }
 import ./colors

@@ -5,6 +5,9 @@ import ./sheet { Sheet }
 // Tests give every place as the page's words do: the row and then the column, counting from 1.
 pub fn at(row: Int, column: Int) -> Oxygen { Oxygen { column: column - 1, row: row - 1 } }
 
+// A hydrogen's place is the oxygen that it sits near, and the side.
+pub type Place = (Int, Int, Side)
+
 // Each oxygen is an O. Each bond is an arrow that points to the end where its hydrogen sits, or a
 // dot if it's open.
 pub fn sheet_from(drawing: Str) -> Sheet {

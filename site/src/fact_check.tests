@@ -9,7 +9,7 @@ import ./hint { Hint }
 import ./lattice { Axis, End, Oxygen, Seat, Side }
 import ./letters { letter_as_read }
 import ./level { Level, SheetName }
-import ./places { Place, places, read_places }
+import ./places { Spot, places, read_places }
 import ./rule { Rule }
 import ./sheet { Sheet }
 import ./step { Link, Step }
@@ -82,7 +82,7 @@ fn check(advice: Advice, game: Game) -> Remark {
 
 // Each sentence has to give the places of the marks that it names, and there can't be any others.
 fn check_places(hint: Hint, clues: Clues) {
-  var marks = Map<Text, List<Place>>()
+  var marks = Map<Text, List<Spot>>()
   var rings = List<Seat>()
   match hint {
     :mistakes(seats) => rings = seats
@@ -101,11 +101,11 @@ fn check_places(hint: Hint, clues: Clues) {
   }
 }
 
-fn reason_marks(steps: [Step], clues: Clues) -> Map<Text, List<Place>> {
-  var marks = Map<Text, List<Place>>(), dashed = List<Oxygen>()
+fn reason_marks(steps: [Step], clues: Clues) -> Map<Text, List<Spot>> {
+  var marks = Map<Text, List<Spot>>(), dashed = List<Oxygen>()
   match steps[0].reason {
     :rule(:oxygen(_)) => for index, oxygen in run_oxygens(steps) {
-      marks["Oxygen {index + 1} is"] = [Place { oxygen }]
+      marks["Oxygen {index + 1} is"] = [Spot { oxygen }]
     }
     :rule(:lean(patch, _)) => dashed = clues.patches[patch].oxygens
     :rule(:boundary(inside)) => dashed = inside
@@ -115,21 +115,21 @@ fn reason_marks(steps: [Step], clues: Clues) -> Map<Text, List<Place>> {
         marks["Hydrogen {index + 1} is"] = [place_of(link.seat, clues)]
       }
 
-      if broken is :oxygen(oxygen) { marks["The crossed oxygen is"] = [Place { oxygen }] }
+      if broken is :oxygen(oxygen) { marks["The crossed oxygen is"] = [Spot { oxygen }] }
       if broken is :lean(patch, _) { dashed = clues.patches[patch].oxygens }
     }
   }
 
   if not dashed.is_empty() {
-    marks["The oxygens in the dashed line are"] = dashed.map(oxygen => Place { oxygen })
+    marks["The oxygens in the dashed line are"] = dashed.map(oxygen => Spot { oxygen })
   }
 
   marks
 }
 
-fn place_of(seat: Seat, clues: Clues) -> Place {
+fn place_of(seat: Seat, clues: Clues) -> Spot {
   oxygen = clues.lattice().owner(seat)
-  Place { oxygen, side: Side.all.first_where(side => clues.lattice().seat(oxygen, side) == seat) }
+  Spot { oxygen, side: Side.all.first_where(side => clues.lattice().seat(oxygen, side) == seat) }
 }
 
 fn check_mistakes(words: Explanation, ringed: [Seat], game: Game) -> Remark {

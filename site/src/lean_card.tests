@@ -1,4 +1,4 @@
-// These play Frost 1, which is drawn in board.tests.
+// These play Frost 1, which is drawn in frost_one.tests.
 import test_tabs { css }
 import ./player { Player, start_playing }
 

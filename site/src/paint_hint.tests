@@ -4,7 +4,7 @@ import ./advice { advise }
 import ./drawn { at }
 import ./game { Game }
 import ./generator { generate }
-import ./places { Place, read_places }
+import ./places { Spot, read_places }
 import ./player { Player }
 import ./reader { Reader, named, open_to_read }
 
@@ -50,13 +50,13 @@ fn expect_dashed_line(reader: Reader, inside: [Oxygen], color: Str) {
 }
 
 // The words that the page has for a screen reader, by what each sentence is about.
-fn places_said(reader: Reader) -> Map<Text, List<Place>> {
+fn places_said(reader: Reader) -> Map<Text, List<Spot>> {
   read_places(reader.tab.texts(css("#places")).join(" "))
 }
 
 // Goes by the words alone: all that they give has to be in the picture, and nothing else.
 fn expect_places(reader: Reader, lattice: Lattice) {
-  var rings = List<Place>(), tokens = List<Place>(), dashed = List<Oxygen>()
+  var rings = List<Spot>(), tokens = List<Spot>(), dashed = List<Oxygen>()
   for subject, said in places_said(reader) {
     match subject.words().list() {
       [_, "ring", _] | [_, _, "rings", _] => rings = said
@@ -74,9 +74,9 @@ fn expect_places(reader: Reader, lattice: Lattice) {
   }
 
   for oxygen in lattice.oxygens() {
-    expect (reader.token(Place { oxygen }) != "") == tokens.has(Place { oxygen })
+    expect (reader.token(Spot { oxygen }) != "") == tokens.has(Spot { oxygen })
     for side in Side.all.filter(it => lattice.has(oxygen.neighbor(it))) {
-      place = Place { oxygen, side }
+      place = Spot { oxygen, side }
       expect reader.is_ringed(place) == rings.has(place)
       expect (reader.token(place) != "") == tokens.has(place)
     }
@@ -174,7 +174,7 @@ test "Floe 1's first question mark is at the other end of its ring's bond" {
   said = places_said(reader)
   (mark, ring) = (said["The question mark is"][0], said["The ring is"][0])
   side = mark.side else panic("a hydrogen has a side")
-  expect ring == Place { oxygen: mark.oxygen.neighbor(side), side: side.opposite() }
+  expect ring == Spot { oxygen: mark.oxygen.neighbor(side), side: side.opposite() }
   expect reader.tab.texts(css("#coach h2")) == ["Suppose, and see what breaks"]
   expect said.count((subject, _) => subject.starts_with("Hydrogen"))
     == reader.tab.count(css("#coach li"))

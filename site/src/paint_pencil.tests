@@ -1,10 +1,10 @@
 import test_tabs { wait }
 import ./drawn { at }
+import ./frost_one { bad_guess, inked }
 import ./lattice { Side }
-import ./places { Place }
+import ./places { Spot }
 import ./player { Player, start_playing }
 import ./reader { named, open_to_read }
-import ./trial { inked }
 
 with test_tabs
 
@@ -18,7 +18,7 @@ test "pencil is numbered from its question mark, a guess is square, and red coun
   var seen = List<Text>()
   for oxygen in (Lattice { width: 4 }).oxygens() {
     for side in Side.all {
-      mark = reader.pencil(Place { oxygen, side })
+      mark = reader.pencil(Spot { oxygen, side })
       if mark != "" {
         seen.push("{oxygen.row + 1} {oxygen.column + 1} {side.name}: {mark}")
       }
@@ -31,7 +31,7 @@ test "pencil is numbered from its question mark, a guess is square, and red coun
   player.tab.press("escape")
   wait(300ms)
   expect reader.hydrogens(at(1, 1), :down) == [:waiting]
-  expect reader.pencil(Place { oxygen: at(1, 1), side: :down }) == ""
+  expect reader.pencil(Spot { oxygen: at(1, 1), side: :down }) == ""
   expect not reader.is_outlined(at(1, 1), :left, colors.alarm)
 }
 
@@ -39,14 +39,14 @@ test "a settled hydrogen keeps its number, and is no longer square" {
   set_time_limit(180s)
   reader = open_to_read(named("frost-1"), inked([]))
   (guessed, settled) =
-    (Place { oxygen: at(3, 1), side: :right }, Place { oxygen: at(3, 2), side: :left })
-  (Player { tab: reader.tab }).pencil([(1, 1, :right), (3, 1, :right), (3, 1, :down)])
+    (Spot { oxygen: at(3, 1), side: :right }, Spot { oxygen: at(3, 2), side: :left })
+  (Player { tab: reader.tab }).pencil(bad_guess)
   wait(300ms)
   expect reader.pencil(guessed) == "square 1"
   reader.tab.click("So the guess is wrong")
   wait(300ms)
   expect reader.pencil(guessed) == "" and reader.pencil(settled) == "1"
-  expect reader.pencil(Place { oxygen: at(3, 1), side: :down }) == ""
+  expect reader.pencil(Spot { oxygen: at(3, 1), side: :down }) == ""
 }
 
 test "in a trial, pointing at an inked bond doesn't offer to move its hydrogen" {

@@ -1,11 +1,11 @@
 import ./drawn { at }
 
-// A hydrogen's place has a side, and an oxygen's has none.
-pub data Place { oxygen: Oxygen, side: Side? = none }
+// Where a mark is. One that's on a hydrogen's place has a side, and one on an oxygen has none.
+pub data Spot { oxygen: Oxygen, side: Side? = none }
 
 // Reads a hint's sentences back, and returns the places that each gives by the words before "at".
-pub fn read_places(words: Str) -> Map<Text, List<Place>> {
-  var found = Map<Text, List<Place>>()
+pub fn read_places(words: Str) -> Map<Text, List<Spot>> {
+  var found = Map<Text, List<Spot>>()
   for sentence in words.split('.') {
     if sentence.is_empty() { continue }
     (subject, some(list)) = sentence.trim().cut_text(" at ") else panic("no place in {sentence}")
@@ -19,12 +19,12 @@ pub fn read_places(words: Str) -> Map<Text, List<Place>> {
   found
 }
 
-fn read_place(text: Str) -> Place? {
+fn read_place(text: Str) -> Spot? {
   plain = text.replace(",", "")
   words = plain.words().list()
   ["row", row, "column", column, ..] = words else return none
   oxygen = at(try row.to_int(), try column.to_int())
-  Place { oxygen, side: if words.size == 4 { none } else { some(try Side.from_name(words[4])) } }
+  Spot { oxygen, side: if words.size == 4 { none } else { some(try Side.from_name(words[4])) } }
 }
 
 test "a place gives the row and then the column, and reads back" {
@@ -32,5 +32,5 @@ test "a place gives the row and then the column, and reads back" {
   words = ring_places([lattice.seat(at(1, 3), :down), lattice.seat(at(2, 1), :right)], lattice)
   expect words == "The 2 rings are at row 1, column 3, down; and row 2, column 1, right."
   expect read_places(words)["The 2 rings are"]
-    == [Place { oxygen: at(1, 3), side: :down }, Place { oxygen: at(2, 1), side: :right }]
+    == [Spot { oxygen: at(1, 3), side: :down }, Spot { oxygen: at(2, 1), side: :right }]
 }

@@ -1,7 +1,7 @@
 // Lets a page test play. Places are given as a column and a row, so (0.5, 0) is the middle of the
 // bond between the first two oxygens. These helpers don't use the page's own layout code.
 import test_tabs { BoundingBox, BrowserTab, TestColor, css, open_tab, wait }
-import ./lattice { Side }
+import ./drawn { Place }
 
 pub data Player { tab: BrowserTab, width: Int = 4 }
 
@@ -36,16 +36,15 @@ pub fn Player.click(self, column: F64, row: F64) {
   @tab.pointer_up()
 }
 
-// Clicks hydrogens' places, which are given as hints give them: a row and a column from 1, and a
-// side.
-pub fn Player.place(self, places: [(Int, Int, Side)]) {
+// Clicks hydrogens' places.
+pub fn Player.place(self, places: [Place]) {
   for (row, column, side) in places {
     @click(F64(column - 1) + 0.3 * F64(side.dx), F64(row - 1) + 0.3 * F64(side.dy))
   }
 }
 
 // The same, after starting a trial if none is on.
-pub fn Player.pencil(self, places: [(Int, Int, Side)]) {
+pub fn Player.pencil(self, places: [Place]) {
   if not @is_supposing() { @tab.click("Suppose") }
   @place(places)
 }

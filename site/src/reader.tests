@@ -10,7 +10,7 @@ import ./lattice { Oxygen, Side }
 import ./layout { Point }
 import ./level { SheetName }
 import ./notebook { Notebook }
-import ./places { Place }
+import ./places { Spot }
 import ./player { Player, canvas }
 import ./sheet { Lean }
 
@@ -121,12 +121,12 @@ pub fn Reader.number(self, at: Point, radius: F64, inset: F64 = 2.0) -> Text {
   face.digit(Point {}, radius * 1.4)
 }
 
-fn point_of(spot: Place) -> Point {
+fn point_of(spot: Spot) -> Point {
   place(spot.oxygen, spot.side else :up, if spot.side is none { 0.0 } else { 29.0 })
 }
 
 // Whether a seat has the small ring of a step or the large one of a mistake.
-pub fn Reader.is_ringed(self, spot: Place) -> Bool {
+pub fn Reader.is_ringed(self, spot: Spot) -> Bool {
   side = spot.side else return false
   @color(place(spot.oxygen, side, 29.0, aside: 9.5)) == colors.hint
     or @color(place(spot.oxygen, side, 29.0, aside: 14.0)) == colors.alarm
@@ -134,7 +134,7 @@ pub fn Reader.is_ringed(self, spot: Place) -> Bool {
 
 // What's on a hint's disc at this place, or "" if there's none. A cross is known by its red disc,
 // and a question mark by the dot that's all there is at its foot.
-pub fn Reader.token(self, spot: Place) -> Text {
+pub fn Reader.token(self, spot: Spot) -> Text {
   (at, is_oxygen) = (point_of(spot), spot.side is none)
   radius = if is_oxygen { 16.5 } else { 12.5 }
   blank = at + Point { x: 2.0 - radius }
@@ -148,7 +148,7 @@ pub fn Reader.token(self, spot: Place) -> Text {
 }
 
 // What's on the pencil hydrogen at this place, or "" if there's none.
-pub fn Reader.pencil(self, spot: Place) -> Text {
+pub fn Reader.pencil(self, spot: Spot) -> Text {
   at = point_of(spot)
   is_square = [-11.5, 11.5].all(x => @color(at + Point { x, y: x }) == colors.supposed)
   if is_square { "square {@number(at, 12.5, inset: 4.0)}" } else { @token(spot) }

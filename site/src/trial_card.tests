@@ -1,33 +1,20 @@
-// These play Frost 1, which is drawn in board.tests, unless they name another sheet.
+// These play Frost 1, which is drawn in frost_one.tests, unless they name another sheet.
 import random
 import test_tabs { BoundingBox, becomes_true, css, role, wait }
+import ./drawn { Place }
+import ./frost_one { bad_guess, dead_end, whole_answer }
 import ./lattice { Side }
 import ./player { Player, canvas, start_playing }
-import ./trial { inked }
 
 with test_tabs
 
 const conclusion = "So it's the other end"
 const turning = "So the guess is wrong"
 
-// The first of these forces the other two, which turn patch A red.
-const chain: List<(Int, Int, Side)> = [(1, 1, :down), (1, 2, :left), (2, 2, :up)]
-
-// The second of these is a guess, and forces the third, which turns an oxygen red.
-const bad_guess: List<(Int, Int, Side)> = [(1, 1, :right), (3, 1, :right), (3, 1, :down)]
-
 const settled = "Settled, if the ink and the pencil before it are right. With it at its other end,"
 
 const settled_one =
   "Hydrogen 1 is at row 3, column 2, left. {settled} the oxygen at row 3, column 1 turned red."
-
-fn whole_answer() -> List<(Int, Int, Side)> {
-  game = inked([])
-  lattice = game.marks.lattice
-  game.marks.open_bonds()
-    .filter_map(bond => game.puzzle.answer.seat_on(bond))
-    .map(seat => (lattice.owner(seat).row + 1, lattice.owner(seat).column + 1, lattice.side(seat)))
-}
 
 fn listed(player: Player) -> List<Text> { player.tab.texts(css("#coach li")) }
 
@@ -56,7 +43,7 @@ test "pencil isn't counted until it's kept, and is then one step for Undo" {
 
 test "a forced chain that turns a patch red offers the other end, and inks that alone" {
   player = start_playing()
-  player.pencil(chain)
+  player.pencil(dead_end)
   expect listed(player)[1..] == [
     "Hydrogen 1 is at row 1, column 2, left. Forced by the oxygen at row 1, column 1, which is full.",
     "Hydrogen 2 is at row 2, column 2, up. Forced by the oxygen at row 1, column 2, which is full.",
@@ -78,16 +65,16 @@ test "the card names a guess that comes before the red, and offers no conclusion
   expect player.text("#red").starts_with("Patch A is red")
   expect player.text("#verdict") == blame and not player.tab.is_visible(conclusion)
   player.tab.click("Rub out")
-  player.pencil([chain[0], chain[1], chain[2], (3, 3, :right)])
+  player.pencil([dead_end[0], dead_end[1], dead_end[2], (3, 3, :right)])
   expect listed(player)[3].contains("A guess") and player.tab.is_visible(conclusion)
   player.tab.click("Rub out")
-  player.pencil([chain[0], (3, 3, :right), chain[1], chain[2]])
+  player.pencil([dead_end[0], (3, 3, :right), dead_end[1], dead_end[2]])
   expect player.text("#verdict") == blame and not player.tab.is_visible(conclusion)
 }
 
 test "lifting or moving pencil lifts what came after it, and Undo and Redo step through that" {
   player = start_playing()
-  player.pencil(chain + [chain[1]])
+  player.pencil(dead_end + [dead_end[1]])
   expect listed(player).size == 1 and player.text("#coach p") == "Nothing is red so far."
   for (button, size) in [("Undo", 3), ("Redo", 1), ("Undo", 3)] {
     player.tab.click(button)
@@ -152,7 +139,7 @@ test "the whole answer in pencil isn't saved, and freezes the sheet only when it
 test "another sheet, or another tab's move on this one, ends a trial, but other moves don't" {
   set_time_limit(120s)
   player = start_playing()
-  player.pencil(chain)
+  player.pencil(dead_end)
   start_playing(address: "/?sheet=frost-2").click(0.7, 1.0)
   other = start_playing(address: "/?sheet=frost-1")
   other.pencil([(3, 1, :down)])
@@ -161,7 +148,7 @@ test "another sheet, or another tab's move on this one, ends a trial, but other 
   other.tab.click("Keep")
   wait(100ms)
   expect not player.is_supposing() and to_place(player) == "23"
-  player.pencil(chain)
+  player.pencil(dead_end)
   for button in ["Following sheet", "Previous sheet"] {
     player.open(button)
     expect not player.is_supposing() and to_place(player) == "23"
@@ -240,14 +227,14 @@ test "a guess that led to red is settled at its other end, and can then be kept"
 
 test "a right guess that's turned isn't blamed for the red, and isn't forgotten by the verdict" {
   player = start_playing()
-  player.pencil([chain[0], (3, 4, :left), chain[1], chain[2]])
+  player.pencil([dead_end[0], (3, 4, :left), dead_end[1], dead_end[2]])
   player.tab.press("g")
   expect listed(player)[1..] == [
     "Hydrogen 1 is at row 3, column 3, right. Settled, if the ink and the pencil before it are "
       + "right. With it at its other end, patch A turned red: up and down it has to total 1 down, "
       + "and could total only between 1 up and 0.",
   ]
-  player.place(chain[1..])
+  player.place(dead_end[1..])
   expect player.text("#verdict")
     == "Every guess is settled. So if your ink is right, the question mark is wrong."
   player.tab.press("o")
@@ -256,13 +243,13 @@ test "a right guess that's turned isn't blamed for the red, and isn't forgotten 
 
 test "the verdict counts a turned guess that's simply forced, but not one that was rubbed out" {
   player = start_playing()
-  player.pencil([chain[0], (4, 1, :up)])
+  player.pencil([dead_end[0], (4, 1, :up)])
   player.tab.press("g")
-  player.place(chain[1..])
+  player.place(dead_end[1..])
   expect listed(player)[1].starts_with("Hydrogen 1 is at row 3, column 1, down. Forced by")
   expect player.text("#verdict").starts_with("Every guess is settled.")
   player.tab.click("Rub out")
-  player.pencil(chain)
+  player.pencil(dead_end)
   expect player.text("#verdict").starts_with("Nothing was guessed.")
 }
 
@@ -353,7 +340,7 @@ test "K, O and G do nothing with no trial on, nor G with no guess, nor O under t
   screen = tab.screen()
   for key in ["k", "o", "g"] { tab.press(key) }
   expect tab.screen() == screen and tab.is_focused("Hint")
-  player.pencil(chain)
+  player.pencil(dead_end)
   card = player.text("#coach")
   tab.focus("Rub out")
   for key in ["k", "g"] { tab.press(key) }
@@ -365,8 +352,11 @@ test "K, O and G do nothing with no trial on, nor G with no guess, nor O under t
 }
 
 test "a key does just what its button does, but not in the sheet's number" {
-  (key, button, pencil) =
-    each(("k", "Keep", chain[..2].list()), ("o", conclusion, chain), ("g", turning, bad_guess))
+  (key, button, pencil) = each(
+    ("k", "Keep", dead_end[..2].list()),
+    ("o", conclusion, dead_end),
+    ("g", turning, bad_guess),
+  )
   player = start_playing()
   tab = player.tab
   player.pencil(pencil)
@@ -436,7 +426,7 @@ test "many lines of red leave the buttons, the verdict and the lean card in view
   scroll_by_keys(player, "#pencil", "li")
 }
 
-const fourteen: List<(Int, Int, Side)> = [
+const fourteen: List<Place> = [
   (1, 1, :right), (1, 3, :left), (1, 3, :right), (2, 2, :left), (2, 3, :left), (2, 4, :left),
   (3, 2, :left), (3, 2, :right), (3, 4, :left), (4, 2, :left), (4, 3, :left), (4, 3, :right),
   (2, 1, :up), (2, 1, :down),

@@ -1,15 +1,15 @@
 // Compares random trials with a plain model, which counts on the sheet and uses no tallies.
 import random
 import ./fact_check { figures, is_missed, lost }
+import ./frost_one { dead_end, penciled }
 import ./generator { generate }
 import ./lattice { Axis, Oxygen, Seat }
 import ./letters { letter_as_read }
 import ./level { Level, SheetName }
 import ./sheet { Sheet }
-import ./trial { dead_end, penciled, seat_at }
 
 test "the verdict names what was red before a later guess" {
-  expect verdict(penciled(dead_end() + [seat_at(3, 3, :right)]))
+  expect verdict(penciled(dead_end + [(3, 3, :right)]))
     == "Hydrogen 3 is the first guess, but patch A was red before it. So if your ink is right, the "
       + "question mark is wrong."
 }
