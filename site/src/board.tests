@@ -58,9 +58,7 @@ test "a patch and its badge turn red when it's the lean up and down that's out o
 
 test "a drag is one step to undo and redo" {
   player = start_playing()
-  player.point(0.0, 1.0)
-  player.tab.pointer_down()
-  player.point(3.0, 1.0)
+  player.drag([(0.0, 1.0), (3.0, 1.0)])
   expect player.sees_hydrogen(1.71, 1.0)
   player.tab.pointer_up()
   expect player.text("#progress") == "21 to place"
@@ -187,9 +185,7 @@ test "a pin inside the rim is announced, and neither a click, a drag nor a key m
   set_time_limit(120s)
   player = start_playing(address: "/?sheet=glacier-12", width: 8)
   for row in [0.3, 0.7] { player.click(5.0, row) }
-  player.point(5.0, 1.0)
-  player.tab.pointer_down()
-  player.point(5.0, 0.0)
+  player.drag([(5.0, 1.0), (5.0, 0.0)])
   player.tab.pointer_up()
   player.tab.focus(canvas())
   for key in "down down right right right right right shift+up".words() { player.tab.press(key) }
@@ -204,9 +200,7 @@ test "a pin inside the rim is announced, and neither a click, a drag nor a key m
 
 test "a drag that's still held when another sheet opens doesn't touch the new one" {
   player = start_playing()
-  player.point(0.0, 1.0)
-  player.tab.pointer_down()
-  player.point(2.0, 1.0)
+  player.drag([(0.0, 1.0), (2.0, 1.0)])
   player.tab.press_in("Following sheet", "enter")
   wait(100ms)
   player.tab.pointer_up()
@@ -215,16 +209,9 @@ test "a drag that's still held when another sheet opens doesn't touch the new on
 
 test "a drag that turns back leaves the hydrogen where it was last pushed" {
   player = start_playing()
-  drag(player, [(0.0, 1.0), (1.0, 1.0), (0.0, 1.0)])
+  player.drag([(0.0, 1.0), (1.0, 1.0), (0.0, 1.0)])
   player.tab.pointer_up()
   expect player.sees_hydrogen(0.29, 1.0) and player.text("#progress") == "23 to place"
-}
-
-// Leaves the pointer down at the end of the path.
-fn drag(player: Player, path: [(F64, F64)]) {
-  player.point(path[0].0, path[0].1)
-  player.tab.pointer_down()
-  for (column, row) in path[1..] { player.point(column, row) }
 }
 
 // Drags along row 2, and lets go.
@@ -235,7 +222,7 @@ fn slide(player: Player, from: F64, to: F64, by_finger: Bool) {
     hand.move(to, 1.0)
     hand.lift()
   } else {
-    drag(player, [(from, 1.0), ((from + to) / 2.0, 1.0), (to, 1.0)])
+    player.drag([(from, 1.0), ((from + to) / 2.0, 1.0), (to, 1.0)])
     player.tab.pointer_up()
   }
 }
@@ -267,7 +254,7 @@ test "on a phone, a click that slips two pixels still lifts a hydrogen" {
 test "a drag in pencil shows as it goes, keeps its order past a full loop, and is one step" {
   player = start_playing()
   player.tab.press("s")
-  drag(player, [(0.0, 1.0), (1.0, 1.0), (1.0, 2.0), (0.0, 2.0), (0.0, 1.0), (1.0, 1.0)])
+  player.drag([(0.0, 1.0), (1.0, 1.0), (1.0, 2.0), (0.0, 2.0), (0.0, 1.0), (1.0, 1.0)])
   expect player.color(0.81, 1.0) == colors.supposed
   player.tab.pointer_up()
   expect player.text("#coach li .sr-only")
@@ -280,7 +267,7 @@ test "a drag in pencil shows as it goes, keeps its order past a full loop, and i
 test "a drag in pencil that turns back lifts what it placed after the hydrogen that it moves" {
   player = start_playing()
   player.tab.press("s")
-  drag(player, [(0.0, 1.0), (2.0, 1.0), (0.0, 1.0)])
+  player.drag([(0.0, 1.0), (2.0, 1.0), (0.0, 1.0)])
   player.tab.pointer_up()
   expect player.text("#coach li .sr-only") == "The question mark is at row 2, column 1, right."
 }
@@ -288,7 +275,7 @@ test "a drag in pencil that turns back lifts what it placed after the hydrogen t
 test "a press that's still held when its trial ends inks nothing" {
   player = start_playing()
   player.tab.press("s")
-  drag(player, [(0.3, 1.0), (each(0.3, 2.0), 1.0)])
+  player.drag([(0.3, 1.0), (each(0.3, 2.0), 1.0)])
   player.tab.press("escape")
   player.tab.pointer_up()
   expect player.text("#progress") == "24 to place" and not player.is_supposing()
@@ -296,9 +283,7 @@ test "a press that's still held when its trial ends inks nothing" {
 
 test "a drag that a menu interrupts is dropped" {
   player = start_playing()
-  player.point(0.0, 1.0)
-  player.tab.pointer_down()
-  player.point(1.0, 1.0)
+  player.drag([(0.0, 1.0), (1.0, 1.0)])
   player.tab.fire_event(canvas(), "contextmenu")
   player.point(3.0, 1.0)
   player.tab.pointer_up()

@@ -5,7 +5,6 @@ import ./drawn { at }
 import ./game { Game }
 import ./generator { generate }
 import ./places { Spot, read_places }
-import ./player { Player }
 import ./reader { Reader, named, open_to_read }
 
 with test_tabs
@@ -19,7 +18,7 @@ fn show_hint(
   while advise(game) is some(advice) {
     if advice.hint_in(game) is :steps(steps) and is_wanted(steps) {
       reader = open_to_read(named(code), game)
-      reader.tab.press("h")
+      reader.player.tab.press("h")
       wait(100ms)
       expect_rings(reader, steps, game)
       expect_places(reader, game.marks.lattice)
@@ -51,7 +50,7 @@ fn expect_dashed_line(reader: Reader, inside: [Oxygen], color: Str) {
 
 // The words that the page has for a screen reader, by what each sentence is about.
 fn places_said(reader: Reader) -> Map<Text, List<Spot>> {
-  read_places(reader.tab.texts(css("#places")).join(" "))
+  read_places(reader.player.tab.texts(css("#places")).join(" "))
 }
 
 // Goes by the words alone: all that they give has to be in the picture, and nothing else.
@@ -90,16 +89,11 @@ fn expect_places(reader: Reader, lattice: Lattice) {
 
 // Clicks each ring but the last at the place that the words give, and compares them again.
 fn follow_by_hand(reader: Reader, lattice: Lattice) {
-  player = Player { tab: reader.tab, width: lattice.width }
   rings = places_said(reader).values().last() else panic("there are no places")
   expect rings.size > 1
   for ring in rings[1..] {
-    side = ring.side else panic("a ring has a side")
-    player.click(
-      F64(ring.oxygen.column) + 0.3 * F64(side.dx),
-      F64(ring.oxygen.row) + 0.3 * F64(side.dy),
-    )
-    player.point(-0.5, -0.5)
+    reader.player.place([ring.place()])
+    reader.player.point(-0.5, -0.5)
     wait(300ms)
     expect_places(reader, lattice)
   }
@@ -161,11 +155,11 @@ test "a mistake's place goes with its ring when it's lifted by hand" {
   lattice = game.marks.lattice
   game.place_all([2, 3].map(column => lattice.seat(at(2, column), :right)))
   reader = open_to_read(named("frost-1"), game)
-  reader.tab.press("h")
+  reader.player.tab.press("h")
   wait(100ms)
   expect_places(reader, lattice)
   follow_by_hand(reader, lattice)
-  expect reader.tab.texts(css("#places")) == ["The ring is at row 2, column 2, right."]
+  expect reader.player.tab.texts(css("#places")) == ["The ring is at row 2, column 2, right."]
 }
 
 test "Floe 1's first question mark is at the other end of its ring's bond" {
@@ -175,7 +169,7 @@ test "Floe 1's first question mark is at the other end of its ring's bond" {
   (mark, ring) = (said["The question mark is"][0], said["The ring is"][0])
   side = mark.side else panic("a hydrogen has a side")
   expect ring == Spot { oxygen: mark.oxygen.neighbor(side), side: side.opposite() }
-  expect reader.tab.texts(css("#coach h2")) == ["Suppose, and see what breaks"]
+  expect reader.player.tab.texts(css("#coach h2")) == ["Suppose, and see what breaks"]
   expect said.count((subject, _) => subject.starts_with("Hydrogen"))
-    == reader.tab.count(css("#coach li"))
+    == reader.player.tab.count(css("#coach li"))
 }

@@ -3,7 +3,7 @@ import ./drawn { at }
 import ./frost_one { bad_guess, inked }
 import ./lattice { Side }
 import ./places { Spot }
-import ./player { Player, start_playing }
+import ./player { start_playing }
 import ./reader { named, open_to_read }
 
 with test_tabs
@@ -11,7 +11,7 @@ with test_tabs
 test "pencil is numbered from its question mark, a guess is square, and red counts them" {
   set_time_limit(180s)
   reader = open_to_read(named("frost-1"), inked([]))
-  player = Player { tab: reader.tab }
+  player = reader.player
   player.place([(3, 1, :down)])
   player.pencil([(1, 1, :down), (3, 3, :right), (1, 2, :left), (2, 2, :up)])
   wait(300ms)
@@ -40,10 +40,10 @@ test "a settled hydrogen keeps its number, and is no longer square" {
   reader = open_to_read(named("frost-1"), inked([]))
   (guessed, settled) =
     (Spot { oxygen: at(3, 1), side: :right }, Spot { oxygen: at(3, 2), side: :left })
-  (Player { tab: reader.tab }).pencil(bad_guess)
+  reader.player.pencil(bad_guess)
   wait(300ms)
   expect reader.pencil(guessed) == "square 1"
-  reader.tab.click("So the guess is wrong")
+  reader.player.tab.click("So the guess is wrong")
   wait(300ms)
   expect reader.pencil(guessed) == "" and reader.pencil(settled) == "1"
   expect reader.pencil(Spot { oxygen: at(3, 1), side: :down }) == ""

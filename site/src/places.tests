@@ -1,7 +1,11 @@
-import ./drawn { at }
+import ./drawn { Place, at }
 
 // Where a mark is. One that's on a hydrogen's place has a side, and one on an oxygen has none.
 pub data Spot { oxygen: Oxygen, side: Side? = none }
+
+pub fn Spot.place(self) -> Place {
+  (@oxygen.row + 1, @oxygen.column + 1, @side else panic("a hydrogen's place has a side"))
+}
 
 // Reads a hint's sentences back, and returns the places that each gives by the words before "at".
 pub fn read_places(words: Str) -> Map<Text, List<Spot>> {

@@ -36,6 +36,13 @@ pub fn Player.click(self, column: F64, row: F64) {
   @tab.pointer_up()
 }
 
+// Leaves the pointer down at the end of the path.
+pub fn Player.drag(self, path: [(F64, F64)]) {
+  @point(path[0].0, path[0].1)
+  @tab.pointer_down()
+  for (column, row) in path[1..] { @point(column, row) }
+}
+
 // Clicks hydrogens' places.
 pub fn Player.place(self, places: [Place]) {
   for (row, column, side) in places {
@@ -51,11 +58,13 @@ pub fn Player.pencil(self, places: [Place]) {
 
 pub fn Player.is_supposing(self) -> Bool { @tab.is_visible("Rub out") }
 
-// The canvas's color at a place, as CSS writes it, once the hydrogens have stopped sliding.
+// A color as CSS and colors.stet write it.
+pub fn written(color: TestColor) -> Text { "#{color.r.hex(2)}{color.g.hex(2)}{color.b.hex(2)}" }
+
+// The canvas's color at a point, once the hydrogens have stopped sliding.
 pub fn Player.color(self, column: F64, row: F64) -> Text {
   wait(300ms)
-  TestColor { r, g, b, .. } = @tab.color_at(canvas(), @pixels(column), @pixels(row))
-  "#{r.hex(2)}{g.hex(2)}{b.hex(2)}"
+  written(@tab.color_at(canvas(), @pixels(column), @pixels(row)))
 }
 
 pub fn Player.sees_hydrogen(self, column: F64, row: F64) -> Bool {

@@ -3,7 +3,7 @@
 // so this looks at as few as it can.
 import codec
 import json
-import test_tabs { BrowserTab, TestColor, open_blank_tab, wait }
+import test_tabs { TestColor, open_blank_tab, wait }
 import ./colors { Tint }
 import ./game { Game }
 import ./lattice { Oxygen, Side }
@@ -11,10 +11,10 @@ import ./layout { Point }
 import ./level { SheetName }
 import ./notebook { Notebook }
 import ./places { Spot }
-import ./player { Player, canvas }
+import ./player { Player, canvas, written }
 import ./sheet { Lean }
 
-pub type Reader { pub readonly tab: BrowserTab, scale: F64 }
+pub type Reader { pub readonly player: Player, scale: F64 }
 
 pub fn named(code: Str) -> SheetName { SheetName.parse(code) else panic("not a name") }
 
@@ -28,17 +28,15 @@ pub fn open_to_read(name: SheetName, game: Game) -> Reader {
   tab.store(:local, "notebook", json.encode(notebook))
   tab.visit("/?sheet={name.code()}")
   wait(100ms)
-  Reader { tab, scale: Player { tab, width: name.level.width }.pixels(0.0) / 100.0 }
+  player = Player { tab, width: name.level.width }
+  Reader { player, scale: player.pixels(0.0) / 100.0 }
 }
 
 fn Reader.pixel(self, at: Point) -> TestColor {
-  @tab.color_at(canvas(), at.x * @scale, at.y * @scale)
+  @player.tab.color_at(canvas(), at.x * @scale, at.y * @scale)
 }
 
-pub fn Reader.color(self, at: Point) -> Text {
-  TestColor { r, g, b, .. } = @pixel(at)
-  "#{r.hex(2)}{g.hex(2)}{b.hex(2)}"
-}
+pub fn Reader.color(self, at: Point) -> Text { written(@pixel(at)) }
 
 fn place(oxygen: Oxygen, side: Side, along: F64, aside: F64 = 0.0) -> Point {
   (dx, dy) = (F64(side.dx), F64(side.dy))
