@@ -1,5 +1,6 @@
 import test_tabs { css, open_blank_tab, role }
-import ./player { Player, canvas, start_playing }
+import ./frost_one { dead_end }
+import ./player { Player, canvas, point_near, start_playing }
 
 with test_tabs
 
@@ -46,10 +47,10 @@ test "the page fits a phone either way up, and a finger places a hydrogen" {
   tab.resize(width, height)
   tab.visit("/")
   player = Player { tab }
-  tab.finger_down(canvas(), player.pixels(0.7), player.pixels(1.0))
-  tab.finger_move(canvas(), player.pixels(0.7) - 3.0, player.pixels(1.0))
+  tab.finger_down(canvas(), player.pixels(1.7), player.pixels(2.0))
+  tab.finger_move(canvas(), player.pixels(1.7) - 3.0, player.pixels(2.0))
   tab.finger_up()
-  expect player.sees_hydrogen(0.71, 1.0)
+  expect player.sees_hydrogen(2, 2, :left)
   expect not tab.overflows_horizontally(css("html"))
 }
 
@@ -60,14 +61,15 @@ test "a trial works by touch on a phone 375 pixels wide, and the sheet stays whe
   tab.visit("/")
   (player, box) = (Player { tab }, tab.bounding_box(canvas()))
   tab.tap("Suppose")
-  for (column, row) in [(0.0, 0.3), (0.7, 0.0), (1.0, 0.7)] {
+  for place in dead_end {
+    (row, column) = point_near(place)
     tab.finger_down(canvas(), player.pixels(column), player.pixels(row))
     tab.finger_up()
     expect tab.bounding_box(canvas()) == box and not tab.overflows_horizontally(css("html"))
   }
 
   tab.tap("So it's the other end")
-  expect player.text("#progress") == "23 to place" and player.sees_hydrogen(0.0, 0.71)
+  expect player.text("#progress") == "23 to place" and player.sees_hydrogen(2, 1, :up)
 }
 
 test "no run of clicks, keys and reloads breaks the page" {

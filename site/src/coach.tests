@@ -15,19 +15,19 @@ test "a hint numbers a chain of oxygens and rings their hydrogens, and a second 
   expect player.text("#places")
     == "Oxygen 1 is at row 4, column 1. Oxygen 2 is at row 3, column 1. The 4 rings are at row 3, "
       + "column 1, down; row 4, column 2, left; row 2, column 1, down; and row 3, column 2, left."
-  expect player.color(0.13, 3.0) == colors.hint and player.color(0.71, 3.095) == colors.hint
+  expect player.color(4.0, 1.13) == colors.hint and player.color(4.095, 1.71) == colors.hint
   expect player.text("#progress") == "24 to place"
   player.tab.click("Do it")
-  expect player.sees_hydrogen(0.71, 3.0) and player.sees_hydrogen(0.0, 2.29)
-  expect player.tab.is_visible("Hint") and player.color(0.13, 3.0) == colors.settled_oxygen
+  expect player.sees_hydrogen(4, 2, :left) and player.sees_hydrogen(3, 1, :down)
+  expect player.tab.is_visible("Hint") and player.color(4.0, 1.13) == colors.settled_oxygen
 }
 
 test "a hint stays while it's followed by hand, and goes at any other move" {
   player = start_playing()
   player.tab.click("Hint")
-  player.click(0.7, 3.0)
+  player.place([(4, 2, :left)])
   expect player.text("#coach h2") == "Follow a forced chain"
-  player.click(3.0, 0.3)
+  player.place([(1, 4, :down)])
   expect player.text("#coach h2") != "Follow a forced chain"
   player.tab.click("Hint")
   player.tab.click("Hide the hint")
@@ -37,28 +37,28 @@ test "a hint stays while it's followed by hand, and goes at any other move" {
 test "after part of a hint has been followed by hand, Do it places just the rest" {
   player = start_playing()
   player.tab.click("Hint")
-  player.click(0.7, 3.0)
+  player.place([(4, 2, :left)])
   player.tab.click("Do it")
-  expect player.sees_hydrogen(0.71, 3.0) and player.sees_hydrogen(0.0, 2.29)
+  expect player.sees_hydrogen(4, 2, :left) and player.sees_hydrogen(3, 1, :down)
   expect player.text("#progress") == "20 to place" and player.tab.is_visible("Hint")
   player.tab.click("Undo")
-  expect player.text("#progress") == "23 to place" and player.sees_hydrogen(0.71, 3.0)
+  expect player.text("#progress") == "23 to place" and player.sees_hydrogen(4, 2, :left)
 }
 
 test "after one mistake has been lifted by hand, Do it lifts just the other" {
   player = start_playing()
-  for (column, row) in [(0.7, 3.0), (1.3, 1.0), (2.3, 1.0)] { player.click(column, row) }
+  player.place([(4, 2, :left), (2, 2, :right), (2, 3, :right)])
   player.tab.click("Hint")
   expect player.text("#coach p") == "The 2 ringed hydrogens are at the wrong ends of their bonds."
-  player.click(1.3, 1.0)
+  player.place([(2, 2, :right)])
   player.tab.click("Do it")
-  expect player.text("#progress") == "23 to place" and player.sees_hydrogen(0.71, 3.0)
+  expect player.text("#progress") == "23 to place" and player.sees_hydrogen(4, 2, :left)
 }
 
 test "a hint goes when Undo, Redo, Melt or another tab changes the sheet under it" {
   set_time_limit(120s)
   player = start_playing()
-  for column in [0.7, 1.7] { player.click(column, 1.0) }
+  player.place([(2, 2, :left), (2, 3, :left)])
   for button in ["Undo", "Redo", "Melt"] {
     player.tab.click("Hint")
     expect player.tab.is_visible("Do it")
@@ -67,14 +67,14 @@ test "a hint goes when Undo, Redo, Melt or another tab changes the sheet under i
   }
 
   player.tab.click("Hint")
-  start_playing().click(0.7, 1.0)
+  start_playing().place([(2, 2, :left)])
   wait(100ms)
   expect player.text("#progress") == "23 to place" and player.tab.is_visible("Hint")
 }
 
 test "a hint about a lean turns the lean card to its patch" {
   player = start_playing()
-  player.point(1.0, 1.0)
+  player.point(2.0, 2.0)
   for button in ["Hint", "Do it", "Hint"] { player.tab.click(button) }
   expect player.text("#coach h2") == "Add up the lean" and player.text("#lean h2") == "Patch C"
 }
@@ -102,10 +102,7 @@ test "Glacier 499's second hint is about patch J, and so is the lean card" {
 
 test "two red patches are each named" {
   player = start_playing()
-  for (column, row) in [(2.7, 0.0), (1.7, 2.0), (2.7, 2.0), (2.7, 3.0)] {
-    player.click(column, row)
-  }
-
+  player.place([(1, 4, :left), (3, 3, :left), (3, 4, :left), (4, 4, :left)])
   expect player.tab.texts(css("#coach p")).filter(line => line.starts_with("Patch")).sorted() == [
     "Patch B can no longer reach its total for left and right.",
     "Patch C can no longer reach its total for left and right.",
@@ -114,12 +111,12 @@ test "two red patches are each named" {
 
 test "the card says which rules are broken, once each" {
   player = start_playing()
-  for (column, row) in [(0.3, 3.0), (2.7, 0.0)] { player.click(column, row) }
+  player.place([(4, 1, :right), (1, 4, :left)])
   expect player.text("#coach p")
     == "A red oxygen has more than two hydrogens. | "
       + "Patch B can no longer reach its total for left and right."
   player.tab.click("Melt")
-  for (column, row) in [(0.0, 0.3), (0.7, 1.0)] { player.click(column, row) }
+  player.place([(1, 1, :down), (2, 2, :left)])
   expect player.text("#coach p") == "A red oxygen has lost too many hydrogens to end with two."
 }
 
@@ -128,18 +125,18 @@ test "a finished sheet freezes, takes no more moves, and thaws when one is undon
   player = start_playing()
   player.tab.set_frame_rate(20)
   player.follow_hints()
-  expect player.text("#coach h2") == "Frozen solid" and player.sees_hydrogen(2.71, 1.0)
+  expect player.text("#coach h2") == "Frozen solid" and player.sees_hydrogen(2, 4, :left)
   wait(4s)
 
   // The pattern covers the sheet, and is the same from left to right and from top to bottom.
-  color = player.color(-0.55, -0.42)
-  expect color != colors.water and color != player.color(0.7, 0.83)
-  expect color == player.color(3.55, -0.42) and color == player.color(-0.55, 3.42)
+  color = player.color(0.58, 0.45)
+  expect color != colors.water and color != player.color(1.83, 1.7)
+  expect color == player.color(0.58, 4.55) and color == player.color(4.42, 0.45)
 
   player.tab.click("Show the molecules")
   wait(1s)
-  player.click(2.3, 1.0)
-  expect player.sees_hydrogen(2.71, 1.0) and player.color(-0.55, -0.42) == colors.water
+  player.place([(2, 3, :right)])
+  expect player.sees_hydrogen(2, 4, :left) and player.color(0.58, 0.45) == colors.water
   player.tab.click("Undo")
   expect player.text("#coach h2") != "Frozen solid" and player.tab.is_enabled("Hint")
 }
@@ -148,22 +145,21 @@ test "with reduced motion, the pattern appears at once, with its ferns along the
   player = start_playing()
   player.tab.set_reduced_motion(true)
   player.follow_hints()
-  expect player.color(-0.55, -0.42) != colors.water
+  expect player.color(0.58, 0.45) != colors.water
 
   // The top right molecule leans right and down. Its fern is in the top left quarter, and reaches
   // further that way than the other. The ice round it has hardly any red.
-  expect player.color(1.394, -0.481) > "#80" and player.color(0.981, -0.894) < "#80"
+  expect player.color(0.519, 2.394) > "#80" and player.color(0.106, 1.981) < "#80"
 }
 
 test "a hint points out a mistake that breaks no rule yet, and lifts only that" {
   player = start_playing()
-  player.click(0.7, 3.0)
-  player.click(1.3, 1.0)
+  player.place([(4, 2, :left), (2, 2, :right)])
   player.tab.click("Hint")
   expect player.text("#coach p") == "The ringed hydrogen is at the wrong end of its bond."
-  expect player.color(1.29, 1.14) == colors.alarm
+  expect player.color(2.14, 2.29) == colors.alarm
   player.tab.click("Do it")
-  expect player.sees_hydrogen(0.71, 3.0) and not player.sees_hydrogen(1.29, 1.0)
+  expect player.sees_hydrogen(4, 2, :left) and not player.sees_hydrogen(2, 2, :right)
 }
 
 test "a boundary hint outlines its oxygens, gives the count and rings the bonds that it settles" {
@@ -174,10 +170,10 @@ test "a boundary hint outlines its oxygens, gives the count and rings the bonds 
     == "The 4 oxygens in the dashed line need 8 hydrogens, and the bonds between them hold 4. So of "
       + "the 8 bonds that cross the line, 4 have their hydrogen inside and 4 outside. | There are "
       + "already 4 outside, so the rest go inside."
-  for (column, row) in [
-    (-0.5, -0.5), (1.5, -0.5), (-0.5, 1.5), (1.29, 0.095), (0.095, 1.29), (1.095, 1.29),
+  for (row, column) in [
+    (0.5, 0.5), (0.5, 2.5), (2.5, 0.5), (1.095, 2.29), (2.29, 1.095), (2.29, 2.095),
   ] {
-    expect player.color(column, row) == colors.hint
+    expect player.color(row, column) == colors.hint
   }
 }
 
@@ -186,17 +182,17 @@ test "a chain hint marks what it supposes and what follows, and then places the 
   player = start_playing(address: "/?sheet=floe-2", width: 7)
   player.reach_hint("Suppose")
   expect player.text("#coach li") == "The oxygen at the other end is full."
-  expect player.color(2.8, 0.0) == colors.supposed and player.color(3.8, 0.0) == colors.supposed
+  expect player.color(1.0, 3.8) == colors.supposed and player.color(1.0, 4.8) == colors.supposed
   player.tab.click("Do it")
-  expect player.sees_hydrogen(2.29, 0.0) and not player.sees_hydrogen(3.71, 0.0)
+  expect player.sees_hydrogen(1, 3, :right) and not player.sees_hydrogen(1, 5, :left)
 }
 
 test "a mistake that's lifted by hand is no longer ringed or counted" {
   player = start_playing()
-  for column in [1.3, 2.3] { player.click(column, 1.0) }
+  player.place([(2, 2, :right), (2, 3, :right)])
   player.tab.click("Hint")
-  expect player.color(1.29, 1.14) == colors.alarm
-  player.click(1.3, 1.0)
+  expect player.color(2.14, 2.29) == colors.alarm
+  player.place([(2, 2, :right)])
   expect player.text("#coach p") == "The ringed hydrogen is at the wrong end of its bond."
-  expect player.color(1.29, 1.14) != colors.alarm and player.color(2.29, 1.14) == colors.alarm
+  expect player.color(2.14, 2.29) != colors.alarm and player.color(2.14, 3.29) == colors.alarm
 }

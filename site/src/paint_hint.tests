@@ -93,7 +93,7 @@ fn follow_by_hand(reader: Reader, lattice: Lattice) {
   expect rings.size > 1
   for ring in rings[1..] {
     reader.player.place([ring.place()])
-    reader.player.point(-0.5, -0.5)
+    reader.player.point(0.5, 0.5)
     wait(300ms)
     expect_places(reader, lattice)
   }

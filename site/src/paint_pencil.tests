@@ -51,10 +51,10 @@ test "a settled hydrogen keeps its number, and is no longer square" {
 
 test "in a trial, pointing at an inked bond doesn't offer to move its hydrogen" {
   player = start_playing()
-  player.click(0.3, 1.0)
-  player.point(0.7, 1.0)
-  expect player.color(0.71, 1.07) != player.color(0.71, 1.15)
+  player.place([(2, 1, :right)])
+  player.point(2.0, 1.7)
+  expect player.color(2.07, 1.71) != player.color(2.15, 1.71)
   player.tab.press("s")
-  player.point(0.69, 1.0)
-  expect player.color(0.71, 1.07) == player.color(0.71, 1.15)
+  player.point(2.0, 1.69)
+  expect player.color(2.07, 1.71) == player.color(2.15, 1.71)
 }

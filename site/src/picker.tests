@@ -8,14 +8,14 @@ with test_tabs
 
 test "each sheet keeps its own hydrogens, even after a reload" {
   player = start_playing()
-  player.click(0.0, 3.0)
+  player.click(4.0, 1.0)
   player.open("Pond")
   expect player.text("#progress") == "60 to place" and player.tab.is_disabled("Undo")
   player.open("Following sheet")
   player.tab.visit("/")
   expect player.tab.address() == "/?sheet=pond-2" and player.tab.value("Sheet") == "2"
   player.open("Frost")
-  expect player.text("#progress") == "22 to place" and player.sees_hydrogen(0.71, 3.0)
+  expect player.text("#progress") == "22 to place" and player.sees_hydrogen(4, 2, :left)
 }
 
 // Players have saves like this one, so it has to go on meaning the same.
@@ -29,7 +29,7 @@ test "a save from the first release still opens, and is written back in the same
   player = start_playing(address: "/?sheet=frost-2")
   player.tab.store(:local, "notebook", saved)
   player.tab.visit("/")
-  expect player.sees_hydrogen(0.71, 3.0) and player.sees_hydrogen(1.0, 0.29)
+  expect player.sees_hydrogen(4, 2, :left) and player.sees_hydrogen(1, 2, :down)
   expect player.text("#progress") == "22 to place"
   for button in ["Melt", "Undo"] { player.tab.click(button) }
   expect player.tab.stored(:local, "notebook") == saved
@@ -65,9 +65,9 @@ test "a hint doesn't outlast its sheet" {
 
 test "two tabs on one sheet share their moves, and Undo can't erase the other's" {
   (one, other) = (start_playing(), start_playing())
-  one.click(0.7, 3.0)
+  one.place([(4, 2, :left)])
   wait(100ms)
-  other.click(0.7, 1.0)
+  other.place([(2, 2, :left)])
   wait(100ms)
   expect one.text("#progress") == "22 to place" and other.text("#progress") == "22 to place"
   expect one.tab.is_disabled("Undo")
@@ -75,13 +75,13 @@ test "two tabs on one sheet share their moves, and Undo can't erase the other's"
 
 test "a tab on another sheet doesn't disturb this one" {
   (one, other) = (start_playing(), start_playing(address: "/?sheet=frost-2"))
-  one.click(0.7, 3.0)
+  one.place([(4, 2, :left)])
   wait(100ms)
-  other.click(0.7, 1.0)
+  other.place([(2, 2, :left)])
   wait(100ms)
   expect one.tab.is_enabled("Undo")
   one.tab.reload()
-  expect one.text("#progress") == "23 to place" and one.sees_hydrogen(0.71, 3.0)
+  expect one.text("#progress") == "23 to place" and one.sees_hydrogen(4, 2, :left)
 }
 
 test "a frozen sheet is still frozen on the next visit, and leads on to the next" {
@@ -99,12 +99,12 @@ test "another level can be opened in the middle of the freezing" {
   player.follow_hints()
   wait(300ms)
   player.open("Pond")
-  expect Player { ..player, width: 6 }.color(-0.55, -0.42) == colors.water
+  expect Player { ..player, width: 6 }.color(0.58, 0.45) == colors.water
 }
 
 test "opening the sheet that's already open keeps its steps to undo" {
   player = start_playing()
-  player.click(0.7, 1.0)
+  player.place([(2, 2, :left)])
   player.tab.type("Sheet", "01")
   player.tab.press("enter")
   wait(100ms)
@@ -116,7 +116,7 @@ test "the game goes on when nothing can be saved, or what's saved is damaged" {
   player.tab.store(:local, "notebook", "\{ damaged")
   player.tab.reload()
   player.tab.set_storage_full(true)
-  player.click(0.0, 3.0)
+  player.click(4.0, 1.0)
   expect player.text("#progress") == "22 to place"
 }
 
@@ -183,7 +183,7 @@ test "a link that names no sheet gets a notice, which stays until another sheet 
   text = each("pond-12.", "pond-1000", "lake-1")
   player = start_playing(address: "/?sheet={text}")
   wait(1m)
-  player.click(0.7, 1.0)
+  player.place([(2, 2, :left)])
   player.open("Frost")
   expect player.tab.address() == "/?sheet=frost-1"
   expect notice(player).starts_with("There's no sheet called “{text}”, so this is Frost 1.")

@@ -1,7 +1,8 @@
-// Lets a page test play. Places are given as a column and a row, so (0.5, 0) is the middle of the
-// bond between the first two oxygens. These helpers don't use the page's own layout code.
+// Lets a page test play. A point is a row and a column from 1, like a place, so (1, 1.5) is the
+// middle of the bond between the first two oxygens. These helpers don't use the page's own layout.
 import test_tabs { BoundingBox, BrowserTab, TestColor, css, open_tab, wait }
 import ./drawn { Place }
+import ./lattice { Side }
 
 pub data Player { tab: BrowserTab, width: Int = 4 }
 
@@ -22,16 +23,17 @@ pub fn start_on_phone() -> Player {
   player
 }
 
-pub fn Player.pixels(self, place: F64) -> F64 {
-  (place + 1.0) / F64(@width + 1) * @tab.bounding_box(canvas()).width
+// How many pixels this many bonds cover. The sheet's edge is at row 0 and column 0.
+pub fn Player.pixels(self, bonds: F64) -> F64 {
+  bonds / F64(@width + 1) * @tab.bounding_box(canvas()).width
 }
 
-pub fn Player.point(self, column: F64, row: F64) {
+pub fn Player.point(self, row: F64, column: F64) {
   @tab.point_at(canvas(), @pixels(column), @pixels(row))
 }
 
-pub fn Player.click(self, column: F64, row: F64) {
-  @point(column, row)
+pub fn Player.click(self, row: F64, column: F64) {
+  @point(row, column)
   @tab.pointer_down()
   @tab.pointer_up()
 }
@@ -40,13 +42,20 @@ pub fn Player.click(self, column: F64, row: F64) {
 pub fn Player.drag(self, path: [(F64, F64)]) {
   @point(path[0].0, path[0].1)
   @tab.pointer_down()
-  for (column, row) in path[1..] { @point(column, row) }
+  for (row, column) in path[1..] { @point(row, column) }
+}
+
+// Where to aim for a hydrogen's place.
+pub fn point_near(place: Place) -> (F64, F64) {
+  (row, column, side) = place
+  (F64(row) + 0.3 * F64(side.dy), F64(column) + 0.3 * F64(side.dx))
 }
 
 // Clicks hydrogens' places.
 pub fn Player.place(self, places: [Place]) {
-  for (row, column, side) in places {
-    @click(F64(column - 1) + 0.3 * F64(side.dx), F64(row - 1) + 0.3 * F64(side.dy))
+  for place in places {
+    (row, column) = point_near(place)
+    @click(row, column)
   }
 }
 
@@ -62,13 +71,13 @@ pub fn Player.is_supposing(self) -> Bool { @tab.is_visible("Rub out") }
 pub fn written(color: TestColor) -> Text { "#{color.r.hex(2)}{color.g.hex(2)}{color.b.hex(2)}" }
 
 // The canvas's color at a point, once the hydrogens have stopped sliding.
-pub fn Player.color(self, column: F64, row: F64) -> Text {
+pub fn Player.color(self, row: F64, column: F64) -> Text {
   wait(300ms)
   written(@tab.color_at(canvas(), @pixels(column), @pixels(row)))
 }
 
-pub fn Player.sees_hydrogen(self, column: F64, row: F64) -> Bool {
-  @color(column, row) == "#ffffff"
+pub fn Player.sees_hydrogen(self, row: Int, column: Int, side: Side) -> Bool {
+  @color(F64(row) + 0.29 * F64(side.dy), F64(column) + 0.29 * F64(side.dx)) == "#ffffff"
 }
 
 // Holds a key down until it has repeated this many times.
@@ -105,25 +114,25 @@ pub fn Player.hand(self) -> Hand { Hand { player: self, sheet: @tab.bounding_box
 
 pub fn Hand.zoom(self) -> F64 { @player.tab.bounding_box(canvas()).width / @sheet.width }
 
-fn Hand.aim(self, column: F64, row: F64) -> (F64, F64) {
+fn Hand.aim(self, row: F64, column: F64) -> (F64, F64) {
   (page, step) = (@player.tab.bounding_box(css("body")), @sheet.width / F64(@player.width + 1))
-  (x, y) = (@sheet.x + (column + 1.0) * step, @sheet.y + (row + 1.0) * step)
+  (x, y) = (@sheet.x + column * step, @sheet.y + row * step)
   ((x - page.x) / @zoom(), (y - page.y) / @zoom())
 }
 
-pub fn Hand.land(self, column: F64, row: F64, finger: Int = 1) {
-  (x, y) = @aim(column, row)
+pub fn Hand.land(self, row: F64, column: F64, finger: Int = 1) {
+  (x, y) = @aim(row, column)
   @player.tab.finger_down(css("body"), x, y, finger: finger)
 }
 
-pub fn Hand.move(self, column: F64, row: F64, finger: Int = 1) {
-  (x, y) = @aim(column, row)
+pub fn Hand.move(self, row: F64, column: F64, finger: Int = 1) {
+  (x, y) = @aim(row, column)
   @player.tab.finger_move(css("body"), x, y, finger: finger)
 }
 
 pub fn Hand.lift(self, finger: Int = 1) { @player.tab.finger_up(finger: finger) }
 
-pub fn Hand.tap(self, column: F64, row: F64, finger: Int = 1) {
-  @land(column, row, finger: finger)
+pub fn Hand.tap(self, row: F64, column: F64, finger: Int = 1) {
+  @land(row, column, finger: finger)
   @lift(finger: finger)
 }

@@ -1,6 +1,6 @@
-// Lets a page test read the sheet off the canvas's pixels, as a player does. Places are in
-// hundredths of a bond, with the first oxygen at (100, 100). Each pixel is a call to the browser,
-// so this looks at as few as it can.
+// Lets a page test read the sheet off the canvas's pixels, as a player does. A Point is in
+// hundredths of a bond, so row 1, column 2 is at x: 200, y: 100. Each pixel is a call to the
+// browser, so this looks at as few as it can.
 import codec
 import json
 import test_tabs { TestColor, open_blank_tab, wait }
@@ -29,7 +29,7 @@ pub fn open_to_read(name: SheetName, game: Game) -> Reader {
   tab.visit("/?sheet={name.code()}")
   wait(100ms)
   player = Player { tab, width: name.level.width }
-  Reader { player, scale: player.pixels(0.0) / 100.0 }
+  Reader { player, scale: player.pixels(1.0) / 100.0 }
 }
 
 fn Reader.pixel(self, at: Point) -> TestColor {
@@ -38,7 +38,7 @@ fn Reader.pixel(self, at: Point) -> TestColor {
 
 pub fn Reader.color(self, at: Point) -> Text { written(@pixel(at)) }
 
-fn place(oxygen: Oxygen, side: Side, along: F64, aside: F64 = 0.0) -> Point {
+fn on_bond(oxygen: Oxygen, side: Side, along: F64, aside: F64 = 0.0) -> Point {
   (dx, dy) = (F64(side.dx), F64(side.dy))
   Point {
     x: F64(100 * (oxygen.column + 1)) + along * dx + aside * dy,
@@ -51,8 +51,8 @@ pub type Hydrogen = waiting | near | far | pinned_near | pinned_far
 // All the hydrogens that show on one of an oxygen's bonds.
 pub fn Reader.hydrogens(self, oxygen: Oxygen, side: Side) -> List<Hydrogen> {
   var seen = List<Hydrogen>()
-  (near, far) = (@color(place(oxygen, side, 29.0)), @color(place(oxygen, side, 71.0)))
-  if @color(place(oxygen, side, 44.0)) == colors.waiting_hydrogen { seen.push(:waiting) }
+  (near, far) = (@color(on_bond(oxygen, side, 29.0)), @color(on_bond(oxygen, side, 71.0)))
+  if @color(on_bond(oxygen, side, 44.0)) == colors.waiting_hydrogen { seen.push(:waiting) }
   if near == colors.hydrogen { seen.push(:near) }
   if far == colors.hydrogen { seen.push(:far) }
   if near == colors.pinned_hydrogen { seen.push(:pinned_near) }
@@ -60,23 +60,23 @@ pub fn Reader.hydrogens(self, oxygen: Oxygen, side: Side) -> List<Hydrogen> {
   seen
 }
 
-pub fn Reader.oxygen_color(self, oxygen: Oxygen) -> Text { @color(place(oxygen, :right, 13.0)) }
+pub fn Reader.oxygen_color(self, oxygen: Oxygen) -> Text { @color(on_bond(oxygen, :right, 13.0)) }
 
 // A molecule's arrow has a barb on each side that it leans to.
 pub fn Reader.molecule_lean(self, oxygen: Oxygen) -> Lean {
-  barbs = Side.all.filter(side => @color(place(oxygen, side, 6.0)) == colors.ink)
+  barbs = Side.all.filter(side => @color(on_bond(oxygen, side, 6.0)) == colors.ink)
   Lean { right: barbs.sum(side => side.dx), down: barbs.sum(side => side.dy) }
 }
 
 // The tint of the patch that an oxygen stands in.
 pub fn Reader.tint(self, oxygen: Oxygen) -> Tint? {
-  color = @color(place(oxygen, :right, 14.0, aside: 14.0))
+  color = @color(on_bond(oxygen, :right, 14.0, aside: 14.0))
   Tint.all.first_where(tint => tint.wash == color)
 }
 
 // Whether this color crosses a bond so far along it. A badge may hide one side, but never both.
 fn Reader.is_crossed(self, oxygen: Oxygen, side: Side, along: F64, color: Str) -> Bool {
-  [-14.0, 14.0].any(aside => @color(place(oxygen, side, along, aside: aside)) == color)
+  [-14.0, 14.0].any(aside => @color(on_bond(oxygen, side, along, aside: aside)) == color)
 }
 
 pub fn Reader.is_outlined(self, oxygen: Oxygen, side: Side, color: Str) -> Bool {
@@ -120,14 +120,14 @@ pub fn Reader.number(self, at: Point, radius: F64, inset: F64 = 2.0) -> Text {
 }
 
 fn point_of(spot: Spot) -> Point {
-  place(spot.oxygen, spot.side else :up, if spot.side is none { 0.0 } else { 29.0 })
+  on_bond(spot.oxygen, spot.side else :up, if spot.side is none { 0.0 } else { 29.0 })
 }
 
 // Whether a seat has the small ring of a step or the large one of a mistake.
 pub fn Reader.is_ringed(self, spot: Spot) -> Bool {
   side = spot.side else return false
-  @color(place(spot.oxygen, side, 29.0, aside: 9.5)) == colors.hint
-    or @color(place(spot.oxygen, side, 29.0, aside: 14.0)) == colors.alarm
+  @color(on_bond(spot.oxygen, side, 29.0, aside: 9.5)) == colors.hint
+    or @color(on_bond(spot.oxygen, side, 29.0, aside: 14.0)) == colors.alarm
 }
 
 // What's on a hint's disc at this place, or "" if there's none. A cross is known by its red disc,

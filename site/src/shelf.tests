@@ -11,7 +11,7 @@ test "a frozen sheet goes on the shelf, can be opened from there, and leaves whe
   expect tab.count(css("#shelf")) == 0
   player.follow_hints()
   player.open("Next sheet")
-  player.click(0.7, 1.0)
+  player.place([(2, 2, :left)])
   expect player.text("#shelf h2") == "1 sheet frozen"
   expect tab.color_at(css("#shelf canvas"), 10.0, 10.0).a == 255
   player.open("Frost 1")
@@ -58,7 +58,7 @@ test "confirming melts a frozen sheet, and Undo freezes it again" {
 
 test "an unfinished sheet melts at once" {
   player = start_playing(address: "/?sheet=frost-2")
-  player.click(0.7, 1.0)
+  player.place([(2, 2, :left)])
   expect player.text("#progress") == "23 to place"
   player.tab.click("Melt")
   expect not is_asking(player) and player.text("#progress") == "24 to place"
@@ -79,7 +79,7 @@ test "the question goes if another tab melts the sheet and plays on" {
   (player, other) = (asked_to_melt(), start_playing())
   expect is_asking(player)
   for button in ["Melt", "Melt it"] { other.tab.click(button) }
-  other.click(0.7, 1.0)
+  other.place([(2, 2, :left)])
   wait(1s)
   expect not is_asking(player) and player.text("#progress") == "23 to place"
 }

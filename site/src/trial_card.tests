@@ -25,7 +25,7 @@ test "pencil isn't counted until it's kept, and is then one step for Undo" {
   tab = player.tab
   for key in ["h", "s", "h"] { tab.press(key) }
   player.place([(1, 1, :right)])
-  player.click(0.0, 0.0)
+  player.click(1.0, 1.0)
   expect listed(player) == [
     "The question mark is at row 1, column 1, right. Suppose that it sits at the question mark.",
     "Hydrogen 1 is at row 2, column 1, up. Forced by the oxygen at row 1, column 1, which is full.",
@@ -53,7 +53,7 @@ test "a forced chain that turns a patch red offers the other end, and inks that 
       + "0. | Nothing was guessed. So if your ink is right, the question mark is wrong."
   expect player.tab.is_disabled("Keep")
   player.tab.click(conclusion)
-  expect to_place(player) == "23" and player.sees_hydrogen(0.0, 0.71)
+  expect to_place(player) == "23" and player.sees_hydrogen(2, 1, :up)
   player.tab.click("Undo")
   expect to_place(player) == "24" and not player.is_supposing()
 }
@@ -98,7 +98,7 @@ test "a trial that inks nothing leaves the ink, Undo and Redo as they were" {
     player.pencil([(4, 1, :up)])
     tab.press("ctrl+z")
     expect ["Undo", "Redo", "Melt"].all(button => tab.is_disabled(button))
-    expect listed(player).is_empty() and player.sees_hydrogen(0.0, 2.29)
+    expect listed(player).is_empty() and player.sees_hydrogen(3, 1, :down)
     player.place([(1, 1, :right)])
     tab.press("escape")
   }
@@ -112,7 +112,7 @@ test "wrong ink can lead to a wrong conclusion, and red ink turns Suppose off" {
   player.place([(1, 1, :down)])
   player.pencil([(1, 1, :right)])
   player.tab.click(conclusion)
-  expect player.sees_hydrogen(0.71, 0.0) and player.tab.is_enabled("Suppose")
+  expect player.sees_hydrogen(1, 2, :left) and player.tab.is_enabled("Suppose")
   player.place([(4, 1, :up)])
   player.tab.press("s")
   expect player.tab.is_disabled("Suppose") and not player.is_supposing()
@@ -140,7 +140,7 @@ test "another sheet, or another tab's move on this one, ends a trial, but other 
   set_time_limit(120s)
   player = start_playing()
   player.pencil(dead_end)
-  start_playing(address: "/?sheet=frost-2").click(0.7, 1.0)
+  start_playing(address: "/?sheet=frost-2").place([(2, 2, :left)])
   other = start_playing(address: "/?sheet=frost-1")
   other.pencil([(3, 1, :down)])
   wait(100ms)
@@ -183,7 +183,7 @@ test "Floe 1's first suppose hint gives patch B's figures, and so does the same 
   player.place([(1, 5, :left), (1, 6, :left)])
   expect player.text("#red") == "Patch B is red: {figures}"
   player.tab.click(conclusion)
-  expect to_place(player) == "65" and player.sees_hydrogen(3.29, 0.0)
+  expect to_place(player) == "65" and player.sees_hydrogen(1, 4, :right)
 }
 
 test "on Glacier 12, a hint and a trial give the same figures for what patch E forces" {
@@ -206,7 +206,7 @@ test "on Glacier 12, a hint and a trial give the same figures for what patch E f
   ]
   expect player.text("#red") == "Patch E is red: {need}, and could total only 1 left."
   player.tab.click(conclusion)
-  expect to_place(player) == "60" and player.sees_hydrogen(3.71, 3.0)
+  expect to_place(player) == "60" and player.sees_hydrogen(4, 5, :left)
 }
 
 test "a guess that led to red is settled at its other end, and can then be kept" {
@@ -222,7 +222,7 @@ test "a guess that led to red is settled at its other end, and can then be kept"
   expect not tab.is_visible(conclusion) and not tab.is_visible(turning) and tab.is_focused(canvas())
   expect to_place(player) == "24" and tab.stored(:local, "notebook") == saved
   each(tab.click("Keep"), tab.press("k"))
-  expect to_place(player) == "22" and player.sees_hydrogen(0.71, 2.0)
+  expect to_place(player) == "22" and player.sees_hydrogen(3, 2, :left)
 }
 
 test "a right guess that's turned isn't blamed for the red, and isn't forgotten by the verdict" {
@@ -238,7 +238,7 @@ test "a right guess that's turned isn't blamed for the red, and isn't forgotten 
   expect player.text("#verdict")
     == "Every guess is settled. So if your ink is right, the question mark is wrong."
   player.tab.press("o")
-  expect to_place(player) == "23" and player.sees_hydrogen(0.0, 0.71)
+  expect to_place(player) == "23" and player.sees_hydrogen(2, 1, :up)
 }
 
 test "the verdict counts a turned guess that's simply forced, but not one that was rubbed out" {
@@ -328,7 +328,7 @@ test "on Floe 1, a guess that's tried both ways rules out the question mark" {
   expect player.text("#red").starts_with("The oxygen at row 3, column 2 is red")
   expect tab.is_visible(conclusion) and not tab.is_visible(turning)
   tab.press("o")
-  expect to_place(player) == "65" and player.sees_hydrogen(1.29, 2.0)
+  expect to_place(player) == "65" and player.sees_hydrogen(3, 2, :right)
   tab.click("Undo")
   expect to_place(player) == "66"
 }
