@@ -4,6 +4,9 @@ import test_tabs { BoundingBox, BrowserTab, TestColor, css, open_tab, wait }
 import ./drawn { Place }
 import ./lattice { Side }
 
+pub const conclusion = "So it's the other end"
+pub const turning = "So the guess is wrong"
+
 pub data Player { tab: BrowserTab, width: Int = 4 }
 
 pub fn canvas() -> Text { css("#sheet") }
@@ -106,6 +109,12 @@ pub fn Player.follow_hints(self) {
 }
 
 pub fn Player.text(self, selector: Str) -> Text { @tab.texts(css(selector)).join(" | ") }
+
+// The lines that the card lists, for a trial's pencil or a hint's chain.
+pub fn Player.listed(self) -> List<Text> { @tab.texts(css("#coach li")) }
+
+// The number of hydrogens to place, or "Frozen".
+pub fn Player.to_place(self) -> Text { @text("#progress").replace(" to place", "") }
 
 // Fingers, which aim at where the sheet was on the screen before they zoomed the page.
 pub data Hand { player: Player, sheet: BoundingBox }

@@ -1,24 +1,15 @@
-// These play Frost 1, which is drawn in frost_one.tests, unless they name another sheet.
-import random
-import test_tabs { BoundingBox, becomes_true, css, role, wait }
-import ./drawn { Place }
+// What a trial's card says and offers. These play Frost 1, which is drawn in frost_one.tests,
+// unless they name another sheet.
+import test_tabs { css, role, wait }
 import ./frost_one { bad_guess, dead_end, whole_answer }
-import ./lattice { Side }
-import ./player { Player, canvas, start_playing }
+import ./player { canvas, conclusion, start_playing, turning }
 
 with test_tabs
-
-const conclusion = "So it's the other end"
-const turning = "So the guess is wrong"
 
 const settled = "Settled, if the ink and the pencil before it are right. With it at its other end,"
 
 const settled_one =
   "Hydrogen 1 is at row 3, column 2, left. {settled} the oxygen at row 3, column 1 turned red."
-
-fn listed(player: Player) -> List<Text> { player.tab.texts(css("#coach li")) }
-
-fn to_place(player: Player) -> Text { player.text("#progress").replace(" to place", "") }
 
 test "pencil isn't counted until it's kept, and is then one step for Undo" {
   player = start_playing()
@@ -26,25 +17,25 @@ test "pencil isn't counted until it's kept, and is then one step for Undo" {
   for key in ["h", "s", "h"] { tab.press(key) }
   player.place([(1, 1, :right)])
   player.click(1.0, 1.0)
-  expect listed(player) == [
+  expect player.listed() == [
     "The question mark is at row 1, column 1, right. Suppose that it sits at the question mark.",
     "Hydrogen 1 is at row 2, column 1, up. Forced by the oxygen at row 1, column 1, which is full.",
   ]
-  expect to_place(player) == "24" and tab.is_disabled("Hint") and tab.is_disabled("Melt")
+  expect player.to_place() == "24" and tab.is_disabled("Hint") and tab.is_disabled("Melt")
   expect not tab.is_visible(conclusion) and tab.count(css(".stage.supposing")) == 1
   expect player.text("#lean dd") == "1 left, 1 down | no lean | 1 of 3"
   for key in ["?", "escape", "s"] { tab.press(key) }
-  expect tab.count(role(:dialog)) == 0 and listed(player).size == 2
+  expect tab.count(role(:dialog)) == 0 and player.listed().size == 2
   tab.click("Keep")
-  expect to_place(player) == "22" and tab.count(css(".supposing")) == 0 and tab.is_enabled("Hint")
+  expect player.to_place() == "22" and tab.count(css(".supposing")) == 0 and tab.is_enabled("Hint")
   tab.click("Undo")
-  expect to_place(player) == "24"
+  expect player.to_place() == "24"
 }
 
 test "a forced chain that turns a patch red offers the other end, and inks that alone" {
   player = start_playing()
   player.pencil(dead_end)
-  expect listed(player)[1..] == [
+  expect player.listed()[1..] == [
     "Hydrogen 1 is at row 1, column 2, left. Forced by the oxygen at row 1, column 1, which is full.",
     "Hydrogen 2 is at row 2, column 2, up. Forced by the oxygen at row 1, column 2, which is full.",
   ]
@@ -53,9 +44,9 @@ test "a forced chain that turns a patch red offers the other end, and inks that 
       + "0. | Nothing was guessed. So if your ink is right, the question mark is wrong."
   expect player.tab.is_disabled("Keep")
   player.tab.click(conclusion)
-  expect to_place(player) == "23" and player.sees_hydrogen(2, 1, :up)
+  expect player.to_place() == "23" and player.sees_hydrogen(2, 1, :up)
   player.tab.click("Undo")
-  expect to_place(player) == "24" and not player.is_supposing()
+  expect player.to_place() == "24" and not player.is_supposing()
 }
 
 test "the card names a guess that comes before the red, and offers no conclusion" {
@@ -66,7 +57,7 @@ test "the card names a guess that comes before the red, and offers no conclusion
   expect player.text("#verdict") == blame and not player.tab.is_visible(conclusion)
   player.tab.click("Rub out")
   player.pencil([dead_end[0], dead_end[1], dead_end[2], (3, 3, :right)])
-  expect listed(player)[3].contains("A guess") and player.tab.is_visible(conclusion)
+  expect player.listed()[3].contains("A guess") and player.tab.is_visible(conclusion)
   player.tab.click("Rub out")
   player.pencil([dead_end[0], (3, 3, :right), dead_end[1], dead_end[2]])
   expect player.text("#verdict") == blame and not player.tab.is_visible(conclusion)
@@ -75,14 +66,14 @@ test "the card names a guess that comes before the red, and offers no conclusion
 test "lifting or moving pencil lifts what came after it, and Undo and Redo step through that" {
   player = start_playing()
   player.pencil(dead_end + [dead_end[1]])
-  expect listed(player).size == 1 and player.text("#coach p") == "Nothing is red so far."
+  expect player.listed().size == 1 and player.text("#coach p") == "Nothing is red so far."
   for (button, size) in [("Undo", 3), ("Redo", 1), ("Undo", 3)] {
     player.tab.click(button)
-    expect listed(player).size == size
+    expect player.listed().size == size
   }
 
   player.place([(1, 1, :right)])
-  expect listed(player)[1..]
+  expect player.listed()[1..]
     == ["Hydrogen 1 is at row 1, column 1, right. A guess: its other end would turn nothing red."]
   expect player.text("#red")
     .starts_with("The oxygen at row 1, column 1 is red: it holds more than two hydrogens.")
@@ -98,13 +89,13 @@ test "a trial that inks nothing leaves the ink, Undo and Redo as they were" {
     player.pencil([(4, 1, :up)])
     tab.press("ctrl+z")
     expect ["Undo", "Redo", "Melt"].all(button => tab.is_disabled(button))
-    expect listed(player).is_empty() and player.sees_hydrogen(3, 1, :down)
+    expect player.listed().is_empty() and player.sees_hydrogen(3, 1, :down)
     player.place([(1, 1, :right)])
     tab.press("escape")
   }
 
   for button in ["Suppose", "Keep", "Redo"] { tab.click(button) }
-  expect to_place(player) == "22"
+  expect player.to_place() == "22"
 }
 
 test "wrong ink can lead to a wrong conclusion, and red ink turns Suppose off" {
@@ -124,16 +115,16 @@ test "the whole answer in pencil isn't saved, and freezes the sheet only when it
   tab = player.tab
   saved = tab.stored(:local, "notebook")
   player.pencil(answer)
-  expect listed(player).size == 24 and to_place(player) == "24" and tab.count(css("#shelf")) == 0
+  expect player.listed().size == 24 and player.to_place() == "24" and tab.count(css("#shelf")) == 0
   expect tab.stored(:local, "notebook") == saved
   tab.reload()
-  expect not player.is_supposing() and to_place(player) == "24"
+  expect not player.is_supposing() and player.to_place() == "24"
   player.pencil(answer)
   tab.click("Keep")
-  expect to_place(player) == "Frozen" and player.text("#shelf h2") == "1 sheet frozen"
+  expect player.to_place() == "Frozen" and player.text("#shelf h2") == "1 sheet frozen"
   expect tab.is_disabled("Suppose")
   tab.click("Undo")
-  expect to_place(player) == "24"
+  expect player.to_place() == "24"
 }
 
 test "another sheet, or another tab's move on this one, ends a trial, but other moves don't" {
@@ -144,32 +135,15 @@ test "another sheet, or another tab's move on this one, ends a trial, but other 
   other = start_playing(address: "/?sheet=frost-1")
   other.pencil([(3, 1, :down)])
   wait(100ms)
-  expect listed(player).size == 3 and listed(other).size == 1
+  expect player.listed().size == 3 and other.listed().size == 1
   other.tab.click("Keep")
   wait(100ms)
-  expect not player.is_supposing() and to_place(player) == "23"
+  expect not player.is_supposing() and player.to_place() == "23"
   player.pencil(dead_end)
   for button in ["Following sheet", "Previous sheet"] {
     player.open(button)
-    expect not player.is_supposing() and to_place(player) == "23"
+    expect not player.is_supposing() and player.to_place() == "23"
   }
-}
-
-test "a trial works by the keyboard alone, which is told what's in pencil" {
-  player = start_playing()
-  tab = player.tab
-  for key in "s down shift+down enter right enter".words() { tab.press(key) }
-  expect player.text("#cursor")
-    == "Row 1, column 2: up near and fixed, right far in pencil, down far in pencil, left near in "
-      + "pencil. It's in patch A: 1 left, 1 down."
-  for _ in 0..20 {
-    if not tab.is_focused(conclusion) { tab.press("tab") }
-  }
-
-  (key, left) = each(("enter", "23"), ("escape", "24"))
-  tab.press(key)
-  expect to_place(player) == left and tab.is_focused(canvas())
-  expect player.text("#cursor").contains("column 2: up near and fixed, right open, down open,")
 }
 
 test "Floe 1's first suppose hint gives patch B's figures, and so does the same in pencil" {
@@ -177,13 +151,13 @@ test "Floe 1's first suppose hint gives patch B's figures, and so does the same 
   player = start_playing(address: "/?sheet=floe-1", width: 7)
   figures = "left and right it has to total 0, and could total only between 4 left and 1 left."
   player.reach_hint("question mark")
-  expect to_place(player) == "66"
+  expect player.to_place() == "66"
   expect player.text("#coach p").contains("patch B, in the dashed line, would break: {figures}")
   player.tab.press("s")
   player.place([(1, 5, :left), (1, 6, :left)])
   expect player.text("#red") == "Patch B is red: {figures}"
   player.tab.click(conclusion)
-  expect to_place(player) == "65" and player.sees_hydrogen(1, 4, :right)
+  expect player.to_place() == "65" and player.sees_hydrogen(1, 4, :right)
 }
 
 test "on Glacier 12, a hint and a trial give the same figures for what patch E forces" {
@@ -194,19 +168,19 @@ test "on Glacier 12, a hint and a trial give the same figures for what patch E f
     "Forced by patch E: {need}. With this hydrogen at its other end, it could total only {range}."
   })
 
-  while to_place(player) != "61" { player.tab.press("h") }
+  while player.to_place() != "61" { player.tab.press("h") }
   player.tab.press("h")
   expect player.text("#places").starts_with("The question mark is at row 4, column 4, right.")
   expect player.tab.texts(css("#coach li")) == reasons
   expect player.text("#coach p").contains("would break: {need}, and could total only 1 left.")
   player.pencil([(4, 4, :right), (4, 6, :left), (4, 7, :left)])
-  expect listed(player)[1..] == [
+  expect player.listed()[1..] == [
     "Hydrogen 1 is at row 4, column 6, left. {reasons[0]}",
     "Hydrogen 2 is at row 4, column 7, left. {reasons[1]}",
   ]
   expect player.text("#red") == "Patch E is red: {need}, and could total only 1 left."
   player.tab.click(conclusion)
-  expect to_place(player) == "60" and player.sees_hydrogen(4, 5, :left)
+  expect player.to_place() == "60" and player.sees_hydrogen(4, 5, :left)
 }
 
 test "a guess that led to red is settled at its other end, and can then be kept" {
@@ -217,19 +191,19 @@ test "a guess that led to red is settled at its other end, and can then be kept"
   expect not tab.is_visible(conclusion)
   saved = tab.stored(:local, "notebook")
   tab.click(turning)
-  expect listed(player)[1..] == [settled_one]
+  expect player.listed()[1..] == [settled_one]
     and player.text("#coach p") == "Nothing is red so far."
   expect not tab.is_visible(conclusion) and not tab.is_visible(turning) and tab.is_focused(canvas())
-  expect to_place(player) == "24" and tab.stored(:local, "notebook") == saved
+  expect player.to_place() == "24" and tab.stored(:local, "notebook") == saved
   each(tab.click("Keep"), tab.press("k"))
-  expect to_place(player) == "22" and player.sees_hydrogen(3, 2, :left)
+  expect player.to_place() == "22" and player.sees_hydrogen(3, 2, :left)
 }
 
 test "a right guess that's turned isn't blamed for the red, and isn't forgotten by the verdict" {
   player = start_playing()
   player.pencil([dead_end[0], (3, 4, :left), dead_end[1], dead_end[2]])
   player.tab.press("g")
-  expect listed(player)[1..] == [
+  expect player.listed()[1..] == [
     "Hydrogen 1 is at row 3, column 3, right. Settled, if the ink and the pencil before it are "
       + "right. With it at its other end, patch A turned red: up and down it has to total 1 down, "
       + "and could total only between 1 up and 0.",
@@ -238,7 +212,7 @@ test "a right guess that's turned isn't blamed for the red, and isn't forgotten 
   expect player.text("#verdict")
     == "Every guess is settled. So if your ink is right, the question mark is wrong."
   player.tab.press("o")
-  expect to_place(player) == "23" and player.sees_hydrogen(2, 1, :up)
+  expect player.to_place() == "23" and player.sees_hydrogen(2, 1, :up)
 }
 
 test "the verdict counts a turned guess that's simply forced, but not one that was rubbed out" {
@@ -246,7 +220,7 @@ test "the verdict counts a turned guess that's simply forced, but not one that w
   player.pencil([dead_end[0], (4, 1, :up)])
   player.tab.press("g")
   player.place(dead_end[1..])
-  expect listed(player)[1].starts_with("Hydrogen 1 is at row 3, column 1, down. Forced by")
+  expect player.listed()[1].starts_with("Hydrogen 1 is at row 3, column 1, down. Forced by")
   expect player.text("#verdict").starts_with("Every guess is settled.")
   player.tab.click("Rub out")
   player.pencil(dead_end)
@@ -259,11 +233,11 @@ test "Undo and Redo step over a turned guess, which is a guess again if it's pla
   player.pencil(bad_guess)
   card = player.text("#coach")
   for button in [turning, "Undo"] { tab.click(button) }
-  expect player.text("#coach") == card and listed(player).size == 3 and tab.is_visible(turning)
+  expect player.text("#coach") == card and player.listed().size == 3 and tab.is_visible(turning)
   tab.click("Redo")
-  expect listed(player)[1..] == [settled_one]
+  expect player.listed()[1..] == [settled_one]
   player.place([(3, 2, :left), (3, 2, :left)])
-  expect listed(player)[1..]
+  expect player.listed()[1..]
     == ["Hydrogen 1 is at row 3, column 2, left. A guess: its other end would turn nothing red."]
 }
 
@@ -274,7 +248,7 @@ test "with two guesses before the red, the card names the one that the button tu
     == "Hydrogen 1 is the first guess, and the red may be its fault. The one to turn round is "
       + "hydrogen 2, the last guess made while nothing was red."
   player.tab.click(turning)
-  expect listed(player)[1..] == [
+  expect player.listed()[1..] == [
     "Hydrogen 1 is at row 3, column 4, left. A guess: its other end would turn nothing red.",
     settled_one.replace("Hydrogen 1", "Hydrogen 2"),
   ]
@@ -285,17 +259,17 @@ test "G settles a second guess, and leaves the first settled" {
   player.pencil(bad_guess)
   player.tab.click(turning)
   player.place([(4, 2, :right), (3, 3, :down)])
-  expect listed(player)[2].contains("A guess") and listed(player)[3].contains("Forced by patch C")
+  expect player.listed()[2].contains("A guess") and player.listed()[3].contains("Forced by patch C")
   expect player.text("#red").starts_with("The oxygen at row 4, column 3 is red")
   expect player.text("#verdict") == "Hydrogen 2 is the first guess, and the red may be its fault."
   player.tab.press("g")
-  expect listed(player)[1..] == [
+  expect player.listed()[1..] == [
     settled_one,
     "Hydrogen 2 is at row 4, column 3, left. {settled} the oxygen at row 4, column 3 turned red.",
   ]
   expect player.text("#coach p") == "Nothing is red so far."
   player.tab.press("escape")
-  expect to_place(player) == "24" and not player.is_supposing()
+  expect player.to_place() == "24" and not player.is_supposing()
 }
 
 test "a guess that's red at once is simply forced when it's turned, and K and O don't touch it" {
@@ -303,9 +277,9 @@ test "a guess that's red at once is simply forced when it's turned, and K and O 
   player.pencil([(1, 1, :right), (2, 2, :up)])
   card = player.text("#coach")
   for key in ["k", "o"] { player.tab.press(key) }
-  expect player.text("#coach") == card and to_place(player) == "24"
+  expect player.text("#coach") == card and player.to_place() == "24"
   player.tab.press("g")
-  expect listed(player)[1..] == [
+  expect player.listed()[1..] == [
     "Hydrogen 1 is at row 1, column 2, down. Forced by patch A: up and down it has to total 1 down. "
       + "With this hydrogen at its other end, it could total only between 2 up and 0.",
   ]
@@ -316,195 +290,19 @@ test "on Floe 1, a guess that's tried both ways rules out the question mark" {
   player = start_playing(address: "/?sheet=floe-1", width: 7)
   tab = player.tab
   player.reach_hint("question mark")
-  expect to_place(player) == "66"
+  expect player.to_place() == "66"
   player.pencil([(3, 3, :left), (3, 2, :left), (4, 1, :right), (4, 2, :right)])
   figures = "left and right it has to total 0, and could total only 1 right."
   expect player.text("#red") == "Patch D is red: {figures}"
   tab.press("g")
-  expect listed(player)[1..]
+  expect player.listed()[1..]
     == ["Hydrogen 1 is at row 3, column 1, right. {settled} patch D turned red: {figures}"]
   player.place([(4, 1, :up), (2, 2, :down)])
-  expect listed(player).size == 4 and listed(player)[2..].all(line => line.contains("Forced by"))
+  expect player.listed().size == 4 and player.listed()[2..].all(line => line.contains("Forced by"))
   expect player.text("#red").starts_with("The oxygen at row 3, column 2 is red")
   expect tab.is_visible(conclusion) and not tab.is_visible(turning)
   tab.press("o")
-  expect to_place(player) == "65" and player.sees_hydrogen(3, 2, :right)
+  expect player.to_place() == "65" and player.sees_hydrogen(3, 2, :right)
   tab.click("Undo")
-  expect to_place(player) == "66"
-}
-
-test "K, O and G do nothing with no trial on, nor G with no guess, nor O under the help" {
-  player = start_playing()
-  tab = player.tab
-  tab.focus("Hint")
-  screen = tab.screen()
-  for key in ["k", "o", "g"] { tab.press(key) }
-  expect tab.screen() == screen and tab.is_focused("Hint")
-  player.pencil(dead_end)
-  card = player.text("#coach")
-  tab.focus("Rub out")
-  for key in ["k", "g"] { tab.press(key) }
-  expect tab.is_focused("Rub out")
-  for key in ["?", "o", "escape"] { tab.press(key) }
-  expect player.text("#coach") == card and to_place(player) == "24"
-  tab.press("o")
-  expect to_place(player) == "23"
-}
-
-test "a key does just what its button does, but not in the sheet's number" {
-  (key, button, pencil) = each(
-    ("k", "Keep", dead_end[..2].list()),
-    ("o", conclusion, dead_end),
-    ("g", turning, bad_guess),
-  )
-  player = start_playing()
-  tab = player.tab
-  player.pencil(pencil)
-  card = player.text("#coach")
-  tab.press_in("Sheet", key)
-  expect player.text("#coach") == card
-  tab.press("backspace")
-  tab.click(button)
-  clicked = (player.text("#coach, #progress"), tab.stored(:local, "notebook"))
-  tab.click("Undo")
-  if not player.is_supposing() { player.pencil(pencil) }
-  expect player.text("#coach") == card
-  tab.press_in("Rub out", key)
-  expect (player.text("#coach, #progress"), tab.stored(:local, "notebook")) == clicked
-  expect tab.is_focused(canvas())
-}
-
-// A box that scrolls does so by whole pixels, so it can be up to one short.
-fn is_within(inner: BoundingBox, outer: BoundingBox) -> Bool {
-  inner.y > outer.y - 1.0 and inner.y + inner.height < outer.y + outer.height + 1.0
-}
-
-fn is_in_window(player: Player, target: Str) -> Bool {
-  window = BoundingBox { x: 0.0, y: 0.0, width: 1360.0, height: 860.0 }
-  is_within(player.tab.bounding_box(target), window)
-}
-
-// Tabs to a box that scrolls, and checks that Home and End show its first and last lines.
-fn scroll_by_keys(player: Player, box: Str, line: Str) {
-  tab = player.tab
-  for _ in 0..20 {
-    if not tab.is_focused(css(box)) { tab.press("tab") }
-  }
-
-  for (key, end) in [("home", "first"), ("end", "last")] {
-    tab.press(key)
-    target = css("{box} {line}:{end}-child")
-    expect becomes_true(2s, () => is_within(tab.bounding_box(target), tab.bounding_box(css(box))))
-  }
-}
-
-test "the whole answer in pencil leaves the buttons and the lean card in view, and scrolls" {
-  set_time_limit(120s)
-  player = start_playing()
-  tab = player.tab
-  player.pencil(whole_answer())
-  expect ["Rub out", "Keep", css("#lean")].all(target => is_in_window(player, target))
-  (lines, box) = (tab.bounding_boxes(css("#pencil li")), tab.bounding_box(css("#pencil")))
-  expect lines.size == 24 and is_within(lines[23], box) and not is_within(lines[0], box)
-  scroll_by_keys(player, "#pencil", "li")
-  expect ["Rub out", "Keep", css("#lean")].all(target => is_in_window(player, target))
-}
-
-test "many lines of red leave the buttons, the verdict and the lean card in view too" {
-  set_time_limit(120s)
-  player = start_playing()
-  for (row, column) in [(3, 3), (2, 2), (1, 3), (2, 4)] {
-    player.pencil(Side.all.map(side => (row, column, side)))
-  }
-
-  expect player.tab.count(css("#red p")) >= 8
-  for target in ["Rub out", "Keep", turning, css("#verdict"), css("#lean")] {
-    expect is_in_window(player, target)
-  }
-
-  scroll_by_keys(player, "#red", "p")
-  scroll_by_keys(player, "#pencil", "li")
-}
-
-const fourteen: List<Place> = [
-  (1, 1, :right), (1, 3, :left), (1, 3, :right), (2, 2, :left), (2, 3, :left), (2, 4, :left),
-  (3, 2, :left), (3, 2, :right), (3, 4, :left), (4, 2, :left), (4, 3, :left), (4, 3, :right),
-  (2, 1, :up), (2, 1, :down),
-]
-
-// The question mark's line is number 0.
-fn shows_line(player: Player, number: Int) -> Bool {
-  tab = player.tab
-  wait(100ms)
-  is_within(tab.bounding_boxes(css("#pencil li"))[number], tab.bounding_box(css("#pencil")))
-}
-
-fn turn_wheel(player: Player, pixels: F64) {
-  player.tab.scroll_by(css("#pencil"), 0.0, pixels)
-  wait(500ms)
-}
-
-test "a list that's scrolled to its end shows each new line, and one that's scrolled back stays" {
-  set_time_limit(120s)
-  player = start_playing()
-  player.pencil(fourteen)
-  each(turn_wheel(player, 120.0), scroll_by_keys(player, "#pencil", "li"))
-  player.place([(3, 1, :down), (1, 2, :down), (2, 2, :down)])
-  expect shows_line(player, 16)
-  turn_wheel(player, -2000.0)
-  player.place([(2, 3, :up)])
-  expect shows_line(player, 0) and not shows_line(player, 17)
-  turn_wheel(player, 2000.0)
-  player.place([(3, 3, :up)])
-  expect shows_line(player, 18)
-}
-
-// How far the question mark's line has been scrolled out of the list's box.
-fn scrolled(player: Player) -> F64 {
-  tab = player.tab
-  tab.bounding_box(css("#pencil")).y - tab.bounding_box(css("#pencil li:first-child")).y
-}
-
-type ListStep = wheel | key | lift | resize
-
-// The list comes to its end by being scrolled there, by losing lines, or by being given room.
-test "a new line is shown if the list was at its end, however it got there, and else moves nothing" {
-  set_time_limit(240s)
-  (player, ratio) = (start_playing(), each(1.0, 1.25))
-  (tab, places) =
-    (player.tab, fourteen + [(3, 1, :down), (1, 2, :down), (2, 2, :down), (2, 3, :up)])
-  tab.resize(1360, 860, pixel_ratio: ratio)
-  tab.set_reduced_motion(true)
-  player.pencil(places[..12])
-  var rng = random.new(1), count = 12, seen = Set<Bool>()
-  for _ in 0..5 {
-    for step in rng.sample(ListStep.all, ListStep.all.size) {
-      match step {
-        :wheel => turn_wheel(player, [-2000.0, -120.0, -8.0, 120.0, 2000.0][rng.below(5)])
-        :key => {
-          tab.press_in(css("#pencil"), ["home", "end"][rng.below(2)])
-          wait(500ms)
-        }
-        :lift => {
-          count -= 1 + rng.below(min(count - 1, 6))
-          player.place([places[count]])
-        }
-        :resize => tab.resize(1360, [800, 860, 1100][rng.below(3)], pixel_ratio: ratio)
-      }
-
-      if count == places.size { continue }
-      (was_at_end, before) = (shows_line(player, count - 1), scrolled(player))
-      player.place([places[count]])
-      expect if was_at_end {
-        shows_line(player, count)
-      } else {
-        (scrolled(player) - before).abs() < 1.0
-      }
-
-      seen.add(was_at_end)
-      count += 1
-    }
-  }
-
-  expect seen.size == 2
+  expect player.to_place() == "66"
 }
