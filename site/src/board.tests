@@ -181,6 +181,20 @@ test "the keys choose an oxygen, take a hydrogen through its places, and finish 
   expect player.text("#progress") == "21 to place"
 }
 
+test "an arrow with Ctrl or Alt leaves the keys' place alone, and Space finishes the oxygen" {
+  player = start_playing()
+  player.tab.focus(canvas())
+  for key in ["down", "ctrl+right", "alt+down"] {
+    player.tab.press(key)
+    expect player.text("#cursor").starts_with("Row 1, column 1:")
+  }
+
+  for key in ["shift+right", "space"] { player.tab.press(key) }
+  expect player.to_place() == "22"
+  expect player.text("#cursor")
+    .starts_with("Row 1, column 1: up far and fixed, right near, down far, left near and fixed.")
+}
+
 test "a pin inside the rim is announced, and neither a click, a drag nor a key moves it" {
   set_time_limit(120s)
   player = start_playing(address: "/?sheet=glacier-12", width: 8)
@@ -280,6 +294,25 @@ test "a press that's still held when its trial ends inks nothing" {
   player.tab.press("escape")
   player.tab.pointer_up()
   expect player.text("#progress") == "24 to place" and not player.is_supposing()
+}
+
+test "a drag that's still held when a trial starts places neither ink nor pencil" {
+  player = start_playing()
+  player.drag([(2.0, 1.0), (2.0, 3.0)])
+  player.tab.press("s")
+  player.point(2.0, 4.0)
+  player.tab.pointer_up()
+  expect player.is_supposing() and player.listed().is_empty()
+  expect player.to_place() == "24" and player.tab.is_disabled("Undo")
+}
+
+test "a drag that's let go off the sheet is one move" {
+  player = start_playing()
+  player.drag([(2.0, 2.0), (2.0, 5.5)])
+  player.tab.pointer_up()
+  expect player.to_place() == "22"
+  player.tab.click("Undo")
+  expect player.to_place() == "24"
 }
 
 test "a drag that a menu interrupts is dropped" {

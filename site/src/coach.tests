@@ -1,7 +1,7 @@
 // These play Frost 1, which is drawn in frost_one.tests.
 import test_tabs { css, wait }
 import ./colors
-import ./player { start_playing }
+import ./player { canvas, start_playing }
 
 with test_tabs
 
@@ -139,6 +139,25 @@ test "a finished sheet freezes, takes no more moves, and thaws when one is undon
   expect player.sees_hydrogen(2, 4, :left) and player.color(0.58, 0.45) == colors.water
   player.tab.click("Undo")
   expect player.text("#coach h2") != "Frozen solid" and player.tab.is_enabled("Hint")
+}
+
+test "a frozen sheet takes no keys, and hides the lean card each time that it freezes" {
+  set_time_limit(120s)
+  player = start_playing()
+  tab = player.tab
+  player.follow_hints()
+  expect tab.count(css("#lean")) == 0
+  tab.click("Show the molecules")
+  expect tab.count(css("#lean")) == 1
+  tab.focus(canvas())
+  for key in "down shift+right enter h s".words() { tab.press(key) }
+  expect player.to_place() == "Frozen" and player.text("#coach h2") == "Frozen solid"
+  expect not tab.is_visible("Do it") and not player.is_supposing()
+  tab.click("Undo")
+  expect player.to_place() == "3"
+  tab.click("Redo")
+  expect player.to_place() == "Frozen" and tab.is_visible("Show the molecules")
+  expect tab.count(css("#lean")) == 0
 }
 
 test "with reduced motion, the pattern appears at once, with its ferns along the leans" {

@@ -1,6 +1,6 @@
 // These play Frost 1, which is drawn in frost_one.tests.
 import test_tabs { css }
-import ./player { Player, start_playing }
+import ./player { Player, canvas, start_playing }
 
 // An arrow's path begins "M X Y L X Y".
 fn arrow_tip(player: Player, selector: Str) -> Point? {
@@ -23,6 +23,19 @@ test "the card adds up the whole molecules of the patch under the pointer" with 
   expect player.tab.count(css("#lean .step")) == 1
   expect arrow_tip(player, ".goal") == Point { x: -22.0, y: 22.0 }
   expect arrow_tip(player, ".step") == Point { x: -22.0, y: -22.0 }
+}
+
+test "a right click, or a click on a badge, turns the card and makes no move" with test_tabs {
+  player = start_playing()
+  expect player.text("#lean h2") == "Patch B"
+  player.point(1.0, 1.3)
+  player.tab.right_click(canvas())
+  expect player.text("#lean h2") == "Patch A"
+
+  // This part of patch C's badge is nearer to the oxygens beside that patch than to its own.
+  player.click(3.5, 3.6)
+  expect player.text("#lean h2") == "Patch C"
+  expect player.to_place() == "24" and player.tab.is_disabled("Undo")
 }
 
 // These were read from a picture of the sheet by eye.

@@ -20,6 +20,22 @@ test "a frozen sheet goes on the shelf, can be opened from there, and leaves whe
   expect tab.count(css("#shelf")) == 0
 }
 
+test "the shelf counts every frozen sheet and shows the latest ten, past the last number" {
+  set_time_limit(240s)
+  player = start_playing(address: "/?sheet=frost-995")
+  tab = player.tab
+  tab.set_reduced_motion(true)
+  for _ in 0..11 {
+    player.follow_hints()
+    player.open("Next sheet")
+  }
+
+  expect tab.address() == "/?sheet=frost-7" and player.text("#shelf h2") == "11 sheets frozen"
+  expect tab.count(css("#shelf canvas")) == 10
+  expect tab.name_of(css("#shelf button:first-child")) == "Frost 6"
+  expect tab.name_of(css("#shelf button:last-child")) == "Frost 996"
+}
+
 fn asked_to_melt() -> Player {
   player = start_playing()
   player.tab.set_reduced_motion(true)

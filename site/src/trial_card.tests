@@ -98,6 +98,26 @@ test "a trial that inks nothing leaves the ink, Undo and Redo as they were" {
   expect player.to_place() == "22"
 }
 
+test "each trial starts with no steps to undo or redo, and Keep takes the place of the ink's Redo" {
+  player = start_playing()
+  tab = player.tab
+  player.place([(1, 1, :right)])
+  tab.click("Undo")
+  player.pencil([(3, 1, :down), (2, 2, :left)])
+  for button in ["Undo", "Rub out", "Suppose"] { tab.click(button) }
+  expect tab.is_disabled("Undo") and tab.is_disabled("Redo")
+  player.place([(3, 1, :down), (2, 2, :left)])
+  tab.click("Keep")
+  expect player.to_place() == "22" and tab.is_disabled("Redo")
+  for (button, left) in [("Undo", "24"), ("Redo", "22")] {
+    tab.click(button)
+    expect player.to_place() == left
+  }
+
+  tab.reload()
+  expect player.to_place() == "22"
+}
+
 test "wrong ink can lead to a wrong conclusion, and red ink turns Suppose off" {
   player = start_playing()
   player.place([(1, 1, :down)])

@@ -62,3 +62,14 @@ test "a key does just what its button does, but not in the sheet's number" {
   expect (player.text("#coach, #progress"), tab.stored(:local, "notebook")) == clicked
   expect tab.is_focused(canvas())
 }
+
+test "rubbing out gives the sheet the focus, unless Escape was pressed in the sheet's number" {
+  player = start_playing()
+  tab = player.tab
+  player.pencil([(1, 1, :right)])
+  tab.press_in("Sheet", "escape")
+  expect not player.is_supposing() and tab.is_focused("Sheet")
+  player.pencil([(1, 1, :right)])
+  tab.click("Rub out")
+  expect not player.is_supposing() and tab.is_focused(canvas())
+}
