@@ -3,12 +3,12 @@
 import codec
 import parallel
 import sha256
-import /site/src/colors { tints }
 import /site/src/generator { generate }
 import /site/src/layout { letter_points }
 import /site/src/level { Level, SheetName, last_number }
 import /site/src/puzzle { Puzzle }
 import /site/src/sheet { Sheet }
+import /site/src/tints { tints }
 
 const sheets_per_line = 10
 

@@ -5,7 +5,7 @@
 :root {
   --water: #0b1c30;
   --edge: #1f3b58;
-  --ink: #08172a;
+  --dark: #08172a;
   --muted-ice: #9db8d2;
   --alarm: #ff7a7e;
   --hint: #ffe066;

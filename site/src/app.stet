@@ -4,7 +4,6 @@ import widgets/dialog
 import widgets/toasts
 import ./board { Board }
 import ./coach { Coach }
-import ./colors { tints }
 import ./commands
 import ./help { Help }
 import ./lean_card { LeanCard }
@@ -12,6 +11,7 @@ import ./pen
 import ./picker { Picker }
 import ./session
 import ./shelf { Shelf }
+import ./tints { tints }
 import ./wording { patch_letter }
 
 // No picture is begun until its canvas has been given both a width and a height. Every picture has

@@ -3,6 +3,7 @@ import random
 import test_tabs { wait }
 import ./colors
 import ./player { Hand, Player, canvas, start_on_phone, start_playing }
+import ./tints { Tint }
 
 with test_tabs
 
@@ -32,28 +33,28 @@ test "an oxygen lights up with two hydrogens, and turns red with three" {
   player = start_playing()
   expect player.color(3.0, 1.13) == colors.waiting_oxygen
   player.place([(3, 1, :down)])
-  expect player.color(3.0, 1.13) == colors.settled_oxygen
+  expect player.color(3.0, 1.13) == colors.whole_oxygen
   player.place([(3, 1, :right)])
   expect player.color(3.0, 1.13) == colors.alarm
 }
 
 test "a patch's outline turns red once its lean is out of reach" {
   player = start_playing()
-  expect player.color(0.58, 3.5) == colors.Tint.violet.line
+  expect player.color(0.58, 3.5) == Tint.violet.line
   player.place([(1, 4, :left)])
   expect player.color(0.58, 3.5) == colors.alarm
 }
 
 test "a patch and its badge turn red when it's the lean up and down that's out of reach" {
   player = start_playing()
-  expect player.color(1.66, 3.73) == colors.Tint.violet.line
+  expect player.color(1.66, 3.73) == Tint.violet.line
   player.place([(2, 3, :up), (2, 4, :up)])
   expect player.text("#coach p").contains("Patch B can no longer reach its total for up and down.")
   expect not player.text("#coach p").contains("left and right")
   expect player.color(0.58, 3.5) == colors.alarm and player.color(1.66, 3.73) == colors.alarm
-  expect player.color(0.578, 1.5) == colors.Tint.peach.line
+  expect player.color(0.578, 1.5) == Tint.peach.line
   player.tab.click("Melt")
-  expect player.color(1.66, 3.73) == colors.Tint.violet.line
+  expect player.color(1.66, 3.73) == Tint.violet.line
 }
 
 test "a drag is one step to undo and redo" {
@@ -328,16 +329,14 @@ test "a badge and a molecule's arrow both point the way of the lean" {
   player = start_playing()
 
   // The peach patch leans left and down, and the violet one right and down.
-  expect player.color(1.71, 1.29) == colors.Tint.peach.line
-    and player.color(1.25, 1.75) == colors.Tint.peach.wash
-  expect player.color(1.66, 3.73) == colors.Tint.violet.line
-    and player.color(1.66, 3.27) == colors.water
+  expect player.color(1.71, 1.29) == Tint.peach.line and player.color(1.25, 1.75) == Tint.peach.wash
+  expect player.color(1.66, 3.73) == Tint.violet.line and player.color(1.66, 3.27) == colors.water
 
   // The arrow in the violet badge's top row has its barbs on the right.
-  expect player.color(1.312, 3.612) == colors.ink and player.color(1.312, 3.538) != colors.ink
+  expect player.color(1.312, 3.612) == colors.dark and player.color(1.312, 3.538) != colors.dark
 
   // The bottom left molecule leans left and down, so its arrow has a barb on its left.
-  expect player.color(4.0, 0.94) == colors.ink and player.color(4.0, 1.06) == colors.settled_oxygen
+  expect player.color(4.0, 0.94) == colors.dark and player.color(4.0, 1.06) == colors.whole_oxygen
 }
 
 test "the bottom of the sheet is drawn in a window that gives it just 300 pixels" {

@@ -19,7 +19,7 @@ test "a hint numbers a chain of oxygens and rings their hydrogens, and a second 
   expect player.text("#progress") == "24 to place"
   player.tab.click("Do it")
   expect player.sees_hydrogen(4, 2, :left) and player.sees_hydrogen(3, 1, :down)
-  expect player.tab.is_visible("Hint") and player.color(4.0, 1.13) == colors.settled_oxygen
+  expect player.tab.is_visible("Hint") and player.color(4.0, 1.13) == colors.whole_oxygen
 }
 
 test "a hint stays while it's followed by hand, and goes at any other move" {

@@ -1,4 +1,3 @@
-import ./colors { tints }
 import ./drawn { pinwheel }
 import ./fact_check { follow_checked_hints }
 import ./game { Game }
@@ -10,6 +9,7 @@ import ./layout {
 }
 import ./letters { letter_as_read, letters }
 import ./paint_atoms { hydrogen_radius, oxygen_radius }
+import ./tints { tints }
 
 // Counts a puzzle's answers by trying each of the six molecules at each oxygen in turn. It shares
 // none of the solver's reasoning.

@@ -1,8 +1,8 @@
 // The card that adds up one patch's lean, molecule by molecule.
 import ./clues { Patch }
-import ./colors { Tint }
 import ./layout { Point, arrow_head, direction }
 import ./sheet { Lean, Sheet }
+import ./tints { Tint }
 import ./wording { lean_in_words }
 
 // The plot runs this far from its middle in each direction.

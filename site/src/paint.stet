@@ -1,6 +1,6 @@
 // Draws a scene, from the back to the front.
 import browser
-import ./colors { tints }
+import ./colors
 import ./layout { badge_points, center, letter_points, picture_width, seat_point, tag_points }
 import ./letters { letters }
 import ./paint_atoms { hydrogen_radius, oxygen_radius, paint_atoms }
@@ -11,6 +11,7 @@ import ./paint_pencil { paint_pencil }
 import ./pen { Pen, disc, ring, square_pen }
 import ./scene { Motion, Scene }
 import ./standing { standing }
+import ./tints { tints }
 
 // Draws on one canvas at one size, and keeps the frost's tile from one frame to the next.
 pub type Painter { pen: Pen, pub readonly pixels: Int, tile: HTMLCanvasElement? = none }

@@ -45,7 +45,7 @@ fn expect_atoms(reader: Reader, game: Game) {
     if broken.has(:oxygen(oxygen)) {
       expect reader.oxygen_color(oxygen) == colors.alarm
     } else if game.marks.held(oxygen) == 2 {
-      expect reader.oxygen_color(oxygen) == colors.settled_oxygen
+      expect reader.oxygen_color(oxygen) == colors.whole_oxygen
       expect reader.molecule_lean(oxygen) == game.marks.lean(oxygen)
     } else {
       expect reader.oxygen_color(oxygen) == colors.waiting_oxygen

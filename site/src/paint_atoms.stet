@@ -61,9 +61,9 @@ fn paint_oxygen(pen: Pen, marks: Sheet, oxygen: Oxygen, is_broken: Bool) {
   at = center(oxygen)
   if is_broken {
     disc(pen, at, oxygen_radius, colors.alarm)
-    label(pen, "!", at, 22.0, colors.ink)
+    label(pen, "!", at, 22.0, colors.dark)
   } else if marks.held(oxygen) == 2 {
-    disc(pen, at, oxygen_radius, colors.settled_oxygen)
+    disc(pen, at, oxygen_radius, colors.whole_oxygen)
     paint_lean(pen, marks.lean(oxygen), at)
   } else {
     disc(pen, at, oxygen_radius, colors.waiting_oxygen)
@@ -71,6 +71,6 @@ fn paint_oxygen(pen: Pen, marks: Sheet, oxygen: Oxygen, is_broken: Bool) {
 }
 
 fn paint_lean(pen: Pen, lean: Lean, at: Point) {
-  if lean == (Lean {}) { return disc(pen, at, 3.0, colors.ink) }
-  arrow(pen, at - direction(lean) * 6.0, at + direction(lean) * 6.0, colors.ink, 2.5)
+  if lean == (Lean {}) { return disc(pen, at, 3.0, colors.dark) }
+  arrow(pen, at - direction(lean) * 6.0, at + direction(lean) * 6.0, colors.dark, 2.5)
 }

@@ -6,12 +6,11 @@ import ./hint { Hint }
 import ./lattice { Lattice, Oxygen, Seat, Side }
 import ./layout { Point, center, seat_point, spacing }
 import ./paint_atoms { oxygen_radius }
-import ./pen { Pen, disc, label, line, ring }
+import ./paint_token { paint_token, token_radius }
+import ./pen { Pen, line, ring }
 import ./rule { Rule }
 import ./step { Link, Step }
 import ./wording { run_oxygens }
-
-pub const token_radius = 12.5
 
 pub fn paint_hint(pen: Pen, hint: Hint, clues: Clues) {
   match hint {
@@ -53,11 +52,6 @@ fn paint_chain(pen: Pen, lattice: Lattice, supposed: Seat, links: [Link]) {
   for index, link in links {
     paint_token(pen, "{index + 1}", seat_point(lattice, link.seat), token_radius, colors.supposed)
   }
-}
-
-fn paint_token(pen: Pen, text: Str, at: Point, radius: F64, color: Str) {
-  disc(pen, at, radius, color)
-  label(pen, text, at, radius * 1.4, colors.ink)
 }
 
 // The line passes through the middle of each bond that leaves the group.

@@ -1,12 +1,13 @@
 // Draws the patches' outlines and letters, and the badges that give their leans.
 import browser
 import ./clues { Patch }
-import ./colors { Tint }
+import ./colors
 import ./lattice { Oxygen }
 import ./layout { Point, badge_radius, center, direction, spacing, tag_radius }
 import ./pen { Pen, arrow, descent, disc, label, polygon }
 import ./sheet { Lean }
 import ./standing { Standing }
+import ./tints { Tint }
 
 const outline_reach = 43.0
 const thin_line = 1.8
@@ -55,7 +56,7 @@ pub fn paint_letter(pen: Pen, letter: u8, at: Point, tint: Tint) {
 pub fn paint_tag(pen: Pen, letter: u8, at: Point, tint: Tint) {
   disc(pen, at, tag_radius + 1.0, tint.wash)
   disc(pen, at, tag_radius, tint.line)
-  write_letter(pen, letter, at, tag_type, colors.ink)
+  write_letter(pen, letter, at, tag_type, colors.dark)
 }
 
 // In some fonts a J hangs below the line, so a letter is raised by half of what it hangs.
@@ -70,12 +71,12 @@ pub fn paint_badge(pen: Pen, lean: Lean, at: Point, tint: Tint, standing: Standi
   fill_drop(pen, lean, at, badge_radius, tint.line)
   if standing == :missed { fill_drop(pen, lean, at, badge_radius - 3.0, colors.alarm) }
   if standing == :met { fill_drop(pen, lean, at, badge_radius - 1.5, tint.wash) }
-  ink: Str = if standing == :met { tint.line } else { colors.ink }
+  color: Str = if standing == :met { tint.line } else { colors.dark }
   parts = badge_rows(lean)
-  if parts.is_empty() { label(pen, "0", at, large_type, ink) }
+  if parts.is_empty() { label(pen, "0", at, large_type, color) }
   for row, (digits, way) in parts {
     offset = (F64(row) - F64(parts.size - 1) / 2.0) * 18.5
-    paint_steps(pen, digits, way, at + Point { y: offset }, ink)
+    paint_steps(pen, digits, way, at + Point { y: offset }, color)
   }
 }
 
@@ -100,9 +101,9 @@ fn fill_drop(pen: Pen, lean: Lean, at: Point, radius: F64, color: Str) {
   polygon(pen, [at + tip, root + wing, root - wing], color)
 }
 
-fn paint_steps(pen: Pen, digits: Str, way: Point, at: Point, ink: Str) {
+fn paint_steps(pen: Pen, digits: Str, way: Point, at: Point, color: Str) {
   half = way * 6.2
   middle = at + Point { x: 7.5 }
-  label(pen, digits, at - Point { x: 8.0 }, 19.0, ink)
-  arrow(pen, middle - half, middle + half, ink, 2.3)
+  label(pen, digits, at - Point { x: 8.0 }, 19.0, color)
+  arrow(pen, middle - half, middle + half, color, 2.3)
 }

@@ -4,7 +4,7 @@
 import codec
 import json
 import test_tabs { TestColor, open_blank_tab, wait }
-import ./colors { Tint }
+import ./colors
 import ./game { Game }
 import ./lattice { Oxygen, Side }
 import ./layout { Point }
@@ -13,6 +13,7 @@ import ./notebook { Notebook }
 import ./places { Spot }
 import ./player { Player, canvas, written }
 import ./sheet { Lean }
+import ./tints { Tint }
 
 pub type Reader { pub readonly player: Player, scale: F64 }
 
@@ -64,7 +65,7 @@ pub fn Reader.oxygen_color(self, oxygen: Oxygen) -> Text { @color(on_bond(oxygen
 
 // A molecule's arrow has a barb on each side that it leans to.
 pub fn Reader.molecule_lean(self, oxygen: Oxygen) -> Lean {
-  barbs = Side.all.filter(side => @color(on_bond(oxygen, side, 6.0)) == colors.ink)
+  barbs = Side.all.filter(side => @color(on_bond(oxygen, side, 6.0)) == colors.dark)
   Lean { right: barbs.sum(side => side.dx), down: barbs.sum(side => side.dy) }
 }
 
@@ -140,7 +141,7 @@ pub fn Reader.token(self, spot: Spot) -> Text {
   if is_oxygen and color == colors.alarm { return "×" }
   if color != (if is_oxygen { colors.hint } else { colors.supposed }) { return "" }
   face = Face { reader: self, middle: at, fill: @pixel(blank) }
-  foot = [-0.8, 3.0].map(x => face.has_ink(Point { x, y: 5.2 }))
+  foot = [-0.8, 3.0].map(x => face.is_written(Point { x, y: 5.2 }))
   if not is_oxygen and foot == [true, false] { return "question mark" }
   @number(at, radius)
 }
@@ -159,7 +160,8 @@ pub fn Reader.letter(self, at: Point, tint: Tint) -> Text {
   face.letter(26.0)
 }
 
-// The letter on a badge's tag. It's so small that only a pixel that's half covered counts as ink.
+// The letter on a badge's tag. It's so small that only a pixel that's half covered counts as
+// written.
 pub fn Reader.tag(self, at: Point) -> Text {
   Face { reader: self, middle: at, fill: @pixel(at + Point { x: -10.0 }), contrast: 260 }.letter(
     18.0
@@ -169,8 +171,8 @@ pub fn Reader.tag(self, at: Point) -> Text {
 // Places on a badge are measured from its middle.
 data Face { reader: Reader, middle: Point, fill: TestColor, contrast: Int = 170 }
 
-// A badge is dark on light or light on dark, so ink is whatever differs enough from its fill.
-fn Face.has_ink(self, at: Point) -> Bool {
+// A badge is dark on light or light on dark, so writing is whatever differs enough from its fill.
+fn Face.is_written(self, at: Point) -> Bool {
   color = @reader.pixel(@middle + at)
   (color.r - @fill.r).abs() + (color.g - @fill.g).abs() + (color.b - @fill.b).abs() > @contrast
 }
@@ -180,7 +182,7 @@ fn Face.row(self, y: F64) -> Text? {
   side = try Side.all.first_where(it => {
     ahead = Point { x: F64(it.dx), y: F64(it.dy) }
     [(-5.5, 0.0), (0.0, 0.0), (5.5, 0.0), (2.2, -4.0), (2.2, 4.0)].all(((along, aside)) => {
-      @has_ink(Point { x: 7.5, y } + ahead * along + ahead.turned() * aside)
+      @is_written(Point { x: 7.5, y } + ahead * along + ahead.turned() * aside)
     })
   })
 
@@ -221,15 +223,15 @@ fn Face.letter(self, font_size: F64) -> Text {
   "ABCDEFGHIJKL"[shape..shape + 1]
 }
 
-// Returns the position of the shape that the ink is most like, if it beats the others by `margin`.
-// `pitch` is the distance between columns and rows. This is sure only of DejaVu Sans.
+// Returns the position of the shape that the writing is most like, if it beats the others by
+// `margin`. `pitch` is the distance between columns and rows. This is sure only of DejaVu Sans.
 fn Face.likest(self, shapes: Str, at: Point, pitch: Point, margin: Int = 2) -> Int? {
   lines = shapes.lines()
   var misses = List.filled((lines[0].size + 1) / 6, 0)
   for row, line in lines {
     for column in 0..5 {
       offset = Point { x: F64(column - 2) * pitch.x, y: F64(row - 3) * pitch.y }
-      seen: u8 = if @has_ink(at + offset) { '#' } else { '.' }
+      seen: u8 = if @is_written(at + offset) { '#' } else { '.' }
       for shape in 0..misses.size {
         if line[6 * shape + column] != '~' and line[6 * shape + column] != seen {
           misses[shape] += 1
