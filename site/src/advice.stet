@@ -1,9 +1,9 @@
 // A hint that's on show. It stays while the player carries it out by hand.
 import ./game { Game }
 import ./hint { Hint, hint_for }
+import ./hint_wording { Explanation, explain }
 import ./lattice { Seat }
 import ./sheet { Sheet, includes_by_seats }
-import ./wording { Explanation, explain }
 
 // `before` is the game that the hint was given for, and `after` is where it leads.
 pub type Advice { hint: Hint, before: Game, after: Sheet }

@@ -7,12 +7,12 @@ import ./coach { Coach }
 import ./commands
 import ./help { Help }
 import ./lean_card { LeanCard }
+import ./letters { patch_letter }
 import ./pen
 import ./picker { Picker }
 import ./session
 import ./shelf { Shelf }
 import ./tints { tints }
-import ./wording { patch_letter }
 
 // No picture is begun until its canvas has been given both a width and a height. Every picture has
 // discs or polygons in it.

@@ -1,5 +1,6 @@
 // The canvas that shows the sheet, and the pointer and the keys on it.
 import browser
+import ./cursor_wording { describe }
 import ./game { Game }
 import ./gesture { Stroke, Target, nearest_oxygen, target_at }
 import ./lattice { Oxygen, Side }
@@ -8,7 +9,6 @@ import ./paint { Painter }
 import ./scene { Scene, pencil_marks }
 import ./session
 import ./trial { Trial }
-import ./wording { describe }
 
 var stroke: Stroke? = none
 var hovered: Target? = none

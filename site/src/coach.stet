@@ -1,12 +1,16 @@
 // The card beside the sheet, which says what to do next.
 import icons { Icon }
+import ./clues { Clues }
+import ./hint_wording { Explanation }
+import ./lean_wording { way }
+import ./letters { patch_letter }
 import ./molecule { Molecule }
 import ./places { places }
 import ./rule { Rule }
 import ./session
+import ./sheet { Sheet }
 import ./shelf
 import ./trial_card { TrialCard }
-import ./wording { Explanation, complaint }
 
 pub view Coach() {
   live broken = session.game.broken_rules()
@@ -78,6 +82,16 @@ view Trouble(broken: [Rule]) {
 
   <h2 class="trouble">"That won't freeze"</h2>
   for line in Set.of(@complaints).keys() { <p>{line}</p> }
+}
+
+// Says what's wrong with a rule that the marks have broken.
+fn complaint(broken: Rule, clues: Clues, marks: Sheet) -> Text {
+  match broken {
+    :lean(patch, axis) =>
+      "Patch {patch_letter(clues, patch)} can no longer reach its total for {way(axis)}."
+    :oxygen(oxygen) if marks.held(oxygen) > 2 => "A red oxygen has more than two hydrogens."
+    else => "A red oxygen has lost too many hydrogens to end with two."
+  }
 }
 
 view Rules() {

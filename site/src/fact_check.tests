@@ -5,7 +5,8 @@ import ./advice { Advice, advise }
 import ./clues { Clues, Patch }
 import ./game { Game }
 import ./generator { generate }
-import ./hint { Hint }
+import ./hint { Hint, run_oxygens }
+import ./hint_wording { Explanation }
 import ./lattice { Axis, End, Oxygen, Seat, Side }
 import ./letters { letter_as_read }
 import ./level { Level, SheetName }
@@ -14,7 +15,6 @@ import ./rule { Rule }
 import ./sheet { Sheet }
 import ./step { Link, Step }
 import ./trial { Trial }
-import ./wording { Explanation, run_oxygens }
 
 // The things that a hint can say, so that a test can tell that it has met them all.
 pub type Remark =

@@ -86,6 +86,16 @@ pub fn Hint.patch(self) -> Int? {
   }
 }
 
+// The oxygens that a run of steps passes through, in order.
+pub fn run_oxygens(steps: [Step]) -> List<Oxygen> {
+  var oxygens = List<Oxygen>()
+  for step in steps {
+    if step.reason is :rule(:oxygen(oxygen)) and not oxygens.has(oxygen) { oxygens.push(oxygen) }
+  }
+
+  oxygens
+}
+
 fn misplaced(game: Game) -> List<Seat> {
   claim every seat: Seat {
     result.has(seat) == (game.marks.has(seat) and not game.puzzle.answer.has(seat))

@@ -1,9 +1,9 @@
 // The card that adds up one patch's lean, molecule by molecule.
 import ./clues { Patch }
 import ./layout { Point, arrow_head, direction }
+import ./lean_wording { lean_in_words }
 import ./sheet { Lean, Sheet }
 import ./tints { Tint }
-import ./wording { lean_in_words }
 
 // The plot runs this far from its middle in each direction.
 const plot_reach = 44.0

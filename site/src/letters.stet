@@ -24,6 +24,8 @@ pub fn letters(clues: Clues) -> List<u8> {
   indexes.map(index => 'A' + u8(in_order.find(index) else panic("sorting loses nothing")))
 }
 
+pub fn patch_letter(clues: Clues, patch: Int) -> Char { Char(letters(clues)[patch]) }
+
 // Whether you come to `patch` before `later`, reading the oxygens row by row from the top left.
 spec fn is_met_before(patch: Patch, later: Patch) -> Bool {
   any a in patch.oxygens {

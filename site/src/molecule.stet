@@ -1,7 +1,7 @@
 // A small picture of one molecule, with its lean in words.
 import ./lattice { Side }
+import ./lean_wording { lean_in_words }
 import ./sheet { Lean }
-import ./wording { lean_in_words }
 
 pub view Molecule(one: Side, other: Side) {
   live lean = Lean { right: one.dx + other.dx, down: one.dy + other.dy }

@@ -6,11 +6,11 @@ import ./game { Game }
 import ./generator { generate }
 import ./lattice { Oxygen, Seat, Side }
 import ./layout { Point }
+import ./lean_wording { lean_in_words }
 import ./letters { letter_as_read }
 import ./level { SheetName }
 import ./reader { Hydrogen, Reader, named, open_to_read }
 import ./standing { Standing }
-import ./wording { lean_in_words }
 
 with test_tabs
 

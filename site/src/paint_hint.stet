@@ -2,7 +2,7 @@
 import browser
 import ./clues { Clues }
 import ./colors
-import ./hint { Hint }
+import ./hint { Hint, run_oxygens }
 import ./lattice { Lattice, Oxygen, Seat, Side }
 import ./layout { Point, center, seat_point, spacing }
 import ./paint_atoms { oxygen_radius }
@@ -10,7 +10,6 @@ import ./paint_token { paint_token, token_radius }
 import ./pen { Pen, line, ring }
 import ./rule { Rule }
 import ./step { Link, Step }
-import ./wording { run_oxygens }
 
 pub fn paint_hint(pen: Pen, hint: Hint, clues: Clues) {
   match hint {

@@ -1,9 +1,8 @@
 // Says where each of a hint's marks is, for someone who can't see what paint_hint.stet draws.
 import ./clues { Clues }
-import ./hint { Hint }
+import ./hint { Hint, run_oxygens }
 import ./lattice { Lattice, Oxygen, Seat, Side }
 import ./step { Step }
-import ./wording { run_oxygens }
 
 // Returns a sentence for each thing that's marked. The rings come last.
 pub fn places(hint: Hint, clues: Clues) -> List<Text> {

@@ -1,10 +1,11 @@
 // Puts a trial into words.
 import ./clues { Clues }
 import ./game { Game }
+import ./lean_wording { forced_by_patch, shortfall }
+import ./letters { patch_letter }
 import ./places { oxygen_place }
 import ./rule { Rule }
 import ./trial { Refutation, Trial }
-import ./wording { forced_by_patch, need, patch_letter, range_left }
 
 const conclusion = "So if your ink is right, the question mark is wrong."
 
@@ -34,15 +35,15 @@ fn settled_line(refutation: Refutation, clues: Clues) -> Text {
   reason = "Settled, if the ink and the pencil before it are right. With it at its other end, "
     + "{subject(refutation.rule, clues)} turned red"
   :lean(patch, axis) = refutation.rule else return "{reason}."
-  "{reason}: {need(patch, axis, clues)}, and {range_left(patch, axis, clues, refutation.marks)}."
+  "{reason}: {shortfall(patch, axis, clues, refutation.marks)}."
 }
 
 // A line for each thing that's red.
 pub fn red_lines(game: Game) -> List<Text> {
   (clues, marks) = (game.puzzle.clues, game.marks)
   game.broken_rules().map(rule => match rule {
-    :lean(patch, axis) => "Patch {patch_letter(clues, patch)} is red: {need(patch, axis, clues)}, "
-      + "and {range_left(patch, axis, clues, marks)}."
+    :lean(patch, axis) =>
+      "Patch {patch_letter(clues, patch)} is red: {shortfall(patch, axis, clues, marks)}."
     :oxygen(oxygen) => "The oxygen at {oxygen_place(oxygen)} is red: it "
       + "{if marks.held(oxygen) > 2 { "holds" } else { "has lost" }} more than two hydrogens."
     :boundary(_) => panic("a boundary is never red")

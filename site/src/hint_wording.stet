@@ -1,53 +1,17 @@
-// Puts leans and hints into words.
+// Puts a hint into words.
 import ./clues { Clues }
-import ./hint { Hint }
-import ./lattice { Axis, Lattice, Oxygen, Seat, Side }
-import ./letters { letters }
+import ./hint { Hint, run_oxygens }
+import ./lattice { Axis, Lattice, Oxygen, Seat }
+import ./lean_wording {
+  between, forced_by_patch, lean_along, lean_range, range_left, shortfall, way,
+}
+import ./letters { patch_letter }
 import ./rule { Rule }
-import ./sheet { Lean, Sheet }
-import ./step { Link, Step }
+import ./sheet { Sheet }
+import ./step { Link }
 
 // `links` has a line for each numbered hydrogen, and `ending` comes after them.
 pub data Explanation { title: Text, text: Text, links: List<Text> = [], ending: Text = "" }
-
-pub fn lean_along(steps: Int, axis: Axis) -> Text {
-  if steps == 0 { return "0" }
-  (ahead, behind) = if axis == :across { ("right", "left") } else { ("down", "up") }
-  "{steps.abs()} {if steps > 0 { ahead } else { behind }}"
-}
-
-pub fn lean_in_words(lean: Lean) -> Text {
-  parts =
-    Axis.all.filter(axis => lean.along(axis) != 0).map(axis => lean_along(lean.along(axis), axis))
-  if parts.is_empty() { "no lean" } else { parts.join(", ") }
-}
-
-pub fn patch_letter(clues: Clues, patch: Int) -> Char { Char(letters(clues)[patch]) }
-
-// Tells someone who can't see the picture all about one oxygen.
-pub fn describe(oxygen: Oxygen, clues: Clues, marks: Sheet, pencil: [Seat]) -> Text {
-  bonds = Side.all.map(side => {
-    seat = marks.lattice.seat(oxygen, side)
-    place = if marks.has(seat) { "near" } else if marks.is_open(seat.bond) { "open" } else { "far" }
-    if pencil.any(it => it.bond == seat.bond) { return "{side.name} {place} in pencil" }
-    "{side.name} {place}{if clues.pinned.is_open(seat.bond) { "" } else { " and fixed" }}"
-  })
-
-  summary = "Row {oxygen.row + 1}, column {oxygen.column + 1}: {bonds.join(", ")}."
-  patch = clues.patch_at(oxygen) else return summary
-  total = lean_in_words(clues.patches[patch].lean)
-  "{summary} It's in patch {patch_letter(clues, patch)}: {total}."
-}
-
-// Says what's wrong with a rule that the marks have broken.
-pub fn complaint(broken: Rule, clues: Clues, marks: Sheet) -> Text {
-  match broken {
-    :lean(patch, axis) =>
-      "Patch {patch_letter(clues, patch)} can no longer reach its total for {way(axis)}."
-    :oxygen(oxygen) if marks.held(oxygen) > 2 => "A red oxygen has more than two hydrogens."
-    else => "A red oxygen has lost too many hydrogens to end with two."
-  }
-}
 
 pub fn explain(hint: Hint, clues: Clues, marks: Sheet) -> Explanation {
   match hint {
@@ -61,16 +25,6 @@ pub fn explain(hint: Hint, clues: Clues, marks: Sheet) -> Explanation {
       :chain(links, broken) => explain_chain(steps[0].seat.opposite(), links, broken, clues, marks)
     }
   }
-}
-
-// The oxygens that a run of steps passes through, in order.
-pub fn run_oxygens(steps: [Step]) -> List<Oxygen> {
-  var oxygens = List<Oxygen>()
-  for step in steps {
-    if step.reason is :rule(:oxygen(oxygen)) and not oxygens.has(oxygen) { oxygens.push(oxygen) }
-  }
-
-  oxygens
 }
 
 fn explain_mistakes(count: Int) -> Explanation {
@@ -146,36 +100,6 @@ fn explain_swing(patch: Int, axis: Axis, rings: [Seat], clues: Clues, marks: She
     + "{lean_along(clues.patches[patch].lean.along(axis), axis)}, so {conclusion}."
 }
 
-// The least and the most that a patch could still total.
-fn lean_range(patch: Int, axis: Axis, clues: Clues, marks: Sheet) -> (Int, Int) {
-  require 0 <= patch < clues.patches.size and marks.lattice == clues.lattice()
-  require clues.patches[patch].oxygens.all(oxygen => marks.lattice.has(oxygen))
-  claim result.0 == marks.least_lean(clues.patches[patch].oxygens, axis)
-  claim result.1 == marks.most_lean(clues.patches[patch].oxygens, axis)
-
-  tally = Rule.lean(patch, axis).tally(clues)
-  offset = clues.patches[patch].lean.along(axis) - tally.wanted
-  (tally.taken(marks) + offset, tally.possible(marks) + offset)
-}
-
-pub fn need(patch: Int, axis: Axis, clues: Clues) -> Text {
-  "{way(axis)} it has to total {lean_along(clues.patches[patch].lean.along(axis), axis)}"
-}
-
-pub fn range_left(patch: Int, axis: Axis, clues: Clues, marks: Sheet) -> Text {
-  (least, most) = lean_range(patch, axis, clues, marks)
-  range = if least == most { lean_along(least, axis) } else { between(least, most, axis) }
-  "could total only {range}"
-}
-
-fn between(least: Int, most: Int, axis: Axis) -> Text {
-  "between {lean_along(least, axis)} and {lean_along(most, axis)}"
-}
-
-fn way(axis: Axis) -> Str {
-  if axis == :across { "left and right" } else { "up and down" }
-}
-
 fn explain_boundary(inside: [Oxygen], clues: Clues, marks: Sheet) -> Explanation {
   tally = Rule.boundary(inside).tally(clues)
   (crossing, half, needed) = (tally.seats.size, tally.wanted, 2 * inside.size)
@@ -210,7 +134,7 @@ fn explain_chain(
 
   trouble = match broken {
     :lean(patch, axis) => "patch {patch_letter(clues, patch)}, in the dashed line, would break: "
-      + "{need(patch, axis, clues)}, and {range_left(patch, axis, clues, marks)}"
+      + shortfall(patch, axis, clues, marks)
     else => "the crossed oxygen couldn't have exactly two"
   }
 
@@ -230,11 +154,4 @@ fn explain_link(link: Link, clues: Clues, marks: Sheet) -> Text {
       "Its oxygen has no other choice."
     else => "The oxygen at the other end is full."
   }
-}
-
-pub fn forced_by_patch(seat: Seat, patch: Int, axis: Axis, clues: Clues, marks: Sheet) -> Text {
-  var swung = marks
-  swung.put(seat.opposite())
-  "Forced by patch {patch_letter(clues, patch)}: {need(patch, axis, clues)}. With this hydrogen at "
-    + "its other end, it {range_left(patch, axis, clues, swung)}."
 }

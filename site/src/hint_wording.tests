@@ -1,5 +1,7 @@
 import ./clues { Patch }
 import ./drawn { at, sheet_from }
+import ./sheet { Lean }
+import ./step { Step }
 
 fn corner() -> Sheet {
   sheet_from("""
@@ -16,10 +18,6 @@ fn explain_rule(rule: Rule, clues: Clues) -> Explanation {
   step = Step { seat: clues.lattice().seat(at(2, 2), :left), reason: :rule(rule) }
   explain(:steps([step]), clues, clues.pinned)
 }
-
-expect lean_in_words(Lean { right: -2, down: 0 }) == "2 left"
-expect lean_in_words(Lean { right: 1, down: -3 }) == "1 right, 3 up"
-expect lean_in_words(Lean {}) == "no lean"
 
 test "a run of oxygens says why the first has no choice, and how far it goes" {
   lattice = corner().lattice
