@@ -1,11 +1,11 @@
 // The card beside the sheet, which says what to do next.
 import icons { Icon }
 import ./clues { Clues }
+import ./hint_places { hint_places }
 import ./hint_wording { Explanation }
 import ./lean_wording { way }
 import ./letters { patch_letter }
 import ./molecule { Molecule }
-import ./places { places }
 import ./rule { Rule }
 import ./session
 import ./sheet { Sheet }
@@ -56,7 +56,7 @@ view HintCard(words: Explanation) {
 view Places() {
   hint = session.hint else return
 
-  <div id="places" class="sr-only">{places(hint, session.game.puzzle.clues).join(" ")}</div>
+  <div id="places" class="sr-only">{hint_places(hint, session.game.puzzle.clues).join(" ")}</div>
 }
 
 view FrozenCard() {

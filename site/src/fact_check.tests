@@ -6,11 +6,11 @@ import ./clues { Clues, Patch }
 import ./game { Game }
 import ./generator { generate }
 import ./hint { Hint, run_oxygens }
+import ./hint_places { Spot, hint_places, read_places }
 import ./hint_wording { Explanation }
 import ./lattice { Axis, End, Oxygen, Seat, Side }
 import ./letters { letter_as_read }
 import ./level { Level, SheetName }
-import ./places { Spot, places, read_places }
 import ./rule { Rule }
 import ./sheet { Sheet }
 import ./step { Link, Step }
@@ -94,7 +94,7 @@ fn check_places(hint: Hint, clues: Clues) {
 
   marks[if rings.size == 1 { "The ring is" } else { "The {rings.size} rings are" }] =
     rings.map(seat => place_of(seat, clues))
-  said = read_places(places(hint, clues).join(" "))
+  said = read_places(hint_places(hint, clues).join(" "))
   expect said.size == marks.size
   for subject, marked in marks {
     expect said[subject].size == marked.size and marked.all(place => said[subject].has(place))

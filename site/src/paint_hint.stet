@@ -1,4 +1,4 @@
-// Draws a hint over the sheet. Whatever is marked here has to be put into words in places.stet.
+// Draws a hint over the sheet. Whatever is marked here, hint_places.stet has to put into words.
 import browser
 import ./clues { Clues }
 import ./colors

@@ -4,7 +4,7 @@ import ./advice { advise }
 import ./drawn { at }
 import ./game { Game }
 import ./generator { generate }
-import ./places { Spot, read_places }
+import ./hint_places { Spot, read_places }
 import ./reader { Reader, named, open_to_read }
 
 with test_tabs

@@ -1,8 +1,8 @@
 import test_tabs { wait }
 import ./drawn { at }
 import ./frost_one { bad_guess, inked }
+import ./hint_places { Spot }
 import ./lattice { Side }
-import ./places { Spot }
 import ./player { start_playing }
 import ./reader { named, open_to_read }
 

@@ -6,11 +6,11 @@ import json
 import test_tabs { TestColor, open_blank_tab, wait }
 import ./colors
 import ./game { Game }
+import ./hint_places { Spot }
 import ./lattice { Oxygen, Side }
 import ./layout { Point }
 import ./level { SheetName }
 import ./notebook { Notebook }
-import ./places { Spot }
 import ./player { Player, canvas, written }
 import ./sheet { Lean }
 import ./tints { Tint }

@@ -1,4 +1,5 @@
 import ./drawn { Place, at }
+import ./lattice { Side }
 
 // Where a mark is. One that's on a hydrogen's place has a side, and one on an oxygen has none.
 pub data Spot { oxygen: Oxygen, side: Side? = none }
