@@ -205,7 +205,7 @@ pub view Board() {
           oxygen,
           session.game.puzzle.clues,
           session.shown_marks,
-          session.trial?.pencil else [],
+          session.trial?.seats() else [],
         )
       }
     }

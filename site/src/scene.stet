@@ -29,7 +29,7 @@ pub data Scene {
 pub fn pencil_marks(trial: Trial) -> List<PencilMark> {
   var marks = List<PencilMark>()
   for index, ground in trial.grounds() {
-    marks.push(PencilMark { bond: trial.pencil[index].bond, is_guess: ground is :guess })
+    marks.push(PencilMark { bond: trial.pencil[index].seat.bond, is_guess: ground is :guess })
   }
 
   marks

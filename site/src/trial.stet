@@ -8,30 +8,33 @@ import ./sheet { Sheet, includes_by_seats }
 // The first rule to break after a guess, and the hydrogens as they stood when it broke.
 pub data Refutation { rule: Rule, marks: Sheet }
 
-// The pencil is in the order that it was placed, so the first has the question mark. Each has an
-// entry in `refutations`, which is none unless it's settled.
-pub type Trial {
-  pub readonly ink: Game,
-  pub readonly pencil: List<Seat> = [],
-  refutations: List<Refutation?> = [],
-}
-  claim @refutations.size == @pencil.size
+// A hydrogen in pencil. It has a refutation if it's a guess that was turned.
+pub data Penciled { seat: Seat, refutation: Refutation? = none }
+
+pub fn Penciled.is_settled(self) -> Bool { @refutation is not none }
+
+// The pencil is in the order that it was placed, so the first has the question mark.
+pub type Trial { pub readonly ink: Game, pub readonly pencil: List<Penciled> = [] }
   // Pencil never lies over a pin or ink, and no bond has two.
-  claim every seat in @pencil { @ink.marks.is_open(seat.bond) }
-  claim every later, seat in @pencil {
-    every earlier in 0..later { @pencil[earlier].bond != seat.bond }
+  claim every hydrogen in @pencil { @ink.marks.is_open(hydrogen.seat.bond) }
+  claim every later, hydrogen in @pencil {
+    every earlier in 0..later { @pencil[earlier].seat.bond != hydrogen.seat.bond }
   }
   claim not @ink.is_red_anywhere()
 
   // A settled hydrogen is right if the ink and the pencil before it are.
-  claim every index, seat in @pencil {
-    if @refutations[index] is not none and are_right(@ink, @pencil[..index]) {
-      @ink.puzzle.answer.has(seat)
+  claim every index, hydrogen in @pencil {
+    if hydrogen.is_settled() and are_right(@ink, @pencil[..index]) {
+      @ink.puzzle.answer.has(hydrogen.seat)
     }
   }
 
-spec fn are_right(ink: Game, pencil: [Seat]) -> Bool {
-  ink.is_right_so_far() and every seat in pencil { ink.puzzle.answer.has(seat) }
+spec fn are_right(ink: Game, pencil: [Penciled]) -> Bool {
+  ink.is_right_so_far() and every hydrogen in pencil { ink.puzzle.answer.has(hydrogen.seat) }
+}
+
+spec fn fills(pencil: [Penciled], seat: Seat) -> Bool {
+  any hydrogen in pencil { hydrogen.seat == seat }
 }
 
 pub fn Trial.start(take ink: Game) -> Trial? {
@@ -47,49 +50,49 @@ pub fn Trial.after(self, count: Int) -> Game {
   require 0 <= count <= @pencil.size
   claim result.puzzle == @ink.puzzle
   claim every seat: Seat {
-    result.marks.has(seat) == (@ink.marks.has(seat) or @pencil[..count].has(seat))
+    result.marks.has(seat) == (@ink.marks.has(seat) or fills(@pencil[..count], seat))
   }
 
   var game = @ink
-  game.place_all(@pencil[..count])
+  game.place_all(@pencil[..count].map(it => it.seat))
   game
 }
 
 // The game with the ink and all of the pencil, as the player sees it.
 pub fn Trial.shown(self) -> Game { @after(@pencil.size) }
 
+pub fn Trial.seats(self) -> List<Seat> { @pencil.map(it => it.seat) }
+
+fn Trial.has(self, seat: Seat) -> Bool { @pencil.any(it => it.seat == seat) }
+
 // The position in the pencil of a bond's hydrogen.
-pub fn Trial.index_of(self, bond: Int) -> Int? { @pencil.find_where(seat => seat.bond == bond) }
+pub fn Trial.index_of(self, bond: Int) -> Int? { @pencil.find_where(it => it.seat.bond == bond) }
 
 // How many pencil hydrogens come before this bond's, which is all of them if it has none.
 spec fn Trial.count_before(self, bond: Int) -> Int {
-  @pencil.find_where(seat => seat.bond == bond) else @pencil.size
+  @pencil.find_where(it => it.seat.bond == bond) else @pencil.size
 }
 
 // Lifts a pencil hydrogen, and all later ones, since they may rest on it.
 pub fn Trial.lift(edit self, bond: Int) {
   claim @ink == old @ink and @pencil == (old @pencil)[..old @count_before(bond)]
-  claim @refutations == (old @refutations)[..old @count_before(bond)]
 
   index = @index_of(bond) else return
   @pencil.truncate(index)
-  @refutations.truncate(index)
 }
 
 // Pencils a hydrogen into this seat, unless it's there already, or is pinned or in ink.
 pub fn Trial.place(edit self, seat: Seat) {
   claim @ink == old @ink
-  claim if @ink.marks.is_open(seat.bond) and not old @pencil.has(seat) {
-    @pencil == (old @pencil)[..old @count_before(seat.bond)] + [seat]
-      and @refutations == (old @refutations)[..old @count_before(seat.bond)] + [none]
+  claim if @ink.marks.is_open(seat.bond) and not fills(old @pencil, seat) {
+    @pencil == (old @pencil)[..old @count_before(seat.bond)] + [Penciled { seat }]
   } else {
-    @pencil == old @pencil and @refutations == old @refutations
+    @pencil == old @pencil
   }
 
-  if not @ink.marks.is_open(seat.bond) or @pencil.has(seat) { return }
+  if not @ink.marks.is_open(seat.bond) or @has(seat) { return }
   @lift(seat.bond)
-  @pencil.push(seat)
-  @refutations.push(none)
+  @pencil.push(Penciled { seat })
 }
 
 pub fn Trial.place_all(edit self, seats: [Seat]) {
@@ -101,7 +104,7 @@ pub fn Trial.place_all(edit self, seats: [Seat]) {
 pub fn Trial.toggle(edit self, seat: Seat) {
   claim @ink == old @ink
 
-  if @pencil.has(seat) { @lift(seat.bond) } else { @place(seat) }
+  if @has(seat) { @lift(seat.bond) } else { @place(seat) }
 }
 
 // Takes a bond's hydrogen through its three places: this seat, the other end, and the middle.
@@ -122,7 +125,7 @@ pub fn Trial.kept(self) -> Game? {
   claim (result is none) == @shown().is_red_anywhere()
   claim if result is some(game) {
     every seat: Seat {
-      game.marks.has(seat) == (@ink.marks.has(seat) or @pencil.has(seat))
+      game.marks.has(seat) == (@ink.marks.has(seat) or fills(@pencil, seat))
     }
   }
 
@@ -134,13 +137,13 @@ pub fn Trial.kept(self) -> Game? {
 pub type Ground = supposed | forced(by: Rule) | settled(by: Refutation) | guess
 
 // Whether any pencil hydrogen is a guess that was turned, even one that's simply forced as well.
-pub fn Trial.has_settled(self) -> Bool { @refutations.any(it => it is not none) }
+pub fn Trial.has_settled(self) -> Bool { @pencil.any(it => it.is_settled()) }
 
 pub spec fn Trial.is_guess(self, index: Int) -> Bool {
   require 0 <= index < @pencil.size
 
-  index > 0 and @refutations[index] is none and every rule: Rule {
-    not turns_red(@after(index), @pencil[index].opposite(), rule)
+  index > 0 and not @pencil[index].is_settled() and every rule: Rule {
+    not turns_red(@after(index), @pencil[index].seat.opposite(), rule)
   }
 }
 
@@ -149,11 +152,16 @@ pub fn Trial.grounds(self) -> List<Ground> { List.filled_by(@pencil.size, index 
 fn Trial.ground(self, index: Int) -> Ground {
   require 0 <= index < @pencil.size
   claim (result is :guess) == @is_guess(index)
-  claim if result is :forced(rule) { turns_red(@after(index), @pencil[index].opposite(), rule) }
+  claim if result is :forced(rule) {
+    turns_red(@after(index), @pencil[index].seat.opposite(), rule)
+  }
 
   if index == 0 { return :supposed }
-  if turned_red(@after(index), @pencil[index].opposite()) is some(rule) { return :forced(rule) }
-  refutation = @refutations[index] else return :guess
+  if turned_red(@after(index), @pencil[index].seat.opposite()) is some(rule) {
+    return :forced(rule)
+  }
+
+  refutation = @pencil[index].refutation else return :guess
   :settled(refutation)
 }
 
@@ -182,7 +190,7 @@ pub fn Trial.concluded(self) -> Game? {
   // It inks the other end of the question mark's bond, and nothing else.
   claim if result is some(game) {
     every seat: Seat {
-      game.marks.has(seat) == (@ink.marks.has(seat) or seat == @pencil[0].opposite())
+      game.marks.has(seat) == (@ink.marks.has(seat) or seat == @pencil[0].seat.opposite())
     }
   }
 
@@ -200,8 +208,8 @@ pub fn Trial.concluded(self) -> Game? {
   proof red_stays(@after(0), @ink)
   proof red_means_a_mistake(@after(unguessed))
   proof unguessed_pencil_is_right(self, 0, unguessed)
-  proof includes_by_seats(@ink.puzzle.answer, @ink.with_seat(@pencil[0].opposite()).marks)
-  @ink.with_seat(@pencil[0].opposite())
+  proof includes_by_seats(@ink.puzzle.answer, @ink.with_seat(@pencil[0].seat.opposite()).marks)
+  @ink.with_seat(@pencil[0].seat.opposite())
 }
 
 // The number of the guess that "So the guess is wrong" would turn, or none if that isn't offered.
@@ -236,8 +244,10 @@ pub fn Trial.refuted_guess(self) -> Int? {
 pub fn Trial.turn_guess(edit self) {
   claim @ink == old @ink
   claim if old @refuted_guess() is some(index) {
-    @pencil == (old @pencil)[..index] + [(old @pencil)[index].opposite()]
-      and @refutations[..index] == (old @refutations)[..index]
+    @pencil.size == index + 1
+      and @pencil[..index] == (old @pencil)[..index]
+      and @pencil[index].seat == (old @pencil)[index].seat.opposite()
+      and @pencil[index].is_settled()
       and not @is_guess(index)
       and @has_settled()
   } else {
@@ -246,9 +256,9 @@ pub fn Trial.turn_guess(edit self) {
 
   index = @refuted_guess() else return
   proof refuted_guess_is_wrong(self, index, @pencil.size)
-  refutation = @first_red()
-  @place(@pencil[index].opposite())
-  @refutations[index] = refutation
+  settled = Penciled { seat: @pencil[index].seat.opposite(), refutation: @first_red() }
+  @pencil.truncate(index)
+  @pencil.push(settled)
 }
 
 // The first thing that the pencil turned red.
@@ -275,8 +285,8 @@ proof fn unguessed_pencil_is_right(trial: Trial, last: Int, count: Int) {
     unguessed_pencil_is_right(trial, last, count - 1)
     right_by_seats(trial, count - 1)
     prove not trial.is_guess(count - 1)
-    if trial.refutations[count - 1] is none {
-      forced_seat_is_right(trial.after(count - 1), trial.pencil[count - 1])
+    if not trial.pencil[count - 1].is_settled() {
+      forced_seat_is_right(trial.after(count - 1), trial.pencil[count - 1].seat)
     }
   }
 }

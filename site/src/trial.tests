@@ -20,8 +20,8 @@ test "lifting or moving a pencil hydrogen lifts all later ones, but sweeping it 
   lifted.toggle(seats[index])
   each(moved.toggle(seats[index].opposite()), moved.cycle(seats[index]))
   swept.place_all([seats[index]])
-  expect lifted.pencil == seats[..index] and swept.pencil == seats
-  expect moved.pencil == seats[..index] + [seats[index].opposite()]
+  expect lifted.seats() == seats[..index] and swept.seats() == seats
+  expect moved.seats() == seats[..index] + [seats[index].opposite()]
 }
 
 test "cycling visits both ends and the middle" {
@@ -36,7 +36,7 @@ test "cycling visits both ends and the middle" {
 test "finishing an oxygen counts the pencil, and adds to it" {
   var trial = penciled([(1, 1, :right)])
   trial.finish_oxygen(at(1, 1))
-  expect trial.pencil == seats_at([(1, 1, :right), (2, 1, :up)]) and trial.ink.is_untouched()
+  expect trial.seats() == seats_at([(1, 1, :right), (2, 1, :up)]) and trial.ink.is_untouched()
 }
 
 test "Keep inks all of the pencil, unless something is red" {
@@ -79,7 +79,7 @@ fn turned(places: [Place]) -> Trial {
 
 test "a guess that led to red is settled at its other end, whatever was guessed after the red" {
   trial = turned(bad_guess + each([], [(3, 3, :right)]))
-  expect trial.pencil == seats_at([(1, 1, :right), (3, 2, :left)]) and trial.ink.is_untouched()
+  expect trial.seats() == seats_at([(1, 1, :right), (3, 2, :left)]) and trial.ink.is_untouched()
   rule = Rule.oxygen(at(3, 1))
   expect trial.grounds()
     == [:supposed, :settled(Refutation { rule, marks: inked(bad_guess).marks })]
@@ -96,7 +96,7 @@ test "of two guesses before the red, the later is turned, since the earlier may 
   seats = seats_at(bad_guess)
   trial = turned([bad_guess[0], right, bad_guess[1], bad_guess[2]])
   expect trial.ink.puzzle.answer.has(seat_at(right))
-  expect trial.pencil == [seats[0], seat_at(right), seats[1].opposite()]
+  expect trial.seats() == [seats[0], seat_at(right), seats[1].opposite()]
     and trial.first_guess() == 1
 }
 
@@ -108,5 +108,5 @@ test "a settled hydrogen stays so when it's swept again, but not once it's lifte
   each(redone.toggle(seat), redone.toggle(seat.opposite()))
   redone.place(seat)
   expect swept == settled
-  expect redone.pencil == settled.pencil and redone.grounds() == [:supposed, :guess]
+  expect redone.seats() == settled.seats() and redone.grounds() == [:supposed, :guess]
 }

@@ -60,7 +60,7 @@ view PencilList(trial: Trial) {
     <ol start="0">
       for index, line in pencil_lines(trial) key index {
         name = if index == 0 { "The question mark" } else { "Hydrogen {index}" }
-        place = seat_place(trial.pencil[index], trial.ink.marks.lattice)
+        place = seat_place(trial.pencil[index].seat, trial.ink.marks.lattice)
         <li><span class="sr-only">"{name} is at {place}. "</span>{line}</li>
       }
     </ol>

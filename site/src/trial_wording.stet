@@ -14,7 +14,7 @@ pub fn pencil_lines(trial: Trial) -> List<Text> {
   clues = trial.ink.puzzle.clues
   var lines = List<Text>()
   for index, ground in trial.grounds() {
-    seat = trial.pencil[index]
+    seat = trial.pencil[index].seat
     lines.push(match ground {
       :supposed => "Suppose that it sits at the question mark."
       :guess => "A guess: its other end would turn nothing red."

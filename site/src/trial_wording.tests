@@ -92,7 +92,7 @@ fn check_trial(trial: Trial, turned: [BadGuess]) -> BadGuess? {
   var bad: BadGuess? = none
   lines = pencil_lines(trial)
   expect lines.size == trial.pencil.size
-  for number, seat in trial.pencil {
+  for number, seat in trial.seats() {
     reasons = model_reasons(seat, clues, marks)
     if number == 0 {
       expect lines[number].starts_with("Suppose")
@@ -176,9 +176,9 @@ test "random trials that turn their bad guesses agree with the model, and conclu
     game = Game(generate(SheetName { level: :frost, number }))
     var trial = Trial.start(game) else panic("the ink is right"), turned = List<BadGuess>()
     for _ in 0..30 {
-      if rng.chance(0.05) and rng.sample(trial.pencil, 1) is [seat] {
+      if rng.chance(0.05) and rng.sample(trial.seats(), 1) is [seat] {
         // Lifting or moving a hydrogen unsettles it, and all later ones.
-        turned.retain(it => not trial.pencil[..=it.number].has(seat))
+        turned.retain(it => not trial.seats()[..=it.number].has(seat))
         trial.toggle(if rng.chance(0.5) { seat } else { seat.opposite() })
       } else {
         pencil_at_random(edit trial, edit rng, 0.3)
@@ -193,9 +193,9 @@ test "random trials that turn their bad guesses agree with the model, and conclu
       }
 
       if bad is some(guess) and rng.chance(0.5) {
-        pencil = trial.pencil[..guess.number] + [trial.pencil[guess.number].opposite()]
+        pencil = trial.seats()[..guess.number] + [trial.seats()[guess.number].opposite()]
         trial.turn_guess()
-        expect trial.pencil == pencil and trial.ink == game
+        expect trial.seats() == pencil and trial.ink == game
         turned = turned.filter(it => it.number < guess.number) + [guess]
         expect check_trial(trial, turned) is none
         said.add(pencil_lines(trial)[guess.number])
