@@ -1,14 +1,13 @@
 // The canvas that shows the sheet, and the pointer and the keys on it.
 import browser
 import ./cursor_wording { describe }
-import ./game { Game }
 import ./gesture { Stroke, Target, nearest_oxygen, target_at }
 import ./lattice { Oxygen, Side }
 import ./layout { Point, badge_points, center, picture_width }
 import ./paint { Painter }
+import ./position { Position }
 import ./scene { Scene, pencil_marks }
 import ./session
-import ./trial { Trial }
 
 var stroke: Stroke? = none
 var hovered: Target? = none
@@ -24,11 +23,11 @@ live shown_cursor = if @has_focus { @cursor } else { none }
 live lattice = session.game.marks.lattice
 live badges = badge_points(session.game.puzzle.clues)
 
-live trial = trial_with_stroke()
-live pencil = @trial.map(pencil_marks) else []
+live position = position_with_stroke()
+live pencil = @position.trial().map(pencil_marks) else []
 
 live scene = Scene {
-  game: @trial.map(it => it.shown()) else game_with_stroke(),
+  game: @position.shown(),
   pencil: @pencil,
   hovered: if is_over_fixed_ink() { none } else { @hovered },
   cursor: @shown_cursor,
@@ -38,15 +37,9 @@ live scene = Scene {
 }
 
 // A drag shows as it goes, but it isn't a move until it ends.
-fn game_with_stroke() -> Game {
-  var game = session.game
-  if @stroke is some(stroke) { game.place_all(stroke.pushes()) }
-  game
-}
-
-fn trial_with_stroke() -> Trial? {
-  var drafted = try session.trial
-  if @stroke is some(stroke) { drafted.place_all(stroke.pushes()) }
+fn position_with_stroke() -> Position {
+  var drafted = session.position
+  if @stroke is some(stroke) { drafted.make(:sweep(stroke.pushes())) }
   drafted
 }
 
