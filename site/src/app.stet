@@ -6,13 +6,18 @@ import ./board { Board }
 import ./coach { Coach }
 import ./commands
 import ./help { Help }
+import ./hinting
 import ./lean_card { LeanCard }
 import ./letters { patch_letter }
+import ./melting
+import ./opening
 import ./pen
 import ./picker { Picker }
 import ./session
 import ./shelf { Shelf }
+import ./supposing
 import ./tints { tints }
+import ./viewing
 
 // No picture is begun until its canvas has been given both a width and a height. Every picture has
 // discs or polygons in it.
@@ -30,14 +35,14 @@ view Page() {
         <Icon name={icons.circle_help}/>
       </button>
     </header>
-    <div class="stage" class.supposing={session.is_supposing} aria-busy={session.open.running}>
+    <div class="stage" class.supposing={session.is_supposing} aria-busy={opening.open.running}>
       <Board/>
     </div>
     <div class="panel">
       <Picker/>
       <Toolbar/>
       <Coach/>
-      if not session.is_frosted { <StudiedPatch/> }
+      if not viewing.is_frosted { <StudiedPatch/> }
       <Shelf/>
     </div>
     if commands.shows_help { <Help on.close={commands.show_help(false)}/> }
@@ -48,7 +53,7 @@ view Page() {
 
 view StudiedPatch() {
   live clues = session.game.puzzle.clues
-  live index = session.studied_patch
+  live index = viewing.studied_patch
 
   <LeanCard
     patch={@clues.patches[@index]}
@@ -63,12 +68,12 @@ view Toolbar() {
     <button
       class="primary"
       disabled={session.game.is_frozen() or session.is_supposing}
-      on.click={session.take_hint()}
+      on.click={hinting.take_hint()}
     >
       <Icon name={icons.lightbulb}/>
-      if session.advice is none { "Hint" } else { "Do it" }
+      if hinting.advice is none { "Hint" } else { "Do it" }
     </button>
-    <button disabled={not session.can_suppose} on.click={session.suppose()}>
+    <button disabled={not supposing.can_suppose} on.click={supposing.suppose()}>
       <Icon name={icons.pencil}/>"Suppose"
     </button>
     <button disabled={not session.can_undo} on.click={session.go_back()}>
@@ -79,7 +84,7 @@ view Toolbar() {
     </button>
     <button
       disabled={session.game.is_untouched() or session.is_supposing}
-      on.click={session.melt()}
+      on.click={melting.melt()}
     >
       <Icon name={icons.droplets}/>"Melt"
     </button>

@@ -2,12 +2,15 @@
 import browser
 import ./cursor_wording { describe }
 import ./gesture { Stroke, Target, nearest_oxygen, target_at }
+import ./hinting
 import ./lattice { Oxygen, Side }
 import ./layout { Point, badge_points, center, picture_width }
+import ./opening
 import ./paint { Painter }
 import ./position { Position }
 import ./scene { Scene, pencil_marks }
 import ./session
+import ./viewing
 
 var stroke: Stroke? = none
 var hovered: Target? = none
@@ -31,9 +34,9 @@ live scene = Scene {
   pencil: @pencil,
   hovered: if is_over_fixed_ink() { none } else { @hovered },
   cursor: @shown_cursor,
-  studied_patch: session.studied_patch,
-  hint: session.hint,
-  is_frosted: session.is_frosted,
+  studied_patch: viewing.studied_patch,
+  hint: hinting.hint,
+  is_frosted: viewing.is_frosted,
 }
 
 // A drag shows as it goes, but it isn't a move until it ends.
@@ -57,9 +60,9 @@ fn point_of(event: PointerEvent) -> Point {
 
 fn study_patch_at(point: Point) {
   if target_at(@lattice, @badges, point) is some(:badge(patch)) {
-    session.study(patch)
+    viewing.study(patch)
   } else if session.game.puzzle.clues.patch_at(nearest_oxygen(point)) is some(patch) {
-    session.study(patch)
+    viewing.study(patch)
   }
 }
 
@@ -173,7 +176,7 @@ fn animate(canvas: HTMLCanvasElement) {
 pub view Board() {
   <canvas
     id="sheet"
-    key={session.name}
+    key={opening.name}
     role="application"
     aria-label="The sheet. The arrow keys choose an oxygen, and with Shift they move its hydrogens."
     tabindex="0"

@@ -3,14 +3,17 @@ import icons { Icon }
 import ./clues { Clues }
 import ./hint_places { hint_places }
 import ./hint_wording { Explanation }
+import ./hinting
 import ./lean_wording { way }
 import ./letters { patch_letter }
 import ./molecule { Molecule }
+import ./opening
 import ./rule { Rule }
 import ./session
 import ./sheet { Sheet }
 import ./shelf
 import ./trial_card { TrialCard }
+import ./viewing
 
 pub view Coach() {
   live broken = session.game.broken_rules()
@@ -18,14 +21,14 @@ pub view Coach() {
   <section
     id="coach"
     aria-live="polite"
-    class.hinting={session.advice is not none}
+    class.hinting={hinting.advice is not none}
     class.supposing={session.is_supposing}
   >
     if session.trial is some(trial) {
       <TrialCard trial={trial}/>
     } else if session.game.is_frozen() {
       <FrozenCard/>
-    } else if session.advice is some(advice) {
+    } else if hinting.advice is some(advice) {
       <HintCard words={advice.explanation(session.game)}/>
       <Places/>
     } else if not @broken.is_empty() {
@@ -39,7 +42,7 @@ pub view Coach() {
 view HintCard(words: Explanation) {
   <header>
     <h2>{words.title}</h2>
-    <button class="ghost icon small" aria-label="Hide the hint" on.click={session.dismiss_hint()}>
+    <button class="ghost icon small" aria-label="Hide the hint" on.click={hinting.dismiss()}>
       <Icon name={icons.x}/>
     </button>
   </header>
@@ -54,7 +57,7 @@ view HintCard(words: Explanation) {
 
 // This reads the same hint as the picture does.
 view Places() {
-  hint = session.hint else return
+  hint = hinting.hint else return
 
   <div id="places" class="sr-only">{hint_places(hint, session.game.puzzle.clues).join(" ")}</div>
 }
@@ -66,14 +69,14 @@ view FrozenCard() {
     "each star is a straight one."
   </p>
   <div class="toolbar">
-    <button on.click={session.toggle_frost()}>
-      if session.is_frosted { "Show the molecules" } else { "Show the pattern" }
+    <button on.click={viewing.toggle_frost()}>
+      if viewing.is_frosted { "Show the molecules" } else { "Show the pattern" }
     </button>
-    <button on.click={shelf.save_picture(session.name, session.game.marks)}>
+    <button on.click={shelf.save_picture(opening.name, session.game.marks)}>
       "Save the picture"
     </button>
   </div>
-  <button class="primary" on.click={session.open(session.name.plus(1))}>"Next sheet"</button>
+  <button class="primary" on.click={opening.open(opening.name.plus(1))}>"Next sheet"</button>
 }
 
 view Trouble(broken: [Rule]) {

@@ -1,7 +1,9 @@
 // The keys that work anywhere on the page. The sheet's own keys are in board.stet.
 import browser
 import widgets/shortcuts { Command, Listener }
+import ./hinting
 import ./session
+import ./supposing
 
 pub type Action = hint | suppose | keep | conclude | turn_guess | cancel | undo | redo | help
 
@@ -26,18 +28,13 @@ pub fn press(event: KeyEvent) {
   chosen = @listener.press(event, commands) else return
   if event.repeat and chosen is not (:undo | :redo) { return }
   match chosen {
-    :hint => session.take_hint()
-    :suppose => session.suppose()
-    :keep => session.keep()
-    :conclude => session.conclude()
-    :turn_guess => session.turn_guess()
-    :cancel if session.is_supposing => {
-      session.rub_out()
-
-      // The focus may have been on the trial's card, which goes.
-      if not event.in_text_field { Window.focus("sheet") }
-    }
-    :cancel => session.dismiss_hint()
+    :hint => hinting.take_hint()
+    :suppose => supposing.suppose()
+    :keep => supposing.keep()
+    :conclude => supposing.conclude()
+    :turn_guess => supposing.turn_guess()
+    :cancel if session.is_supposing => supposing.rub_out(is_typing: event.in_text_field)
+    :cancel => hinting.dismiss()
     :undo => session.go_back()
     :redo => session.go_forward()
     :help => show_help(true)

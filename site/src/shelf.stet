@@ -1,8 +1,8 @@
 // The patterns of finished sheets, to look at again or to keep as pictures.
 import browser
 import ./level { SheetName }
+import ./opening
 import ./paint_frost { paint_pattern }
-import ./session
 import ./sheet { Sheet }
 
 // Each pattern takes a moment to draw, so only the latest are shown.
@@ -12,7 +12,7 @@ const thumbnail_pixels = 160
 const picture_pixels = 2000
 
 pub view Shelf() {
-  live finished = session.finished
+  live finished = opening.finished
 
   if not @finished.is_empty() {
     <section id="shelf">
@@ -23,7 +23,7 @@ pub view Shelf() {
             class="plain"
             aria-label={done.name.title()}
             title={done.name.title()}
-            on.click={session.open(done.name)}
+            on.click={opening.open(done.name)}
           >
             <canvas on.mount={paint_pattern(element, done.ice, thumbnail_pixels)}></canvas>
           </button>

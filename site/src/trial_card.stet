@@ -1,15 +1,9 @@
 // The card that lists a trial's pencil, and ends the trial.
 import browser
 import ./places { seat_place }
-import ./session
+import ./supposing
 import ./trial { Trial }
 import ./trial_wording { pencil_lines, red_lines, verdict }
-
-// The button that was pressed goes with the card, so the sheet takes the focus.
-fn rub_out() {
-  session.rub_out()
-  Window.focus("sheet")
-}
 
 // The red and the list may each be long enough to scroll, so the keyboard has to reach them.
 pub view TrialCard(trial: Trial) {
@@ -17,14 +11,14 @@ pub view TrialCard(trial: Trial) {
 
   <h2>"Supposing, in pencil"</h2>
   <div class="toolbar">
-    <button on.click={rub_out()}>"Rub out"</button>
-    <button disabled={trial.kept() is none} on.click={session.keep()}>"Keep"</button>
+    <button on.click={supposing.rub_out()}>"Rub out"</button>
+    <button disabled={trial.kept() is none} on.click={supposing.keep()}>"Keep"</button>
   </div>
   if trial.concluded() is not none {
-    <button class="primary" on.click={session.conclude()}>"So it's the other end"</button>
+    <button class="primary" on.click={supposing.conclude()}>"So it's the other end"</button>
   }
   if trial.refuted_guess() is not none {
-    <button class="primary" on.click={session.turn_guess()}>"So the guess is wrong"</button>
+    <button class="primary" on.click={supposing.turn_guess()}>"So the guess is wrong"</button>
   }
   if not @red.is_empty() {
     <div id="red" role="group" aria-label="What's red" tabindex="0">
