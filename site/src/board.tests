@@ -2,6 +2,7 @@
 import random
 import test_tabs { wait }
 import ./colors
+import ./lattice { Side }
 import ./player { Hand, Player, canvas, start_on_phone, start_playing }
 import ./tints { Tint }
 

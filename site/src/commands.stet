@@ -1,4 +1,4 @@
-// The keys that work anywhere on the page. The sheet's own keys are in board.stet.
+// The keys that work anywhere on the page. The sheet's own keys are in cursor.stet.
 import browser
 import widgets/shortcuts { Command, Listener }
 import ./hinting

@@ -1,7 +1,6 @@
 import ./drawn { pinwheel }
 import ./fact_check { follow_checked_hints }
 import ./game { Game }
-import ./gesture { nearest_oxygen, target_at }
 import ./lattice { Side }
 import ./layout {
   badge_points, badge_radius, center, direction, letter_points, seat_point, spacing, tag_points,
@@ -9,6 +8,7 @@ import ./layout {
 }
 import ./letters { letter_as_read, letters }
 import ./paint_atoms { hydrogen_radius, oxygen_radius }
+import ./target { nearest_oxygen, target_at }
 import ./tints { tints }
 
 // Counts a puzzle's answers by trying each of the six molecules at each oxygen in turn. It shares

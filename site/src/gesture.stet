@@ -1,124 +1,97 @@
-// What a tap or a drag on the picture means.
-import ./lattice { Lattice, Oxygen, Seat, Side }
-import ./layout { Point, badge_radius, center, seat_point, spacing }
-
-// How far from an oxygen's center, and from a bond's line, a tap still counts.
-const oxygen_reach = 18.0
-const bond_reach = 27.0
-
-// A drag pushes only in the middle of a bond, so that it can cut a corner or overshoot a little.
-const corner_slack = 27.0
+// What a press on the picture means. It can move hydrogens in two ways:
+//
+// - It sweeps along each one that it passes, a stride at a time (sweep.stet).
+// - It carries one to the place where it's let go. A sweep alone would miss that, since on a small
+//   screen a place is less than a stride from the middle of its bond.
+//
+// A press that does neither is a tap.
+import ./lattice { Lattice, Seat }
+import ./layout { Point, seat_point }
+import ./position { Move }
+import ./sweep { Sweep }
+import ./target { Target, seat_under }
 
 // A point is at a hydrogen's place if it's this close, which is half of the way to the middle.
 const place_reach = 10.5
 
-// In the screen's pixels, how far a click may always slip, and how far a sweep goes at each step.
+// How far a click may always slip, in the screen's pixels.
 const slip_pixels = 3.0
-const stride_pixels = 10.0
 
-pub type Target = oxygen(Oxygen) | seat(Seat) | badge(patch: Int)
-
-pub fn nearest_oxygen(point: Point) -> Oxygen {
-  Oxygen { column: nearest_line(point.x), row: nearest_line(point.y) }
-}
-
-fn nearest_line(position: F64) -> Int { (position / spacing).round().to_int_clamped(-99, 99) - 1 }
-
-pub fn target_at(lattice: Lattice, badges: [Point], point: Point) -> Target? {
-  if badges.find_where(badge => (badge - point).length() <= badge_radius) is some(patch) {
-    return Target.badge(patch)
-  }
-
-  oxygen = nearest_oxygen(point)
-  offset = point - center(oxygen)
-  if not lattice.has(oxygen) or min(offset.x.abs(), offset.y.abs()) > bond_reach { return none }
-  if offset.length() <= oxygen_reach { return Target.oxygen(oxygen) }
-  Target.seat(lattice.seat(oxygen, main_side(offset)))
-}
-
-fn main_side(offset: Point) -> Side {
-  if offset.x.abs() > offset.y.abs() {
-    if offset.x > 0.0 { :right } else { :left }
-  } else {
-    if offset.y > 0.0 { :down } else { :up }
-  }
-}
-
-// A press that hasn't ended. Each time that it has moved by a stride, it sweeps the hydrogen that
-// it's passing along with it. On a small screen a place is less than a stride from the middle of
-// its bond, so where the press has got to counts too.
+// A press that hasn't ended. `carried_to` is where it would leave a hydrogen if it were let go now.
 pub type Stroke {
   pub readonly pointer: Int,
-  pub readonly pressed: Target?,
-  path: List<Point>,
-  pixel: F64,
-  reached: Point,
-  is_sweeping: Bool = false,
-  swept: List<Seat> = [],
-  dropped: Seat? = none,
+  pressed: Target?,
+  sweep: Sweep,
+  trail: Trail,
+  carried_to: Seat? = none,
 }
 
 // `pixel` is the width of one of the screen's pixels, in the picture's units.
 pub fn Stroke.new(pointer: Int, pressed: Target?, start: Point, pixel: F64) -> Stroke {
-  Stroke { pointer, pressed, path: [start], pixel, reached: start }
+  trail = Trail { points: [start], slip: slip_pixels * pixel }
+  Stroke { pointer, pressed, sweep: Sweep(start, pixel), trail }
 }
 
-pub fn Stroke.is_tap(self) -> Bool { not @is_sweeping and @dropped is none }
+pub fn Stroke.move_to(edit self, lattice: Lattice, point: Point) {
+  @sweep.move_to(lattice, point)
+  @trail.points.push(point)
+  @carried_to = @seat_carried_to(lattice, point)
+}
+
+pub fn Stroke.is_tap(self) -> Bool { not @sweep.has_begun and @carried_to is none }
 
 // The seats that it would fill if it ended here. It has each push in turn, since pencil is
 // numbered.
 pub fn Stroke.pushes(self) -> List<Seat> {
-  if @dropped is some(seat) and @swept.last() != seat { @swept + [seat] } else { @swept }
+  swept = @sweep.pushes
+  if @carried_to is some(seat) and swept.last() != seat { swept + [seat] } else { swept }
 }
 
-pub fn Stroke.move_to(edit self, lattice: Lattice, point: Point) {
-  // The stride is kept short enough that no bond can be stepped over.
-  stride = (stride_pixels * @pixel).clamp(6.0, 25.0)
-  while (point - @reached).length() >= stride {
-    movement = (point - @reached).with_length(stride)
-    if pushed_seat(lattice, @reached + movement / 2.0, movement) is some(seat)
-        and @swept.last() != seat {
-      @swept.push(seat)
-    }
-
-    @reached = @reached + movement
-    @is_sweeping = true
+// The move that it makes if it's let go here.
+pub fn Stroke.move(self) -> Move? {
+  if not @is_tap() { return Move.sweep(@pushes()) }
+  match @pressed {
+    some(:seat(seat)) => Move.toggle(seat)
+    some(:oxygen(oxygen)) => Move.finish(oxygen)
+    else => none
   }
-
-  @path.push(point)
-  @dropped = @dragged_to(lattice, point)
 }
 
-// The seat at this point, if the press has dragged its hydrogen there. It has if it came to the
-// place from elsewhere by more than a slip, or crossed the bond's middle in less than a stride.
-fn Stroke.dragged_to(self, lattice: Lattice, point: Point) -> Seat? {
-  :seat(seat) = try target_at(lattice, [], point) else return none
-  place = seat_point(lattice, seat)
-  has_arrived = (point - place).length() <= place_reach
-    and @path.any(it => (it - place).length() > place_reach)
-    and @path.any(it => (it - @path[0]).length() > slip_pixels * @pixel)
-  has_crossed =
-    not @is_sweeping and @path.any(it => target_at(lattice, [], it) == some(:seat(seat.opposite())))
+// The seat at this point, if the press has brought its hydrogen there. It has if it came to the
+// place from elsewhere, or crossed the bond's middle in less than a stride.
+fn Stroke.seat_carried_to(self, lattice: Lattice, point: Point) -> Seat? {
+  seat = try seat_under(lattice, point)
+  has_arrived = @trail.arrives_at(seat_point(lattice, seat))
+  has_crossed = not @sweep.has_begun and @trail.passes_over(lattice, seat.opposite())
   if @has_hold(lattice, seat) and (has_arrived or has_crossed) { seat } else { none }
 }
 
 // Whether the press has this seat's hydrogen with it. It has one that it swept here and overshot,
-// and the one that it began on, unless it left by the other end and has come round a loop.
+// and the one that it began on, unless it has come round a loop.
 fn Stroke.has_hold(self, lattice: Lattice, seat: Seat) -> Bool {
-  if @swept.has(seat) { return true }
-  some(:seat(first)) = @pressed else return false
-  has_looped = @swept.any(it => lattice.owner(it.opposite()) == lattice.owner(seat.opposite()))
-    and @swept.any(it => lattice.owner(it) == lattice.owner(seat))
-  first.bond == seat.bond and not has_looped
+  if @sweep.pushes.has(seat) { return true }
+  began_on_it = @pressed is some(:seat(first)) and first.bond == seat.bond
+  began_on_it and not @has_looped_to(lattice, seat)
 }
 
-// If a movement at this point runs along a bond, returns the seat that it's heading for.
-fn pushed_seat(lattice: Lattice, point: Point, movement: Point) -> Seat? {
-  :seat(near) = try target_at(lattice, [], point) else return none
-  offset = point - center(nearest_oxygen(point))
-  if max(offset.x.abs(), offset.y.abs()) < corner_slack { return none }
-  (x, y) = (movement.x.abs(), movement.y.abs())
-  if max(x, y) < 1.5 * min(x, y) { return none }
-  if main_side(movement) == main_side(offset) { return near.opposite() }
-  if main_side(movement) == main_side(offset).opposite() { near } else { none }
+// Whether it went on through the oxygen at the bond's other end, and has come back by this seat's.
+// It left the hydrogen at that other end, and mustn't pull it back.
+fn Stroke.has_looped_to(self, lattice: Lattice, seat: Seat) -> Bool {
+  (near, far) = (lattice.owner(seat), lattice.owner(seat.opposite()))
+  @sweep.has_left(lattice, far) and @sweep.has_entered(lattice, near)
+}
+
+// Every point that a press has been at, and how far from the first it may slip as a click.
+data Trail { points: List<Point>, slip: F64 }
+
+// Whether it ends at this place, and came from elsewhere by more than a slip.
+fn Trail.arrives_at(self, place: Point) -> Bool {
+  (start, end) = (@points[0], @points[@points.size - 1])
+  (end - place).length() <= place_reach
+    and @points.any(it => (it - place).length() > place_reach)
+    and @points.any(it => (it - start).length() > @slip)
+}
+
+fn Trail.passes_over(self, lattice: Lattice, seat: Seat) -> Bool {
+  @points.any(it => seat_under(lattice, it) == seat)
 }

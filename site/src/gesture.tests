@@ -1,23 +1,26 @@
 import random
 import ./drawn { at }
+import ./lattice { Side }
+import ./layout { center }
+import ./target { target_at }
 
 const grid = Lattice { width: 3 }
 
-fn target(x: F64, y: F64) -> Target? {
+fn tapped(x: F64, y: F64) -> Target? {
   target_at(grid, [Point { x: 150.0, y: 243.0 }], Point { x, y })
 }
 
 test "a tap finds an oxygen, the nearer end of a bond or a badge, and nothing in between" {
-  expect target(205.0, 95.0) == some(:oxygen(at(1, 2)))
-  expect target(148.0, 110.0) == some(:seat(grid.seat(at(1, 1), :right)))
-  expect target(152.0, 110.0) == some(:seat(grid.seat(at(1, 2), :left)))
-  expect target(290.0, 165.0) == some(:seat(grid.seat(at(2, 3), :up)))
-  expect target(150.0, 222.0) == some(:badge(0))
-  expect target(145.0, 145.0) is none and target(10.0, 100.0) is none
+  expect tapped(205.0, 95.0) == some(:oxygen(at(1, 2)))
+  expect tapped(148.0, 110.0) == some(:seat(grid.seat(at(1, 1), :right)))
+  expect tapped(152.0, 110.0) == some(:seat(grid.seat(at(1, 2), :left)))
+  expect tapped(290.0, 165.0) == some(:seat(grid.seat(at(2, 3), :up)))
+  expect tapped(150.0, 222.0) == some(:badge(0))
+  expect tapped(145.0, 145.0) is none and tapped(10.0, 100.0) is none
 }
 
 fn stroke_along(path: [Point], pixel: F64) -> Stroke {
-  var stroke = Stroke(0, target(path[0].x, path[0].y), path[0], pixel)
+  var stroke = Stroke(0, tapped(path[0].x, path[0].y), path[0], pixel)
   for point in path { stroke.move_to(grid, point) }
   stroke
 }

@@ -1,10 +1,10 @@
 // Everything that the picture is drawn from, and the part of it that's still moving.
 import ./game { Game }
-import ./gesture { Target }
 import ./hint { Hint }
 import ./lattice { Oxygen }
 import ./layout { slide_of }
 import ./sheet { Sheet }
+import ./target { Target }
 import ./trial { Trial }
 
 // A hydrogen covers about two thirds of its remaining way in this time.

@@ -1,4 +1,5 @@
 // What the player has chosen to look at. None of it is saved, or is a step for Undo.
+import ./lattice { Oxygen }
 import ./session
 import ./sheet { Lean }
 
@@ -17,6 +18,10 @@ fn first_leaning_patch() -> Int {
 }
 
 pub fn study(patch: Int) { @chosen_patch = patch }
+
+pub fn study_patch_of(oxygen: Oxygen) {
+  if session.game.puzzle.clues.patch_at(oxygen) is some(patch) { study(patch) }
+}
 
 pub fn toggle_frost() { @shows_molecules = not @shows_molecules }
 
