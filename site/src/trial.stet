@@ -56,7 +56,7 @@ pub fn Trial.after(self, count: Int) -> Game {
   }
 
   var game = @ink
-  game.place_all(@pencil[..count].map(it => it.seat))
+  for hydrogen in @pencil[..count] { game.place(hydrogen.seat) }
   game
 }
 
@@ -270,7 +270,9 @@ fn Trial.first_red(self) -> Refutation? {
   for count in 0..=@pencil.size {
     game = @after(count)
     proof red_stays(game, @shown())
-    if game.broken_rules().first() is some(rule) { return Refutation { rule, marks: game.marks } }
+    rule = game.broken_rules().first() else continue
+    prove game.has_red()
+    return Refutation { rule, marks: game.marks }
   }
 
   none
