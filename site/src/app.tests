@@ -1,4 +1,5 @@
 import test_tabs { css, open_blank_tab, role }
+import ./colors
 import ./frost_one { dead_end }
 import ./player { Player, canvas, point_near, start_playing }
 
@@ -8,6 +9,33 @@ test "the page opens on the first sheet, with the rules beside it" {
   player = start_playing()
   expect player.tab.address() == "/?sheet=frost-1"
   expect player.text("#coach h2") == "Give every oxygen two hydrogens"
+}
+
+test "the first moves on Frost 1 go as README.md says" {
+  player = start_playing(address: "/?sheet=frost-1")
+  tab = player.tab
+  expect player.to_place() == "24"
+  player.click(4.0, 1.0)
+  expect player.to_place() == "22"
+  player.click(3.0, 1.0)
+  expect player.to_place() == "20"
+  player.place([(1, 1, :right)])
+  expect player.to_place() == "19" and player.text("#lean h2") == "Patch A"
+  expect player.text("#lean dd") == "1 left, 1 down | no lean | 1 of 3"
+  player.place([(1, 1, :down)])
+  expect player.color(1.0, 1.13) == colors.alarm
+  expect player.text("#coach h2, #coach p")
+    == "That won't freeze | A red oxygen has more than two hydrogens."
+  tab.click("Undo")
+  expect player.to_place() == "19" and player.text("#coach h2") == "Give every oxygen two hydrogens"
+  tab.click("Hint")
+  expect player.text("#coach h2, #coach p")
+    == "Follow a forced chain | Oxygen 1 already holds two hydrogens, so it turns the rest away. "
+      + "That leaves oxygen 2 no choice."
+  tab.click("Do it")
+  expect player.to_place() == "17"
+  player.follow_hints()
+  expect player.text("#coach h2") == "Frozen solid"
 }
 
 test "the help shows the six molecules and their leans, and keeps the keys from the game" {
