@@ -105,7 +105,7 @@ pub fn Game.cycle(edit self, seat: Seat) {
   if @marks.is_open(seat.bond) { @place(seat) } else { @toggle(seat.opposite()) }
 }
 
-// Settles an oxygen's open bonds, if it has two hydrogens already or needs all that are left.
+// Fills an oxygen's open bonds, if it has two hydrogens already or needs all that are left.
 pub fn Game.finish_oxygen(edit self, oxygen: Oxygen) {
   require @marks.lattice.has(oxygen)
   claim @puzzle == old @puzzle and @marks.includes(old @marks)
